@@ -1,0 +1,14 @@
+// Why a request was refused. The client gets the case's name, and then the explanation.
+pub table Rejection | explanation: Str {
+  unknown           | "there's no such command"
+  usage             | "the command has the wrong number of words"
+  bad_name          | "a name is 1 to 32 letters, digits, dots, dashes, underscores or slashes"
+  bad_date          | "a date is written as 2027-01-31, and is in 2000 or later"
+  bad_rate          | "a rate is from 0 to 100000, with at most four places"
+  too_long          | "the line is too long"
+  full              | "the server has no room for another connection"
+  not_saved         | "the server couldn't do that, and nothing was changed"
+  unsure            | "the change may or may not have been saved"
+}
+
+pub fn Rejection.words(self) -> Text { "{@name} {@explanation}" }

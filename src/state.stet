@@ -1,0 +1,18 @@
+// The stored data, and the rules that every change to it has to follow.
+import time
+import server/saved_state
+import server/store
+import ./values { Name, Rate }
+
+pub type State {
+  // By style, operation and the first day that the rate applies to.
+  pub rates: store.Table<(Name, Name, time.Date), Rate> = store.Table(),
+}
+
+pub State is store.Tables
+
+pub const database = saved_state.Database<State>.new()
+
+pub State is saved_state.Stored {
+  fn rules(_before: State, _after: State, edit _tx: saved_state.Tx) {}
+}

@@ -1,0 +1,53 @@
+// Handles one connection. A write gets its reply only once it's safely on disk.
+import error
+import net
+import server/listener
+import server/rules
+import ./protocol
+import ./rejection { Rejection }
+import ./state { database }
+
+const max_line_size = 8_192
+
+pub const options: listener.Options = listener.Options {
+  idle_timeout: 15m,
+  request_read_timeout: 30s,
+  shutdown_timeout: 10s,
+  files_per_connection: 0,
+}
+
+pub fn handle_connection(edit connection: listener.Connection) {
+  loop {
+    connection.mark_idle()  // A shutdown doesn't wait for a connection that is between requests.
+    line = connection.read_line(max_line_size)
+    reply = respond(line) catch e {
+      match e {
+        // The client may be speaking another protocol, so its later lines mustn't run as commands.
+        Rejection(:unknown) => return connection.send(refusal(:unknown))
+        Rejection(reason) => refusal(reason)
+        error.Error(failure) => {
+          Log.line("the store failed: {failure}")
+          refusal(if failure.had_no_effect() { :not_saved } else { :unsure })
+        }
+      }
+    }
+
+    connection.send(reply)
+  }
+}
+
+pub fn send_goodbye(socket: net.Conn, reason: listener.EndReason) {
+  match reason {
+    :full => _ = Net.write(socket, refusal(:full))
+    :too_long => _ = Net.write(socket, refusal(:too_long))
+    :draining | :idle | :stopped(_) | :closed | :aborted => {}
+  }
+}
+
+fn refusal(reason: Rejection) -> Text { "ERR {reason.words()}\n" }
+
+fn respond(line: [u8]) -> Text {
+  :set_rate(style, operation, from, rate) = protocol.parse(line)
+  database.change(rules.no_caller(), (state, _) => state.rates.put((style, operation, from), rate))
+  "OK\n"
+}

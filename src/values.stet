@@ -1,0 +1,15 @@
+// The values that requests carry. Each range is part of its type, so it's checked once, where the
+// value is read from a request or from the disk. The upper limits are far beyond any factory's
+// needs, and are there so that a period's totals fit in an integer.
+
+// The name of a worker, a style, an operation, a bundle or a ticket.
+pub type Name = Text where is_name(it)
+
+// What one piece earns. It has four places, since a short seam can be worth less than a cent.
+pub type FineMoney = Decimal(4)
+pub type Rate = FineMoney where 0 <= it <= 100_000
+
+fn is_name(text: Str) -> Bool {
+  1 <= text.size <= 32
+    and text.bytes.all(c => c is 'a'..='z' | 'A'..='Z' | '0'..='9' | '-' | '_' | '.' | '/')
+}
