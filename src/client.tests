@@ -2,9 +2,31 @@
 // starts on Monday 2027-03-01.
 import server/scenarios { write_bytes_until }
 import ./main
+import ./staff { Role }
 
+pub const clerk_token = "token-of-carl-the-clerk"
+pub const supervisor_token = "token-of-sue-the-supervisor"
+
+// Starts the server with no data. A clerk is signed in on the connection "carl", and a supervisor
+// on "sue".
 pub fn with_server(scenario: fn()) {
-  scenarios.run(main.main, settings: ["--listen", "127.0.0.1:8090"], scenario)
+  settings: [Str] = [
+    "--listen",
+    "127.0.0.1:8090",
+    "CLERKS=carl:{clerk_token}",
+    "SUPERVISORS=sue:{supervisor_token}",
+  ]
+  scenarios.run(main.main, settings: settings, () => {
+    sign_in("carl", :clerk)
+    sign_in("sue", :supervisor)
+    scenario()
+  })
+}
+
+// Opens a new connection with this name.
+pub fn sign_in(connection: Str, role: Role) {
+  token = if role is :clerk { clerk_token } else { supervisor_token }
+  expect send(connection, "LOGIN {role.name} {token}") == "OK"
 }
 
 // Sends a request on the named connection, which stays open. Returns the reply, without the

@@ -1,11 +1,19 @@
 // Parses a line into a request. README.md lists the commands.
 import time
 import ./rejection { Rejection }
+import ./staff { Role }
 import ./values { FineMoney, Name, Rate }
 
 const earliest_year = 2000
 
 pub type Command = | set_rate(style: Name, operation: Name, from: time.Date, rate: Rate)
+
+// Parses a connection's first line.
+pub fn parse_login(line: [u8]) -> (Role, Text) {
+  text = line.utf8() else fail Rejection.sign_in
+  ["LOGIN", role, token] = text.words().list()[..] else fail Rejection.sign_in
+  (Role.from_name(role) else fail Rejection.sign_in, copy token)
+}
 
 pub fn parse(line: [u8]) -> Command {
   text = line.utf8() else fail Rejection.unknown

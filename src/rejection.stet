@@ -1,6 +1,10 @@
 // Why a request was refused. The client gets the case's name, and then the explanation.
 pub table Rejection | explanation: Str {
   unknown           | "there's no such command"
+  sign_in           | "begin with LOGIN clerk TOKEN or LOGIN supervisor TOKEN"
+  bad_token         | "nobody in that role has that token"
+  throttled         | "there have been too many wrong tokens, so try later"
+  forbidden         | "only a supervisor may do that"
   usage             | "the command has the wrong number of words"
   bad_name          | "a name is 1 to 32 letters, digits, dots, dashes, underscores or slashes"
   bad_date          | "a date is written as 2027-01-31, and is in 2000 or later"

@@ -1,0 +1,17 @@
+// Carries out a supervisor's command. It edits a draft of the State, which is discarded if the
+// command is refused.
+import ./protocol { Command }
+import ./setup
+import ./staff { User }
+import ./state { State }
+
+// Returns the reply.
+pub fn run(edit state: State, user: User, command: Command) -> Text {
+  supervisor = user.as_supervisor()
+  match command {
+    :set_rate(style, operation, from, rate) => {
+      setup.set_rate(edit state, supervisor, style, operation, from, rate)
+      "OK\n"
+    }
+  }
+}

@@ -1,0 +1,41 @@
+// Who may use the server. Only this module can say that a client has signed in.
+import net
+import server/auth_throttle
+import server/config
+import ./rejection { Rejection }
+
+pub type Role = clerk | supervisor
+
+pub type Roster { clerks: config.Tokens, supervisors: config.Tokens }
+
+pub type User { name: Text, role: Role }
+
+// A function that takes one of these can't be reached by a clerk.
+pub check Supervisor { pub name: Text }
+
+pub fn Roster.from_environment() -> Roster {
+  Roster {
+    clerks: config.tokens_from_env("CLERKS"),
+    supervisors: config.tokens_from_env("SUPERVISORS"),
+  }
+}
+
+pub fn Roster.sign_in(self, socket: net.Conn, role: Role, token: Str) -> User {
+  outcome = match role {
+    :clerk => auth_throttle.verify_token_text(socket, token, @clerks)
+    :supervisor => auth_throttle.verify_token_text(socket, token, @supervisors)
+  }
+
+  match outcome {
+    :valid(name) => User { name, role }
+    :invalid => fail Rejection.bad_token
+    :try_later => fail Rejection.throttled
+  }
+}
+
+pub fn User.as_supervisor(self) -> Supervisor {
+  claim succeeds == (@role is :supervisor)
+
+  if @role is not :supervisor { fail Rejection.forbidden }
+  Supervisor { name: @name }
+}
