@@ -36,6 +36,12 @@ pub fn send(connection: Str, request: Str) -> Text {
   reply.bytes().utf8_lossy().lines().map(line => without_explanation(line)).join("\n")
 }
 
+// Sends the rows as one transaction, and returns the reply to its COMMIT.
+pub fn load(connection: Str, rows: [Str]) -> Text {
+  if send(connection, "BEGIN") != "OK" { return "" }
+  send(connection, "{rows.join("\n")}\nCOMMIT")
+}
+
 fn is_whole(reply: Str) -> Bool {
   reply.ends_with("\n")
     and reply.lines().last() is some(line)
@@ -45,6 +51,7 @@ fn is_whole(reply: Str) -> Bool {
 fn without_explanation(line: Str) -> Text {
   match line.words().list()[..] {
     ["ERR", reason, ..] => "ERR {reason}"
+    ["row", number, reason, ..] => "row {number} {reason}"
     else => copy line
   }
 }

@@ -7,6 +7,7 @@ import system
 import tasks
 import server/listener
 import server/saved_state
+import server/saved_state_disk
 import ./staff { Roster }
 import ./state { database }
 import ./talk
@@ -31,7 +32,7 @@ fn main() {
   system.private_file_modes()  // so that this machine's other users can't read the payroll
   options = cli.read<Options>("piecework")
   roster = Roster.from_environment()
-  with saved_state.Store = database.open() {
+  with saved_state.Store = saved_state_disk.open(database) {
     database.upkeep().run(() => run_listener(options.listen, roster))
   }
 }

@@ -9,6 +9,13 @@ pub table Rejection | explanation: Str {
   bad_name          | "a name is 1 to 32 letters, digits, dots, dashes, underscores or slashes"
   bad_date          | "a date is written as 2027-01-31, and is in 2000 or later"
   bad_rate          | "a rate is from 0 to 100000, with at most four places"
+  bad_pieces        | "a number of pieces is from 1 to 10000"
+  no_load           | "that has to come after BEGIN"
+  not_a_row         | "only rows can come between BEGIN and COMMIT"
+  too_many_rows     | "a load has at most 50000 rows, so none were saved"
+  refused           | "the load has bad rows, so none were saved"
+  differs           | "that was already loaded with other details"
+  quota             | "that would go over one of the server's quotas"
   too_long          | "the line is too long"
   full              | "the server has no room for another connection"
   not_saved         | "the server couldn't do that, and nothing was changed"

@@ -4,7 +4,8 @@ import net
 import server/listener
 import server/rules
 import ./commands
-import ./protocol
+import ./loading
+import ./protocol { Row }
 import ./rejection { Rejection }
 import ./staff { Roster, User }
 import ./state { database }
@@ -16,11 +17,11 @@ pub const options: listener.Options = listener.Options {
   request_read_timeout: 30s,
   shutdown_timeout: 10s,
   files_per_connection: 0,
+  memory_per_connection: 16 << 20,  // It holds a load's rows until COMMIT.
 }
 
 pub fn handle_connection(edit connection: listener.Connection, roster: Roster) {
-  connection.mark_idle()
-  first_line = connection.read_line(max_line_size)
+  first_line = next_line(edit connection)
   user = {
     (role, token) = protocol.parse_login(first_line)
     roster.sign_in(connection.socket, role, token)
@@ -34,13 +35,16 @@ pub fn handle_connection(edit connection: listener.Connection, roster: Roster) {
 
 fn serve(edit connection: listener.Connection, user: User) {
   loop {
-    connection.mark_idle()  // A shutdown doesn't wait for a connection that is between requests.
-    line = connection.read_line(max_line_size)
-    reply = respond(user, line) catch e {
+    reply = respond(edit connection, user) catch e {
       match e {
+        listener.EndReason(reason) => fail reason
         // The client may be speaking another protocol, so its later lines mustn't run as commands.
         Rejection(:unknown) => return connection.send(refusal(:unknown))
         Rejection(reason) => refusal(reason)
+        loading.Refused(refused) => refused.problems
+            .map(it => "row {it.row} {it.reason.words()}\n")
+            .join("")
+          + refusal(:refused)
         error.Error(failure) => {
           Log.line("the store failed: {failure}")
           refusal(if failure.had_no_effect() { :not_saved } else { :unsure })
@@ -62,7 +66,38 @@ pub fn send_goodbye(socket: net.Conn, reason: listener.EndReason) {
 
 fn refusal(reason: Rejection) -> Text { "ERR {reason.words()}\n" }
 
-fn respond(user: User, line: [u8]) -> Text {
-  command = protocol.parse(line)
-  database.change(rules.no_caller(), (state, _) => commands.run(edit state, user, command))
+// Skips blank lines.
+fn next_line(edit connection: listener.Connection) -> List<u8> {
+  loop {
+    connection.mark_idle()  // A shutdown doesn't wait for a connection that is between lines.
+    line = connection.read_line(max_line_size)
+    if not line.trim().is_empty() { return line }
+  }
+}
+
+// Reads one request, carries it out and returns the reply.
+fn respond(edit connection: listener.Connection, user: User) -> Text {
+  match protocol.parse(next_line(edit connection)) {
+    :begin => {
+      connection.send("OK\n")
+      rows = read_load(edit connection) else return "OK\n"
+      counts = database.change(rules.no_caller(), (state, _) => loading.apply(edit state, rows))
+      "OK added {counts.added} repeated {counts.repeated}\n"
+    }
+    :command(command) =>
+      database.change(rules.no_caller(), (state, _) => commands.run(edit state, user, command))
+  }
+}
+
+// Returns the rows up to COMMIT, or none after ROLLBACK. Rows get no replies, so a client can send
+// a whole file before it reads.
+fn read_load(edit connection: listener.Connection) -> List<Row>? {
+  var rows = List<Row>(), has_too_many = false
+  loop {
+    match protocol.parse_in_load(next_line(edit connection)) {
+      :row(row) => if rows.size < loading.max_rows { rows.push(row) } else { has_too_many = true }
+      :commit => if has_too_many { fail Rejection.too_many_rows } else { return rows }
+      :rollback => return none
+    }
+  }
 }

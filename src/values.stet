@@ -5,6 +5,10 @@
 // The name of a worker, a style, an operation, a bundle or a ticket.
 pub type Name = Text where is_name(it)
 
+const max_pieces = 10_000
+
+pub type Pieces = Int where 1 <= it <= max_pieces
+
 // What one piece earns. It has four places, since a short seam can be worth less than a cent.
 pub type FineMoney = Decimal(4)
 pub type Rate = FineMoney where 0 <= it <= 100_000
