@@ -7,11 +7,13 @@ import ./state { State }
 
 // Returns the reply.
 pub fn run(edit state: State, user: User, command: Command) -> Text {
-  supervisor = user.as_supervisor()
+  by = user.as_supervisor()
   match command {
-    :set_rate(style, operation, from, rate) => {
-      setup.set_rate(edit state, supervisor, style, operation, from, rate)
-      "OK\n"
-    }
+    :set_calendar(calendar) => setup.set_calendar(edit state, by, calendar)
+    :set_settings(from, settings) => setup.set_settings(edit state, by, from, settings)
+    :set_rate(style, operation, from, rate) =>
+      setup.set_rate(edit state, by, style, operation, from, rate)
   }
+
+  "OK\n"
 }

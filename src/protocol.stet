@@ -1,14 +1,19 @@
 // Parses a line into a request. README.md lists the commands.
 import time
+import ./calendar { Calendar, Period, Weeks }
+import ./pay { HourlyPay, Percent, Settings }
 import ./rejection { Rejection }
 import ./staff { Role }
-import ./values { FineMoney, Name, Pieces, Rate }
+import ./values { FineMoney, Money, Name, Pieces, Rate, WeekMinutes }
 
-const earliest_year = 2000
+pub type Request = begin | query(Query) | command(Command)
 
-pub type Request = begin | command(Command)
+pub type Query = period(Period?)
 
-pub type Command = | set_rate(style: Name, operation: Name, from: time.Date, rate: Rate)
+pub type Command =
+  | set_calendar(Calendar)
+  | set_settings(from: Period, settings: Settings)
+  | set_rate(style: Name, operation: Name, from: time.Date, rate: Rate)
 
 // What can come after BEGIN.
 pub type LoadLine = row(Row) | commit | rollback
@@ -30,6 +35,11 @@ pub fn parse(line: [u8]) -> Request {
   text = line.utf8() else fail Rejection.unknown
   match text.words().list()[..] {
     ["BEGIN"] => :begin
+    ["PERIOD"] => :query(:period(none))
+    ["PERIOD", period] => :query(:period(parse_period(period)))
+    ["CALENDAR", start, weeks] => :command(:set_calendar(parse_calendar(start, weeks)))
+    ["SETTINGS", from, minimum, overtime_after, premium] =>
+      :command(:set_settings(parse_period(from), parse_settings(minimum, overtime_after, premium)))
     ["RATE", style, operation, from, rate] => :command(
       :set_rate(parse_name(style), parse_name(operation), parse_date(from), parse_rate(rate))
     )
@@ -59,7 +69,9 @@ fn parse_row(words: [Str]) -> Row {
   }
 }
 
-fn is_command(word: Str) -> Bool { word is "BEGIN" | "RATE" }
+fn is_command(word: Str) -> Bool {
+  word is "BEGIN" | "PERIOD" | "CALENDAR" | "SETTINGS" | "RATE"
+}
 
 fn is_row(word: Str) -> Bool { word is "WORKER" | "BUNDLE" }
 
@@ -67,7 +79,7 @@ fn parse_name(word: Str) -> Name { Name.of(word) else fail Rejection.bad_name }
 
 fn parse_date(word: Str) -> time.Date {
   date = time.Date.read(word) else fail Rejection.bad_date
-  if date.year < earliest_year { fail Rejection.bad_date }
+  if date.year is not 2000..=2199 { fail Rejection.bad_date }
   date
 }
 
@@ -77,6 +89,38 @@ fn parse_rate(word: Str) -> Rate {
 }
 
 fn parse_pieces(word: Str) -> Pieces {
-  pieces = word.parse_digits(10) else fail Rejection.bad_pieces
-  Pieces.of(pieces) else fail Rejection.bad_pieces
+  Pieces.of(parse_number(word, :bad_pieces)) else fail Rejection.bad_pieces
+}
+
+fn parse_period(word: Str) -> Period {
+  Period.of(parse_number(word, :bad_period)) else fail Rejection.bad_period
+}
+
+fn parse_calendar(start: Str, weeks: Str) -> Calendar {
+  Calendar {
+    start: parse_date(start),
+    weeks: Weeks.of(parse_number(weeks, :bad_weeks)) else fail Rejection.bad_weeks,
+  }
+}
+
+fn parse_settings(minimum: Str, overtime_after: Str, premium: Str) -> Settings {
+  amount = Money.read(minimum) else fail Rejection.bad_minimum
+  Settings {
+    minimum: HourlyPay.of(amount) else fail Rejection.bad_minimum,
+    overtime_after: parse_hours(overtime_after),
+    premium: Percent.of(parse_number(premium, :bad_premium)) else fail Rejection.bad_premium,
+  }
+}
+
+// The colon is required, so that "8" can't be meant as hours and read as minutes.
+fn parse_hours(word: Str) -> WeekMinutes {
+  [hours_part, minutes_part] = word.split(':').list()[..] else fail Rejection.bad_hours
+  hours = parse_number(hours_part, :bad_hours)
+  minutes = parse_number(minutes_part, :bad_hours)
+  if hours_part.size > 3 or minutes_part.size != 2 or minutes >= 60 { fail Rejection.bad_hours }
+  WeekMinutes.of(hours * 60 + minutes) else fail Rejection.bad_hours
+}
+
+fn parse_number(word: Str, otherwise: Rejection) -> Int {
+  word.parse_digits(10) else fail otherwise
 }

@@ -7,9 +7,15 @@ pub table Rejection | explanation: Str {
   forbidden         | "only a supervisor may do that"
   usage             | "the command has the wrong number of words"
   bad_name          | "a name is 1 to 32 letters, digits, dots, dashes, underscores or slashes"
-  bad_date          | "a date is written as 2027-01-31, and is in 2000 or later"
+  bad_date          | "a date is written as 2027-01-31, and is from 2000 to 2199"
   bad_rate          | "a rate is from 0 to 100000, with at most four places"
   bad_pieces        | "a number of pieces is from 1 to 10000"
+  bad_hours         | "hours are written as 7:30, and have to fit in their day or week"
+  bad_period        | "a period is a number from 1 to 20000"
+  bad_weeks         | "a period is 1 to 6 weeks long"
+  bad_minimum       | "a minimum is from 0 to 1000000, with at most two places"
+  bad_premium       | "a premium is a whole percentage from 0 to 300"
+  no_calendar       | "a supervisor has to send CALENDAR first"
   no_load           | "that has to come after BEGIN"
   not_a_row         | "only rows can come between BEGIN and COMMIT"
   too_many_rows     | "a load has at most 50000 rows, so none were saved"

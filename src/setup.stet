@@ -1,8 +1,18 @@
 // The terms of pay, which supervisors set.
 import time
+import ./calendar { Calendar, Period }
+import ./pay { Settings }
 import ./staff { Supervisor }
 import ./state { State }
 import ./values { Name, Rate }
+
+pub fn set_calendar(edit state: State, _by: Supervisor, calendar: Calendar) {
+  state.calendar = calendar
+}
+
+pub fn set_settings(edit state: State, _by: Supervisor, from: Period, settings: Settings) {
+  state.settings.put(from, settings)
+}
 
 pub fn set_rate(
   edit state: State,

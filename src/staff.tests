@@ -21,7 +21,11 @@ test "a connection that doesn't begin by signing in is closed, and runs nothing"
 
 test "a clerk can't run a supervisor's commands" {
   with_server(() => {
-    for command in ["RATE polo collar 2027-01-04 0.35"] {
+    for command in [
+      "CALENDAR 2027-01-04 1",
+      "SETTINGS 1 15 40:00 50",
+      "RATE polo collar 2027-01-04 0.35",
+    ] {
       expect send("carl", command) == "ERR forbidden"
     }
   })

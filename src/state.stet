@@ -2,6 +2,9 @@
 import time
 import server/saved_state
 import server/store
+import ./calendar { Calendar, Period }
+import ./pay { Settings }
+import ./rejection { Rejection }
 import ./values { Name, Pieces, Rate }
 
 // Workers are listed so that a mistyped name is refused, and not paid.
@@ -11,6 +14,14 @@ pub data Bundle { style: Name, size: Pieces }
 
 // The tables that grow with every day's work are on disk.
 pub type State {
+  pub calendar: Calendar? = none,
+
+  // The next period to close. All those before it are closed.
+  pub open_period: Period = 1,
+
+  // By the first period that they apply to.
+  pub settings: store.Table<Period, Settings> = store.Table(),
+
   pub workers: store.Table<Name, Worker> = store.Table(),
   pub bundles: store.Table<Name, Bundle, store.OnDisk> = store.Table(),
 
@@ -24,4 +35,11 @@ pub const database = saved_state.Database<State>.new()
 
 pub State is saved_state.Stored {
   fn rules(_before: State, _after: State, edit _tx: saved_state.Tx) {}
+}
+
+pub fn State.known_calendar(self) -> Calendar { @calendar else fail Rejection.no_calendar }
+
+pub fn State.settings_for(self, period: Period) -> Settings? {
+  var earlier = @settings.all().through(period).reversed()
+  earlier.next()?.value()
 }

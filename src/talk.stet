@@ -3,9 +3,11 @@ import error
 import net
 import server/listener
 import server/rules
+import server/store
 import ./commands
 import ./loading
 import ./protocol { Row }
+import ./queries
 import ./rejection { Rejection }
 import ./staff { Roster, User }
 import ./state { database }
@@ -84,6 +86,7 @@ fn respond(edit connection: listener.Connection, user: User) -> Text {
       counts = database.change(rules.no_caller(), (state, _) => loading.apply(edit state, rows))
       "OK added {counts.added} repeated {counts.repeated}\n"
     }
+    :query(query) => store.read_state(database.state(), state => queries.run(state, query))
     :command(command) =>
       database.change(rules.no_caller(), (state, _) => commands.run(edit state, user, command))
   }

@@ -9,6 +9,10 @@ const max_pieces = 10_000
 
 pub type Pieces = Int where 1 <= it <= max_pieces
 
+pub type WeekMinutes = Int where 0 <= it <= 7 * 24 * 60
+
+pub type Money = Decimal(2)
+
 // What one piece earns. It has four places, since a short seam can be worth less than a cent.
 pub type FineMoney = Decimal(4)
 pub type Rate = FineMoney where 0 <= it <= 100_000
@@ -17,3 +21,6 @@ fn is_name(text: Str) -> Bool {
   1 <= text.size <= 32
     and text.bytes.all(c => c is 'a'..='z' | 'A'..='Z' | '0'..='9' | '-' | '_' | '.' | '/')
 }
+
+// Writes a time as hours and minutes, such as 7:05.
+pub fn hours_text(minutes: Size) -> Text { "{minutes / 60}:{(minutes % 60).zero_pad(2)}" }
