@@ -8,6 +8,7 @@ pub type Name = Text where is_name(it)
 const max_pieces = 10_000
 
 pub type Pieces = Int where 1 <= it <= max_pieces
+pub type PieceCount = Int where 0 <= it <= max_pieces
 
 pub type WeekMinutes = Int where 0 <= it <= 7 * 24 * 60
 
