@@ -26,3 +26,6 @@ pub fn Calendar.week_of(self, date: time.Date) -> time.Date {
 fn Calendar.day(self, days_after_start: Int) -> time.Date {
   @start.plus_days(days_after_start) else panic("the last period ends long before the year 9999")
 }
+
+// The date in the time zone that's furthest ahead, since the factory may be anywhere.
+pub fn latest_today(now: Moment) -> time.Date { time.date(now + 14h) }

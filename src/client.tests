@@ -23,6 +23,25 @@ pub fn with_server(scenario: fn()) {
   })
 }
 
+// Starts the server with weekly periods from 2027-01-04, a minimum of 10.00, time and a half after
+// 40 hours, the workers ann and bo, and the polo bundles B1 and B2 of 20 pieces. A collar pays 0.50
+// and a body 25.00.
+pub fn with_factory(scenario: fn()) {
+  with_server(() => {
+    for command in [
+      "CALENDAR 2027-01-04 1",
+      "SETTINGS 1 10.00 40:00 50",
+      "RATE polo collar 2027-01-04 0.50",
+      "RATE polo body 2027-01-04 25",
+    ] {
+      expect send("sue", command) == "OK"
+    }
+
+    load_new(["WORKER ann", "WORKER bo", "BUNDLE B1 polo 20", "BUNDLE B2 polo 20"])
+    scenario()
+  })
+}
+
 // Opens a new connection with this name.
 pub fn sign_in(connection: Str, role: Role) {
   token = if role is :clerk { clerk_token } else { supervisor_token }
@@ -40,6 +59,11 @@ pub fn send(connection: Str, request: Str) -> Text {
 pub fn load(connection: Str, rows: [Str]) -> Text {
   if send(connection, "BEGIN") != "OK" { return "" }
   send(connection, "{rows.join("\n")}\nCOMMIT")
+}
+
+// Has the clerk load rows that are all new and correct.
+pub fn load_new(rows: [Str]) {
+  expect load("carl", rows) == "OK added {rows.size} repeated 0"
 }
 
 fn is_whole(reply: Str) -> Bool {

@@ -1,12 +1,19 @@
 // Applies a load, which is the rows of one transaction. A row that's already there is counted as a
 // repeat and changes nothing, so a clerk who got no reply can send the whole load again.
+import time
+import ./calendar { Period }
 import ./protocol { Row }
 import ./rejection { Rejection }
-import ./state { Bundle, State, Worker }
+import ./state { Bundle, State, TallyKey, Worker }
+import ./tally { Ticket }
 import ./values { Name }
 
+// These quotas keep a load, and the closing of a period, small enough for one change to the store.
 pub const max_rows = 50_000
 const max_workers = 50_000
+const max_tickets_per_slip = 10_000
+const max_tickets_per_period = 1_000_000
+
 const max_listed_problems = 100
 
 pub data Counts { added: Size = 0, repeated: Size = 0 }
@@ -18,10 +25,10 @@ pub data Refused { problems: List<Problem> }
 type Effect = added | repeated
 
 // If this fails, discard the State, which has the rows that weren't refused.
-pub fn apply(edit state: State, rows: [Row]) -> Counts fails Refused {
+pub fn apply(edit state: State, rows: [Row], today: time.Date) -> Counts fails Refused {
   var counts = Counts {}, problems = List<Problem>()
   for index, row in rows {
-    effect = apply_row(edit state, row) catch reason {
+    effect = apply_row(edit state, row, today) catch reason {
       problems.push(Problem { row: index + 1, reason })
       if problems.size == max_listed_problems { break }
       continue
@@ -37,10 +44,11 @@ pub fn apply(edit state: State, rows: [Row]) -> Counts fails Refused {
   counts
 }
 
-fn apply_row(edit state: State, row: Row) -> Effect fails Rejection {
+fn apply_row(edit state: State, row: Row, today: time.Date) -> Effect fails Rejection {
   match row {
     :worker(name) => add_worker(edit state, name)
     :bundle(name, style, size) => add_bundle(edit state, name, Bundle { style, size })
+    :ticket(key, ticket) => add_ticket(edit state, key, ticket, today)
     :malformed(reason) => fail reason
   }
 }
@@ -60,4 +68,35 @@ fn add_bundle(edit state: State, name: Name, bundle: Bundle) -> Effect {
 
   state.bundles.insert(name, bundle)
   :added
+}
+
+fn add_ticket(edit state: State, key: TallyKey, ticket: Ticket, today: time.Date) -> Effect {
+  if state.tallies.find(it => it.ticket, ticket.id) is some((known_key, known)) {
+    if known_key != key or known.share_of(ticket.id)?.ticket != ticket { fail Rejection.differs }
+    return :repeated
+  }
+
+  period = period_to_pay_in(state, ticket.worker, ticket.date, today)
+  var tally = state.tally(key)
+  if state.rate_on(tally.style, key.1, ticket.date) is none { fail Rejection.no_rate }
+  tally.add(ticket, period, state.open_period)
+  count_ticket(edit state, period, ticket.worker)
+  state.tallies.put(key, tally)
+  :added
+}
+
+fn count_ticket(edit state: State, period: Period, worker: Name) {
+  in_period = state.tickets_per_period.get(period) else 0
+  on_slip = state.tickets_per_slip.get((period, worker)) else 0
+  if in_period >= max_tickets_per_period or on_slip >= max_tickets_per_slip { fail Rejection.quota }
+  state.tickets_per_period.put(period, in_period + 1)
+  state.tickets_per_slip.put((period, worker), on_slip + 1)
+}
+
+// Work is paid in its own period, or in the open one if its own has closed.
+fn period_to_pay_in(state: State, worker: Name, date: time.Date, today: time.Date) -> Period {
+  if not state.workers.has(worker) { fail Rejection.no_worker }
+  if date > today { fail Rejection.future }
+  own = state.known_calendar().period_of(date) else fail Rejection.too_early
+  max(own, state.open_period)
 }

@@ -1,5 +1,6 @@
+import tasks
 import server/scenarios { close }
-import ./client { load, send, sign_in, with_server }
+import ./client { load, load_new, send, sign_in, with_factory, with_server }
 
 with scenarios
 
@@ -41,5 +42,77 @@ test "a load that isn't committed saves nothing" {
 
     sign_in("carl", :clerk)
     expect load("carl", ["WORKER ann"]) == "OK added 1 repeated 0"
+  })
+}
+
+test "tickets are tallied by bundle and operation" {
+  with_factory(() => {
+    load_new([
+      "TICKET T1 ann 2027-01-04 B1 collar 12",
+      "TICKET T2 bo 2027-01-11 B1 collar 8",
+      "TICKET T3 bo 2027-01-04 B1 body 20",
+    ])
+    expect send("carl", "OPERATION B1 collar") == """
+      operation B1 collar version 2 size 20 claimed 20
+      ticket T1 ann 2027-01-04 12 of 12 due period 1
+      ticket T2 bo 2027-01-11 8 of 8 due period 2
+      OK
+      """
+    expect send("carl", "OPERATION B2 collar")
+      == "operation B2 collar version 0 size 20 claimed 0\nOK"
+    expect send("carl", "OPERATION B3 collar") == "ERR no_bundle"
+    expect send("sue", "CALENDAR 2027-01-05 1") == "ERR in_use"
+  })
+}
+
+test "a ticket counts once, however often it's loaded" {
+  with_factory(() => {
+    ticket = "TICKET T1 ann 2027-01-04 B1 collar 12"
+    expect load("carl", [ticket, ticket]) == "OK added 1 repeated 1"
+    expect load("carl", [ticket]) == "OK added 0 repeated 1"
+    for other in [
+      "bo 2027-01-04 B1 collar 12",
+      "ann 2027-01-05 B1 collar 12",
+      "ann 2027-01-04 B2 collar 12",
+      "ann 2027-01-04 B1 body 12",
+      "ann 2027-01-04 B1 collar 11",
+    ] {
+      expect load("carl", ["TICKET T1 {other}"]) == "row 1 differs\nERR refused"
+    }
+  })
+}
+
+test "a ticket needs a known worker, bundle and rate, and a day that has come" {
+  with_factory(() => {
+    expect send("sue", "RATE polo cuff 2027-01-06 0.10") == "OK"
+    for (ticket, reason) in [
+      ("anne 2027-01-04 B1 collar", "no_worker"),
+      ("ann 2027-01-04 B3 collar", "no_bundle"),
+      ("ann 2027-01-04 B1 coll", "no_rate"),
+      ("ann 2027-01-05 B1 cuff", "no_rate"),
+      ("ann 2027-01-03 B1 collar", "too_early"),
+      ("ann 2027-03-02 B1 collar", "future"),
+    ] {
+      expect load("carl", ["TICKET T1 {ticket} 5"]) == "row 1 {reason}\nERR refused"
+    }
+
+    load_new(["TICKET T1 ann 2027-01-06 B1 cuff 5", "TICKET T2 ann 2027-03-01 B1 cuff 5"])
+  })
+}
+
+test "when clerks load claims on one bundle at once, the conflict is found" {
+  with_factory(() => {
+    for i in 0..3 { sign_in("clerk-{i}", :clerk) }
+
+    replies = simulate(only: [], () => tasks.map_index(3, i => {
+      load("clerk-{i}", [
+        "TICKET T{i} ann 2027-01-04 B1 collar 7",
+        "TICKET T9 bo 2027-01-04 B2 body 1",
+      ])
+    }))
+
+    expect replies.sorted()
+      == ["OK added 1 repeated 1", "OK added 1 repeated 1", "OK added 2 repeated 0"]
+    expect send("sue", "OPERATION B1 collar").count("7 of 7 held") == 3
   })
 }

@@ -4,11 +4,13 @@ import ./calendar { Calendar, Period, Weeks }
 import ./pay { HourlyPay, Percent, Settings }
 import ./rejection { Rejection }
 import ./staff { Role }
+import ./state { TallyKey }
+import ./tally { Ticket }
 import ./values { FineMoney, Money, Name, Pieces, Rate, WeekMinutes }
 
 pub type Request = begin | query(Query) | command(Command)
 
-pub type Query = period(Period?)
+pub type Query = period(Period?) | operation(TallyKey)
 
 pub type Command =
   | set_calendar(Calendar)
@@ -22,6 +24,7 @@ pub type LoadLine = row(Row) | commit | rollback
 pub type Row =
   | worker(name: Name)
   | bundle(name: Name, style: Name, size: Pieces)
+  | ticket(key: TallyKey, ticket: Ticket)
   | malformed(Rejection)
 
 // Parses a connection's first line.
@@ -37,6 +40,7 @@ pub fn parse(line: [u8]) -> Request {
     ["BEGIN"] => :begin
     ["PERIOD"] => :query(:period(none))
     ["PERIOD", period] => :query(:period(parse_period(period)))
+    ["OPERATION", bundle, operation] => :query(:operation(parse_key(bundle, operation)))
     ["CALENDAR", start, weeks] => :command(:set_calendar(parse_calendar(start, weeks)))
     ["SETTINGS", from, minimum, overtime_after, premium] =>
       :command(:set_settings(parse_period(from), parse_settings(minimum, overtime_after, premium)))
@@ -64,18 +68,32 @@ fn parse_row(words: [Str]) -> Row {
     ["WORKER", name] => :worker(parse_name(name))
     ["BUNDLE", name, style, size] =>
       :bundle(parse_name(name), parse_name(style), parse_pieces(size))
+    ["TICKET", id, worker, date, bundle, operation, pieces] => {
+      ticket = Ticket {
+        id: parse_name(id),
+        worker: parse_name(worker),
+        date: parse_date(date),
+        pieces: parse_pieces(pieces),
+      }
+
+      :ticket(parse_key(bundle, operation), ticket)
+    }
     [word, ..] if is_row(word) => fail Rejection.usage
     else => fail Rejection.not_a_row
   }
 }
 
 fn is_command(word: Str) -> Bool {
-  word is "BEGIN" | "PERIOD" | "CALENDAR" | "SETTINGS" | "RATE"
+  word is "BEGIN" | "PERIOD" | "OPERATION" | "CALENDAR" | "SETTINGS" | "RATE"
 }
 
-fn is_row(word: Str) -> Bool { word is "WORKER" | "BUNDLE" }
+fn is_row(word: Str) -> Bool { word is "WORKER" | "BUNDLE" | "TICKET" }
 
 fn parse_name(word: Str) -> Name { Name.of(word) else fail Rejection.bad_name }
+
+fn parse_key(bundle: Str, operation: Str) -> TallyKey {
+  (parse_name(bundle), parse_name(operation))
+}
 
 fn parse_date(word: Str) -> time.Date {
   date = time.Date.read(word) else fail Rejection.bad_date

@@ -2,12 +2,14 @@
 // reply.
 import ./calendar { Period }
 import ./protocol { Query }
-import ./state { State }
+import ./state { State, TallyKey }
+import ./tally { Tally }
 import ./values { hours_text }
 
 pub fn run(state: State, query: Query) -> Text {
   match query {
     :period(period) => describe_period(state, period else state.open_period)
+    :operation(key) => describe_tally(key, state.tally(key), state.open_period) + "OK\n"
   }
 }
 
@@ -19,4 +21,19 @@ fn describe_period(state: State, period: Period) -> Text {
   }
 
   reply + "OK\n"
+}
+
+fn describe_tally(key: TallyKey, tally: Tally, open: Period) -> Text {
+  var text = "operation {key.0} {key.1} version {tally.version}"
+  text.add(" size {tally.size} claimed {tally.claimed()}\n")
+  for share in tally.shares {
+    ticket = share.ticket
+    status = if share.is_held { "held" } else if share.is_paid(open) { "paid" } else { "due" }
+    text.add("ticket {ticket.id} {ticket.worker} {ticket.date} {share.allowed} of {ticket.pieces}")
+    text.add(" {status} period {share.period}")
+    if share.settled_by is some(name) { text.add(" settled-by {name.percent_encode()}") }
+    text.add("\n")
+  }
+
+  text
 }

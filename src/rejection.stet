@@ -21,10 +21,16 @@ pub table Rejection | explanation: Str {
   too_many_rows     | "a load has at most 50000 rows, so none were saved"
   refused           | "the load has bad rows, so none were saved"
   differs           | "that was already loaded with other details"
-  no_ticket | "that operation has no such ticket"
-  paid | "that would change what a closed period has paid"
-  over_ticket | "a ticket can't be given more pieces than it claims"
-  over_bundle | "the tickets would still have more pieces than the bundle"
+  no_worker         | "there's no such worker"
+  no_bundle         | "there's no such bundle"
+  no_rate           | "the bundle's style had no rate for that operation on that day"
+  too_early         | "that's before the calendar starts"
+  future            | "that day hasn't come yet"
+  in_use            | "the calendar can't change once work has been loaded"
+  no_ticket         | "that operation has no such ticket"
+  paid              | "that would change what a closed period has paid"
+  over_ticket       | "a ticket can't be given more pieces than it claims"
+  over_bundle       | "the tickets would still have more pieces than the bundle"
   quota             | "that would go over one of the server's quotas"
   too_long          | "the line is too long"
   full              | "the server has no room for another connection"

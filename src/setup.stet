@@ -2,11 +2,13 @@
 import time
 import ./calendar { Calendar, Period }
 import ./pay { Settings }
+import ./rejection { Rejection }
 import ./staff { Supervisor }
 import ./state { State }
 import ./values { Name, Rate }
 
 pub fn set_calendar(edit state: State, _by: Supervisor, calendar: Calendar) {
+  if state.calendar != calendar and state.tallies.size() > 0 { fail Rejection.in_use }
   state.calendar = calendar
 }
 

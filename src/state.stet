@@ -5,12 +5,30 @@ import server/store
 import ./calendar { Calendar, Period }
 import ./pay { Settings }
 import ./rejection { Rejection }
+import ./tally { Tally }
 import ./values { Name, Pieces, Rate }
 
 // Workers are listed so that a mistyped name is refused, and not paid.
 pub data Worker {}
 
 pub data Bundle { style: Name, size: Pieces }
+
+// A bundle, and an operation on it.
+pub type TallyKey = (Name, Name)
+
+pub data TallyIndexes {
+  ticket: store.Index<Name>,
+  slip: store.Index<(Period, Name)>,  // each period and worker that it has a ticket for
+}
+
+pub TallyIndexes is store.Indexes<TallyKey, Tally> {
+  fn add_keys(edit self, _key: TallyKey, tally: Tally) {
+    for share in tally.shares {
+      @ticket.add_unique(share.ticket.id)
+      @slip.add((share.period, share.ticket.worker))
+    }
+  }
+}
 
 // The tables that grow with every day's work are on disk.
 pub type State {
@@ -24,6 +42,11 @@ pub type State {
 
   pub workers: store.Table<Name, Worker> = store.Table(),
   pub bundles: store.Table<Name, Bundle, store.OnDisk> = store.Table(),
+  pub tallies: store.Table<TallyKey, Tally, store.OnDisk, TallyIndexes> = store.Table(),
+
+  // For the quotas on tickets.
+  pub tickets_per_period: store.Table<Period, Int> = store.Table(),
+  pub tickets_per_slip: store.Table<(Period, Name), Int, store.OnDisk> = store.Table(),
 
   // By style, operation and the first day that the rate applies to.
   pub rates: store.Table<(Name, Name, time.Date), Rate> = store.Table(),
@@ -42,4 +65,16 @@ pub fn State.known_calendar(self) -> Calendar { @calendar else fail Rejection.no
 pub fn State.settings_for(self, period: Period) -> Settings? {
   var earlier = @settings.all().through(period).reversed()
   earlier.next()?.value()
+}
+
+pub fn State.rate_on(self, style: Name, operation: Name, date: time.Date) -> Rate? {
+  var earlier = @rates.all().under((style, operation)).through((style, operation, date)).reversed()
+  earlier.next()?.value()
+}
+
+// Returns an empty Tally for an operation that has no tickets yet.
+pub fn State.tally(self, key: TallyKey) -> Tally {
+  if @tallies.get(key) is some(tally) { return tally }
+  bundle = @bundles.get(key.0) else fail Rejection.no_bundle
+  Tally(bundle.style, bundle.size)
 }

@@ -4,6 +4,7 @@ import net
 import server/listener
 import server/rules
 import server/store
+import ./calendar
 import ./commands
 import ./loading
 import ./protocol { Row }
@@ -83,7 +84,10 @@ fn respond(edit connection: listener.Connection, user: User) -> Text {
     :begin => {
       connection.send("OK\n")
       rows = read_load(edit connection) else return "OK\n"
-      counts = database.change(rules.no_caller(), (state, _) => loading.apply(edit state, rows))
+      counts = database.change(rules.no_caller(), (state, tx) => {
+        loading.apply(edit state, rows, calendar.latest_today(tx.now))
+      })
+
       "OK added {counts.added} repeated {counts.repeated}\n"
     }
     :query(query) => store.read_state(database.state(), state => queries.run(state, query))
