@@ -56,13 +56,13 @@ pub fn send(connection: Str, request: Str) -> Text {
 }
 
 // Sends the rows as one transaction, and returns the reply to its COMMIT.
-pub fn load(connection: Str, rows: [Str]) -> Text {
+pub fn load(connection: Str, rows: [Text]) -> Text {
   if send(connection, "BEGIN") != "OK" { return "" }
   send(connection, "{rows.join("\n")}\nCOMMIT")
 }
 
 // Has the clerk load rows that are all new and correct.
-pub fn load_new(rows: [Str]) {
+pub fn load_new(rows: [Text]) {
   expect load("carl", rows) == "OK added {rows.size} repeated 0"
 }
 

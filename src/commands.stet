@@ -1,5 +1,6 @@
 // Carries out a supervisor's command. It edits a draft of the State, which is discarded if the
 // command is refused.
+import ./disputes
 import ./protocol { Command }
 import ./setup
 import ./staff { User }
@@ -13,6 +14,8 @@ pub fn run(edit state: State, user: User, command: Command) -> Text {
     :set_settings(from, settings) => setup.set_settings(edit state, by, from, settings)
     :set_rate(style, operation, from, rate) =>
       setup.set_rate(edit state, by, style, operation, from, rate)
+    :settle(key, version, awards) => disputes.settle(edit state, by, key, version, awards)
+    :resize(bundle, size) => disputes.resize(edit state, by, bundle, size)
   }
 
   "OK\n"

@@ -15,7 +15,7 @@ test "a load can be sent again, but can't change what's there" {
 
 test "each bad row is listed, and none of the load is saved" {
   with_server(() => {
-    rows = ["WORKER ann", "WORKER", "BUNDLE B1 polo 0", "BUNDLE B1 polo 10001", "BEGIN"]
+    rows: List<Text> = ["WORKER ann", "WORKER", "BUNDLE B1 polo 0", "BUNDLE B1 polo 10001", "BEGIN"]
     expect load("carl", rows)
       == "row 2 usage\nrow 3 bad_pieces\nrow 4 bad_pieces\nrow 5 not_a_row\nERR refused"
     expect load("carl", ["WORKER ann"]) == "OK added 1 repeated 0"

@@ -5,17 +5,19 @@ import ./pay { HourlyPay, Percent, Settings }
 import ./rejection { Rejection }
 import ./staff { Role }
 import ./state { TallyKey }
-import ./tally { Ticket }
-import ./values { FineMoney, Money, Name, Pieces, Rate, WeekMinutes }
+import ./tally { Award, Ticket }
+import ./values { FineMoney, Money, Name, PieceCount, Pieces, Rate, WeekMinutes }
 
 pub type Request = begin | query(Query) | command(Command)
 
-pub type Query = period(Period?) | operation(TallyKey)
+pub type Query = period(Period?) | operation(TallyKey) | disputes(period: Period, after: TallyKey?)
 
 pub type Command =
   | set_calendar(Calendar)
   | set_settings(from: Period, settings: Settings)
   | set_rate(style: Name, operation: Name, from: time.Date, rate: Rate)
+  | settle(key: TallyKey, version: Int, awards: List<Award>)
+  | resize(bundle: Name, size: Pieces)
 
 // What can come after BEGIN.
 pub type LoadLine = row(Row) | commit | rollback
@@ -36,17 +38,29 @@ pub fn parse_login(line: [u8]) -> (Role, Text) {
 
 pub fn parse(line: [u8]) -> Request {
   text = line.utf8() else fail Rejection.unknown
-  match text.words().list()[..] {
+  words = text.words().list()
+  match words[..] {
     ["BEGIN"] => :begin
     ["PERIOD"] => :query(:period(none))
     ["PERIOD", period] => :query(:period(parse_period(period)))
     ["OPERATION", bundle, operation] => :query(:operation(parse_key(bundle, operation)))
+    ["DISPUTES", period] => :query(:disputes(parse_period(period), none))
+    ["DISPUTES", period, bundle, operation] =>
+      :query(:disputes(parse_period(period), parse_key(bundle, operation)))
     ["CALENDAR", start, weeks] => :command(:set_calendar(parse_calendar(start, weeks)))
     ["SETTINGS", from, minimum, overtime_after, premium] =>
       :command(:set_settings(parse_period(from), parse_settings(minimum, overtime_after, premium)))
     ["RATE", style, operation, from, rate] => :command(
       :set_rate(parse_name(style), parse_name(operation), parse_date(from), parse_rate(rate))
     )
+    ["SETTLE", bundle, operation, version, _, ..] => :command(
+      :settle(
+        parse_key(bundle, operation),
+        parse_number(version, :bad_version),
+        parse_awards(words[4..]),
+      )
+    )
+    ["RESIZE", bundle, size] => :command(:resize(parse_name(bundle), parse_pieces(size)))
     [word, ..] if is_command(word) => fail Rejection.usage
     [word, ..] if is_row(word) or word is "COMMIT" | "ROLLBACK" => fail Rejection.no_load
     else => fail Rejection.unknown
@@ -84,7 +98,8 @@ fn parse_row(words: [Str]) -> Row {
 }
 
 fn is_command(word: Str) -> Bool {
-  word is "BEGIN" | "PERIOD" | "OPERATION" | "CALENDAR" | "SETTINGS" | "RATE"
+  word is "BEGIN" | "PERIOD" | "OPERATION" | "DISPUTES" | "CALENDAR" | "SETTINGS" | "RATE"
+    | "SETTLE" | "RESIZE"
 }
 
 fn is_row(word: Str) -> Bool { word is "WORKER" | "BUNDLE" | "TICKET" }
@@ -128,6 +143,18 @@ fn parse_settings(minimum: Str, overtime_after: Str, premium: Str) -> Settings {
     overtime_after: parse_hours(overtime_after),
     premium: Percent.of(parse_number(premium, :bad_premium)) else fail Rejection.bad_premium,
   }
+}
+
+fn parse_awards(words: [Str]) -> List<Award> {
+  var awards = List<Award>()
+  for word in words {
+    [ticket, count] = word.split('=').list()[..] else fail Rejection.bad_award
+    pieces = PieceCount.of(parse_number(count, :bad_award)) else fail Rejection.bad_award
+    if awards.any(award => award.ticket == ticket) { fail Rejection.bad_award }
+    awards.push(Award { ticket: parse_name(ticket), pieces })
+  }
+
+  awards
 }
 
 // The colon is required, so that "8" can't be meant as hours and read as minutes.

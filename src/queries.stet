@@ -1,6 +1,7 @@
 // The requests that only read. Each sees one snapshot of what has been saved, and returns its
 // reply.
 import ./calendar { Period }
+import ./disputes
 import ./protocol { Query }
 import ./state { State, TallyKey }
 import ./tally { Tally }
@@ -10,6 +11,8 @@ pub fn run(state: State, query: Query) -> Text {
   match query {
     :period(period) => describe_period(state, period else state.open_period)
     :operation(key) => describe_tally(key, state.tally(key), state.open_period) + "OK\n"
+    :disputes(period, after) =>
+      describe_page(disputes.page(state, period, after), state.open_period)
   }
 }
 
@@ -21,6 +24,15 @@ fn describe_period(state: State, period: Period) -> Text {
   }
 
   reply + "OK\n"
+}
+
+fn describe_page(page: disputes.Page, open: Period) -> Text {
+  listing = page.disputes.map(((key, tally)) => describe_tally(key, tally, open)).join("")
+  if page.has_more and page.disputes.last() is some(((bundle, operation), _)) {
+    return listing + "OK more {bundle} {operation}\n"
+  }
+
+  listing + "OK end\n"
 }
 
 fn describe_tally(key: TallyKey, tally: Tally, open: Period) -> Text {

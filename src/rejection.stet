@@ -16,6 +16,8 @@ pub table Rejection | explanation: Str {
   bad_minimum       | "a minimum is from 0 to 1000000, with at most two places"
   bad_premium       | "a premium is a whole percentage from 0 to 300"
   no_calendar       | "a supervisor has to send CALENDAR first"
+  bad_version       | "a version is the number that DISPUTES or OPERATION gave"
+  bad_award         | "an award is written as TICKET=PIECES, and names its ticket only once"
   no_load           | "that has to come after BEGIN"
   not_a_row         | "only rows can come between BEGIN and COMMIT"
   too_many_rows     | "a load has at most 50000 rows, so none were saved"
@@ -28,6 +30,7 @@ pub table Rejection | explanation: Str {
   future            | "that day hasn't come yet"
   in_use            | "the calendar can't change once work has been loaded"
   no_ticket         | "that operation has no such ticket"
+  stale             | "that has changed since you saw it, so look again"
   paid              | "that would change what a closed period has paid"
   over_ticket       | "a ticket can't be given more pieces than it claims"
   over_bundle       | "the tickets would still have more pieces than the bundle"

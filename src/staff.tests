@@ -25,6 +25,8 @@ test "a clerk can't run a supervisor's commands" {
       "CALENDAR 2027-01-04 1",
       "SETTINGS 1 15 40:00 50",
       "RATE polo collar 2027-01-04 0.35",
+      "SETTLE B1 collar 2 T1=0",
+      "RESIZE B1 30",
     ] {
       expect send("carl", command) == "ERR forbidden"
     }

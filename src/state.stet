@@ -19,6 +19,7 @@ pub type TallyKey = (Name, Name)
 pub data TallyIndexes {
   ticket: store.Index<Name>,
   slip: store.Index<(Period, Name)>,  // each period and worker that it has a ticket for
+  disputed: store.Index<Period>,      // each period that it has a held ticket for
 }
 
 pub TallyIndexes is store.Indexes<TallyKey, Tally> {
@@ -26,6 +27,7 @@ pub TallyIndexes is store.Indexes<TallyKey, Tally> {
     for share in tally.shares {
       @ticket.add_unique(share.ticket.id)
       @slip.add((share.period, share.ticket.worker))
+      if share.is_held { @disputed.add(share.period) }
     }
   }
 }
