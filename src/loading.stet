@@ -1,12 +1,13 @@
 // Applies a load, which is the rows of one transaction. A row that's already there is counted as a
 // repeat and changes nothing, so a clerk who got no reply can send the whole load again.
 import time
+import ./attendance { Attendance }
 import ./calendar { Period }
 import ./protocol { Row }
 import ./rejection { Rejection }
-import ./state { Bundle, State, TallyKey, Worker }
+import ./state { Bundle, DayKey, State, TallyKey, Worker }
 import ./tally { Ticket }
-import ./values { Name }
+import ./values { DayMinutes, Name }
 
 // These quotas keep a load, and the closing of a period, small enough for one change to the store.
 pub const max_rows = 50_000
@@ -49,6 +50,8 @@ fn apply_row(edit state: State, row: Row, today: time.Date) -> Effect fails Reje
     :worker(name) => add_worker(edit state, name)
     :bundle(name, style, size) => add_bundle(edit state, name, Bundle { style, size })
     :ticket(key, ticket) => add_ticket(edit state, key, ticket, today)
+    :attend(key, minutes) => add_attendance(edit state, key, minutes, today)
+    :amend(key, minutes) => amend_attendance(edit state, key, minutes, today)
     :malformed(reason) => fail reason
   }
 }
@@ -91,6 +94,31 @@ fn count_ticket(edit state: State, period: Period, worker: Name) {
   if in_period >= max_tickets_per_period or on_slip >= max_tickets_per_slip { fail Rejection.quota }
   state.tickets_per_period.put(period, in_period + 1)
   state.tickets_per_slip.put((period, worker), on_slip + 1)
+}
+
+// A second row for a day doesn't replace the first, or half of a split shift would go unpaid.
+fn add_attendance(edit state: State, key: DayKey, minutes: DayMinutes, today: time.Date) -> Effect {
+  if state.attendance.get(key) is some(known) {
+    if known.minutes != minutes { fail Rejection.differs }
+    return :repeated
+  }
+
+  period = period_to_pay_in(state, key.0, key.1, today)
+  state.attendance.insert(key, Attendance { minutes, period })
+  :added
+}
+
+fn amend_attendance(
+  edit state: State,
+  key: DayKey,
+  minutes: DayMinutes,
+  today: time.Date,
+) -> Effect {
+  known = state.attendance.get(key) else fail Rejection.no_attendance
+  if known.minutes == minutes { return :repeated }
+  period = period_to_pay_in(state, key.0, key.1, today)
+  state.attendance.put(key, known.amended(minutes, period))
+  :added
 }
 
 // Work is paid in its own period, or in the open one if its own has closed.

@@ -4,9 +4,9 @@ import ./calendar { Calendar, Period, Weeks }
 import ./pay { HourlyPay, Percent, Settings }
 import ./rejection { Rejection }
 import ./staff { Role }
-import ./state { TallyKey }
+import ./state { DayKey, TallyKey }
 import ./tally { Award, Ticket }
-import ./values { FineMoney, Money, Name, PieceCount, Pieces, Rate, WeekMinutes }
+import ./values { DayMinutes, FineMoney, Money, Name, PieceCount, Pieces, Rate, WeekMinutes }
 
 pub type Request = begin | query(Query) | command(Command)
 
@@ -27,6 +27,8 @@ pub type Row =
   | worker(name: Name)
   | bundle(name: Name, style: Name, size: Pieces)
   | ticket(key: TallyKey, ticket: Ticket)
+  | attend(key: DayKey, minutes: DayMinutes)
+  | amend(key: DayKey, minutes: DayMinutes)
   | malformed(Rejection)
 
 // Parses a connection's first line.
@@ -92,6 +94,10 @@ fn parse_row(words: [Str]) -> Row {
 
       :ticket(parse_key(bundle, operation), ticket)
     }
+    ["ATTEND", worker, date, hours] =>
+      :attend((parse_name(worker), parse_date(date)), parse_day_hours(hours))
+    ["AMEND", worker, date, hours] =>
+      :amend((parse_name(worker), parse_date(date)), parse_day_hours(hours))
     [word, ..] if is_row(word) => fail Rejection.usage
     else => fail Rejection.not_a_row
   }
@@ -102,7 +108,7 @@ fn is_command(word: Str) -> Bool {
     | "SETTLE" | "RESIZE"
 }
 
-fn is_row(word: Str) -> Bool { word is "WORKER" | "BUNDLE" | "TICKET" }
+fn is_row(word: Str) -> Bool { word is "WORKER" | "BUNDLE" | "TICKET" | "ATTEND" | "AMEND" }
 
 fn parse_name(word: Str) -> Name { Name.of(word) else fail Rejection.bad_name }
 
@@ -164,6 +170,10 @@ fn parse_hours(word: Str) -> WeekMinutes {
   minutes = parse_number(minutes_part, :bad_hours)
   if hours_part.size > 3 or minutes_part.size != 2 or minutes >= 60 { fail Rejection.bad_hours }
   WeekMinutes.of(hours * 60 + minutes) else fail Rejection.bad_hours
+}
+
+fn parse_day_hours(word: Str) -> DayMinutes {
+  DayMinutes.of(parse_hours(word)) else fail Rejection.bad_hours
 }
 
 fn parse_number(word: Str, otherwise: Rejection) -> Int {

@@ -25,6 +25,7 @@ pub table Rejection | explanation: Str {
   differs           | "that was already loaded with other details"
   no_worker         | "there's no such worker"
   no_bundle         | "there's no such bundle"
+  no_attendance     | "that day has no attendance to amend"
   no_rate           | "the bundle's style had no rate for that operation on that day"
   too_early         | "that's before the calendar starts"
   future            | "that day hasn't come yet"

@@ -8,7 +8,8 @@ import ./state { State }
 import ./values { Name, Rate }
 
 pub fn set_calendar(edit state: State, _by: Supervisor, calendar: Calendar) {
-  if state.calendar != calendar and state.tallies.size() > 0 { fail Rejection.in_use }
+  has_work = state.tallies.size() > 0 or state.attendance.size() > 0
+  if has_work and state.calendar != calendar { fail Rejection.in_use }
   state.calendar = calendar
 }
 

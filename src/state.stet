@@ -2,6 +2,7 @@
 import time
 import server/saved_state
 import server/store
+import ./attendance { Attendance }
 import ./calendar { Calendar, Period }
 import ./pay { Settings }
 import ./rejection { Rejection }
@@ -32,6 +33,15 @@ pub TallyIndexes is store.Indexes<TallyKey, Tally> {
   }
 }
 
+// A worker, and a day.
+pub type DayKey = (Name, time.Date)
+
+pub data AttendanceIndexes { slip: store.Index<(Period, Name)> }
+
+pub AttendanceIndexes is store.Indexes<DayKey, Attendance> {
+  fn add_keys(edit self, key: DayKey, day: Attendance) { @slip.add((day.period, key.0)) }
+}
+
 // The tables that grow with every day's work are on disk.
 pub type State {
   pub calendar: Calendar? = none,
@@ -45,6 +55,7 @@ pub type State {
   pub workers: store.Table<Name, Worker> = store.Table(),
   pub bundles: store.Table<Name, Bundle, store.OnDisk> = store.Table(),
   pub tallies: store.Table<TallyKey, Tally, store.OnDisk, TallyIndexes> = store.Table(),
+  pub attendance: store.Table<DayKey, Attendance, store.OnDisk, AttendanceIndexes> = store.Table(),
 
   // For the quotas on tickets.
   pub tickets_per_period: store.Table<Period, Int> = store.Table(),

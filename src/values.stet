@@ -10,6 +10,7 @@ const max_pieces = 10_000
 pub type Pieces = Int where 1 <= it <= max_pieces
 pub type PieceCount = Int where 0 <= it <= max_pieces
 
+pub type DayMinutes = Int where 0 <= it <= 24 * 60
 pub type WeekMinutes = Int where 0 <= it <= 7 * 24 * 60
 
 pub type Money = Decimal(2)
