@@ -1,9 +1,95 @@
-// What a week's work pays.
-import ./values { Money, WeekMinutes }
+// What a week's work pays. A fraction of a cent in the minimum or in overtime goes to the worker.
+//
+// A late ticket's week is worked out again by `extras`, both with and without it. So a change to
+// this formula has to apply from some period on, as Settings do, and leave the earlier ones alone.
+import ./values { Money, PieceCount, Rate, WeekMinutes }
 
 pub type HourlyPay = Money where 0 <= it <= 1_000_000
 pub type Percent = Int where 0 <= it <= 300
+pub type Earnings = Money where it >= 0
 
 // Time beyond `overtime_after` in a week earns `premium` on top of what the work itself paid. So
 // time and a half is a premium of 50.
 pub data Settings { minimum: HourlyPay, overtime_after: WeekMinutes, premium: Percent }
+
+// One worker's totals for one week.
+pub data Work { piecework: Earnings = 0, minutes: WeekMinutes = 0 }
+
+// What's paid on top of the piecework.
+pub data Extras { top_up: Earnings, overtime: Earnings }
+
+// Each ticket is rounded by itself, so that it pays the same on whichever slip it appears.
+pub fn ticket_pay(pieces: PieceCount, rate: Rate) -> Earnings {
+  // It's pieces times rate, to the nearest cent, and half a cent goes up.
+  claim -50 < 100 * result.units - pieces * rate.units <= 50
+
+  Money.units((pieces * rate.units + 50) / 100)
+}
+
+pub fn overtime_minutes(settings: Settings, work: Work) -> WeekMinutes {
+  max(work.minutes - settings.overtime_after, 0)
+}
+
+pub fn extras(settings: Settings, work: Work) -> Extras {
+  claim work.piecework.units + result.top_up.units == straight_cents(settings, work)
+  claim result.overtime.units == overtime_cents(settings, work)
+
+  minimum = Money.units((settings.minimum.units * work.minutes).ceil_div(60))
+  top_up = max(minimum - work.piecework, 0)
+  over = overtime_minutes(settings, work)
+  if over == 0 { return Extras { top_up, overtime: 0 } }
+
+  straight = work.piecework + top_up
+  overtime = straight.mul_div(over * settings.premium, work.minutes * 100, :ceiling)
+    else panic("the quotas keep a week's pay far below the largest integer")
+  Extras { top_up, overtime }
+}
+
+// The pay before overtime is the piecework or the minimum, whichever is more. So overtime never
+// counts toward the minimum.
+pub spec fn straight_cents(settings: Settings, work: Work) -> Int {
+  claim 60 * result >= settings.minimum.units * work.minutes
+
+  max(work.piecework.units, (settings.minimum.units * work.minutes).ceil_div(60))
+}
+
+// Each minute of overtime earns the premium on the week's average pay for a minute.
+pub spec fn overtime_cents(settings: Settings, work: Work) -> Int {
+  over = work.minutes - settings.overtime_after
+  if over <= 0 { return 0 }
+  (straight_cents(settings, work) * over * settings.premium).ceil_div(work.minutes * 100)
+}
+
+// **No harm from more work.** Another ticket or another hour never lowers a week's pay.
+pub proof fn more_work_never_pays_less(settings: Settings, less: Work, more: Work) {
+  require less.piecework <= more.piecework and less.minutes <= more.minutes
+  claim straight_cents(settings, less) <= straight_cents(settings, more)
+  claim overtime_cents(settings, less) <= overtime_cents(settings, more)
+
+  if less.minutes > settings.overtime_after {
+    // Overtime's share of the week grows with the week, and so does the pay that it's a share of.
+    spec less_over = less.minutes - settings.overtime_after
+    spec more_over = more.minutes - settings.overtime_after
+    spec less_base = straight_cents(settings, less) * settings.premium
+    spec more_base = straight_cents(settings, more) * settings.premium
+    prove less_over * more.minutes <= more_over * less.minutes
+    prove 0 <= less_base <= more_base
+    prove less_base * (less_over * more.minutes) <= more_base * (more_over * less.minutes)
+    rounding_keeps_order(
+      less_base * less_over,
+      less.minutes * 100,
+      more_base * more_over,
+      more.minutes * 100,
+    )
+  }
+}
+
+proof fn rounding_keeps_order(a: Int, b: Int, c: Int, d: Int) {
+  require b > 0 and d > 0 and a * d <= c * b
+  claim a.ceil_div(b) <= c.ceil_div(d)
+
+  spec rounded = c.ceil_div(d)
+  prove c <= rounded * d
+  prove c * b <= rounded * d * b
+  prove a <= rounded * b
+}
