@@ -1,0 +1,52 @@
+import ./tally { Ticket }
+
+const usual: Settings = Settings { minimum: 10, overtime_after: 40 * 60, premium: 50 }
+
+fn january(day: time.Day) -> time.Date { time.Date { year: 2027, month: 1, day } }
+
+fn Week.add_bodies(
+  edit self,
+  id: Name,
+  day: time.Day,
+  pieces: values.Pieces,
+  is_held: Bool = false,
+) {
+  ticket = Ticket { id, worker: "ann", date: january(day), pieces }
+  @add_ticket("B1", "body", Share { ticket, period: 1, allowed: pieces, is_held }, 25)
+}
+
+test "a held ticket is listed but not paid, so the top-up covers it" {
+  var week = Week(january(4)), slip = Slip(usual)
+  week.add_day(january(4), 8 * 60)
+  week.add_bodies("T1", 4, 2)
+  week.add_bodies("T2", 4, 18, is_held: true)
+  slip.add_week(week)
+  expect slip.text() == """
+    attended 2027-01-04 8:00 0.00
+    ticket 2027-01-04 T1 B1 body 2 25.0000 50.00
+    held 2027-01-04 T2 B1 body 18 25.0000 0.00
+    top-up 2027-01-04 30.00
+    total 80.00
+
+    """
+}
+
+test "a good week doesn't make up for a slow one, or share its overtime" {
+  var good = Week(january(4)), slow = Week(january(11)), slip = Slip(usual)
+  for day in [4, 5] { good.add_day(january(day), 24 * 60) }
+
+  good.add_bodies("T1", 4, 48)
+  slow.add_day(january(11), 90)
+  slip.add_week(good)
+  slip.add_week(slow)
+  expect slip.text() == """
+    attended 2027-01-04 24:00 0.00
+    ticket 2027-01-04 T1 B1 body 48 25.0000 1200.00
+    attended 2027-01-05 24:00 0.00
+    overtime 2027-01-04 8:00 100.00
+    attended 2027-01-11 1:30 0.00
+    top-up 2027-01-11 15.00
+    total 1315.00
+
+    """
+}
