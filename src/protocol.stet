@@ -10,7 +10,11 @@ import ./values { DayMinutes, FineMoney, Money, Name, PieceCount, Pieces, Rate, 
 
 pub type Request = begin | query(Query) | command(Command)
 
-pub type Query = period(Period?) | operation(TallyKey) | disputes(period: Period, after: TallyKey?)
+pub type Query =
+  | period(Period?)
+  | operation(TallyKey)
+  | disputes(period: Period, after: TallyKey?)
+  | slip(period: Period, worker: Name)
 
 pub type Command =
   | set_calendar(Calendar)
@@ -49,6 +53,7 @@ pub fn parse(line: [u8]) -> Request {
     ["DISPUTES", period] => :query(:disputes(parse_period(period), none))
     ["DISPUTES", period, bundle, operation] =>
       :query(:disputes(parse_period(period), parse_key(bundle, operation)))
+    ["SLIP", period, worker] => :query(:slip(parse_period(period), parse_name(worker)))
     ["CALENDAR", start, weeks] => :command(:set_calendar(parse_calendar(start, weeks)))
     ["SETTINGS", from, minimum, overtime_after, premium] =>
       :command(:set_settings(parse_period(from), parse_settings(minimum, overtime_after, premium)))
@@ -104,7 +109,7 @@ fn parse_row(words: [Str]) -> Row {
 }
 
 fn is_command(word: Str) -> Bool {
-  word is "BEGIN" | "PERIOD" | "OPERATION" | "DISPUTES" | "CALENDAR" | "SETTINGS" | "RATE"
+  word is "BEGIN" | "PERIOD" | "OPERATION" | "DISPUTES" | "SLIP" | "CALENDAR" | "SETTINGS" | "RATE"
     | "SETTLE" | "RESIZE"
 }
 

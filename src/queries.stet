@@ -2,10 +2,12 @@
 // reply.
 import ./calendar { Period }
 import ./disputes
+import ./drafts
 import ./protocol { Query }
+import ./rejection { Rejection }
 import ./state { State, TallyKey }
 import ./tally { Tally }
-import ./values { hours_text }
+import ./values { Name, hours_text }
 
 pub fn run(state: State, query: Query) -> Text {
   match query {
@@ -13,6 +15,7 @@ pub fn run(state: State, query: Query) -> Text {
     :operation(key) => describe_tally(key, state.tally(key), state.open_period) + "OK\n"
     :disputes(period, after) =>
       describe_page(disputes.page(state, period, after), state.open_period)
+    :slip(period, worker) => describe_slip(state, period, worker)
   }
 }
 
@@ -48,4 +51,9 @@ fn describe_tally(key: TallyKey, tally: Tally, open: Period) -> Text {
   }
 
   text
+}
+
+fn describe_slip(state: State, period: Period, worker: Name) -> Text {
+  if not state.workers.has(worker) { fail Rejection.no_worker }
+  "slip {worker} period {period} draft\n{drafts.draft(state, period, worker).text()}OK\n"
 }

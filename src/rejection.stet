@@ -18,6 +18,7 @@ pub table Rejection | explanation: Str {
   no_calendar       | "a supervisor has to send CALENDAR first"
   bad_version       | "a version is the number that DISPUTES or OPERATION gave"
   bad_award         | "an award is written as TICKET=PIECES, and names its ticket only once"
+  no_settings       | "a supervisor has to send SETTINGS for that period first"
   no_load           | "that has to come after BEGIN"
   not_a_row         | "only rows can come between BEGIN and COMMIT"
   too_many_rows     | "a load has at most 50000 rows, so none were saved"

@@ -1,0 +1,41 @@
+// Works out a worker's slip for a period that hasn't closed, from what has been loaded so far.
+import time
+import ./calendar { Period }
+import ./rejection { Rejection }
+import ./slip { Slip, Week }
+import ./state { State }
+import ./values { Name }
+
+pub fn draft(state: State, period: Period, worker: Name) -> Slip {
+  require period >= state.open_period
+
+  var slip = Slip(state.settings_for(period) else fail Rejection.no_settings)
+  for week in weeks_due(state, period, worker) { slip.add_week(week) }
+
+  slip
+}
+
+// Returns the worker's attendance and tickets for this period's slip, earliest week first.
+fn weeks_due(state: State, period: Period, worker: Name) -> List<Week> {
+  dates = state.known_calendar()
+  var weeks = Map<time.Date, Week>()
+  for row in state.attendance.all_with_key(it => it.slip, (period, worker)) {
+    (_, date) = row.key()
+    start = dates.week_of(date)
+    weeks.get_or_insert(start, Week(start)).add_day(date, row.value().minutes_due())
+  }
+
+  for row in state.tallies.all_with_key(it => it.slip, (period, worker)) {
+    (bundle, operation) = row.key()
+    tally = row.value()
+    for share in tally.shares {
+      if share.period != period or share.ticket.worker != worker { continue }
+      rate = state.rate_on(tally.style, operation, share.ticket.date)
+        else panic("a ticket is loaded only if it has a rate, and rates aren't removed")
+      start = dates.week_of(share.ticket.date)
+      weeks.get_or_insert(start, Week(start)).add_ticket(bundle, operation, share, rate)
+    }
+  }
+
+  weeks.values().sorted_by(week => week.start)
+}
