@@ -66,6 +66,14 @@ pub fn load_new(rows: [Text]) {
   expect load("carl", rows) == "OK added {rows.size} repeated 0"
 }
 
+pub fn snapshot_of(period: Int) -> Text {
+  send("sue", "REVIEW {period}").cut_text(" snapshot ").1 else panic("the review was refused")
+}
+
+pub fn close_period(period: Int) {
+  expect send("sue", "CLOSE {period} {snapshot_of(period)}") == "OK"
+}
+
 fn is_whole(reply: Str) -> Bool {
   reply.ends_with("\n")
     and reply.lines().last() is some(line)

@@ -1,5 +1,6 @@
 // Carries out a supervisor's command. It edits a draft of the State, which is discarded if the
 // command is refused.
+import ./closing
 import ./disputes
 import ./protocol { Command }
 import ./setup
@@ -7,7 +8,7 @@ import ./staff { User }
 import ./state { State }
 
 // Returns the reply.
-pub fn run(edit state: State, user: User, command: Command) -> Text {
+pub fn run(edit state: State, user: User, command: Command, now: Moment) -> Text {
   by = user.as_supervisor()
   match command {
     :set_calendar(calendar) => setup.set_calendar(edit state, by, calendar)
@@ -16,6 +17,7 @@ pub fn run(edit state: State, user: User, command: Command) -> Text {
       setup.set_rate(edit state, by, style, operation, from, rate)
     :settle(key, version, awards) => disputes.settle(edit state, by, key, version, awards)
     :resize(bundle, size) => disputes.resize(edit state, by, bundle, size)
+    :close(period, snapshot) => closing.close(edit state, by, period, snapshot, now)
   }
 
   "OK\n"

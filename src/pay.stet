@@ -2,7 +2,7 @@
 //
 // A late ticket's week is worked out again by `extras`, both with and without it. So a change to
 // this formula has to apply from some period on, as Settings do, and leave the earlier ones alone.
-import ./values { Money, PieceCount, Rate, WeekMinutes }
+import ./values { Money, PieceCount, Rate, WeekMinutes, hours_text }
 
 pub type HourlyPay = Money where 0 <= it <= 1_000_000
 pub type Percent = Int where 0 <= it <= 300
@@ -11,6 +11,8 @@ pub type Earnings = Money where it >= 0
 // Time beyond `overtime_after` in a week earns `premium` on top of what the work itself paid. So
 // time and a half is a premium of 50.
 pub data Settings { minimum: HourlyPay, overtime_after: WeekMinutes, premium: Percent }
+
+pub fn Settings.text(self) -> Text { "{@minimum} {hours_text(@overtime_after)} {@premium}" }
 
 // One worker's totals for one week.
 pub data Work { piecework: Earnings = 0, minutes: WeekMinutes = 0 }

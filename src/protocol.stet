@@ -15,6 +15,7 @@ pub type Query =
   | operation(TallyKey)
   | disputes(period: Period, after: TallyKey?)
   | slip(period: Period, worker: Name)
+  | review(Period)
 
 pub type Command =
   | set_calendar(Calendar)
@@ -22,6 +23,7 @@ pub type Command =
   | set_rate(style: Name, operation: Name, from: time.Date, rate: Rate)
   | settle(key: TallyKey, version: Int, awards: List<Award>)
   | resize(bundle: Name, size: Pieces)
+  | close(period: Period, snapshot: Text)
 
 // What can come after BEGIN.
 pub type LoadLine = row(Row) | commit | rollback
@@ -54,6 +56,7 @@ pub fn parse(line: [u8]) -> Request {
     ["DISPUTES", period, bundle, operation] =>
       :query(:disputes(parse_period(period), parse_key(bundle, operation)))
     ["SLIP", period, worker] => :query(:slip(parse_period(period), parse_name(worker)))
+    ["REVIEW", period] => :query(:review(parse_period(period)))
     ["CALENDAR", start, weeks] => :command(:set_calendar(parse_calendar(start, weeks)))
     ["SETTINGS", from, minimum, overtime_after, premium] =>
       :command(:set_settings(parse_period(from), parse_settings(minimum, overtime_after, premium)))
@@ -68,6 +71,7 @@ pub fn parse(line: [u8]) -> Request {
       )
     )
     ["RESIZE", bundle, size] => :command(:resize(parse_name(bundle), parse_pieces(size)))
+    ["CLOSE", period, snapshot] => :command(:close(parse_period(period), snapshot))
     [word, ..] if is_command(word) => fail Rejection.usage
     [word, ..] if is_row(word) or word is "COMMIT" | "ROLLBACK" => fail Rejection.no_load
     else => fail Rejection.unknown
@@ -109,8 +113,8 @@ fn parse_row(words: [Str]) -> Row {
 }
 
 fn is_command(word: Str) -> Bool {
-  word is "BEGIN" | "PERIOD" | "OPERATION" | "DISPUTES" | "SLIP" | "CALENDAR" | "SETTINGS" | "RATE"
-    | "SETTLE" | "RESIZE"
+  word is "BEGIN" | "PERIOD" | "OPERATION" | "DISPUTES" | "SLIP" | "REVIEW" | "CALENDAR"
+    | "SETTINGS" | "RATE" | "SETTLE" | "RESIZE" | "CLOSE"
 }
 
 fn is_row(word: Str) -> Bool { word is "WORKER" | "BUNDLE" | "TICKET" | "ATTEND" | "AMEND" }

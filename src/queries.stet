@@ -1,6 +1,7 @@
 // The requests that only read. Each sees one snapshot of what has been saved, and returns its
 // reply.
 import ./calendar { Period }
+import ./closing
 import ./disputes
 import ./drafts
 import ./protocol { Query }
@@ -16,14 +17,16 @@ pub fn run(state: State, query: Query) -> Text {
     :disputes(period, after) =>
       describe_page(disputes.page(state, period, after), state.open_period)
     :slip(period, worker) => describe_slip(state, period, worker)
+    :review(period) => describe_register(state, period)
   }
 }
 
 fn describe_period(state: State, period: Period) -> Text {
   dates = state.known_calendar()
   var reply = "period {period} from {dates.first_day(period)} to {dates.last_day(period)}\n"
-  if state.settings_for(period) is some(it) {
-    reply.add("settings {it.minimum} {hours_text(it.overtime_after)} {it.premium}\n")
+  if state.settings_for(period) is some(settings) { reply.add("settings {settings.text()}\n") }
+  if state.closings.get(period) is some(it) {
+    reply.add("closed {it.at} by {it.supervisor.percent_encode()} snapshot {it.snapshot}\n")
   }
 
   reply + "OK\n"
@@ -55,5 +58,21 @@ fn describe_tally(key: TallyKey, tally: Tally, open: Period) -> Text {
 
 fn describe_slip(state: State, period: Period, worker: Name) -> Text {
   if not state.workers.has(worker) { fail Rejection.no_worker }
-  "slip {worker} period {period} draft\n{drafts.draft(state, period, worker).text()}OK\n"
+  if period >= state.open_period {
+    return "slip {worker} period {period} draft\n{drafts.draft(state, period, worker).text()}OK\n"
+  }
+
+  slip = state.slips.get((period, worker)) else fail Rejection.no_slip
+  "slip {worker} period {period} closed\n{slip.text()}OK\n"
+}
+
+fn describe_register(state: State, period: Period) -> Text {
+  register = closing.review(state, period)
+  var reply = ""
+  for entry in register.entries {
+    reply.add("worker {entry.worker} hours {hours_text(entry.minutes)} pay {entry.total}\n")
+  }
+
+  reply.add("OK slips {register.entries.size} pay {register.total()}")
+  reply + " disputes {state.count_disputes(period)} snapshot {register.snapshot()}\n"
 }

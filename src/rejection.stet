@@ -30,8 +30,12 @@ pub table Rejection | explanation: Str {
   no_rate           | "the bundle's style had no rate for that operation on that day"
   too_early         | "that's before the calendar starts"
   future            | "that day hasn't come yet"
-  in_use            | "the calendar can't change once work has been loaded"
+  in_use            | "the calendar can't change once work is loaded or a period is closed"
   no_ticket         | "that operation has no such ticket"
+  no_slip           | "that worker had nothing to be paid in that period"
+  closed            | "that period is closed"
+  out_of_order      | "an earlier period is still open"
+  disputed          | "the period has disputes to settle"
   stale             | "that has changed since you saw it, so look again"
   paid              | "that would change what a closed period has paid"
   over_ticket       | "a ticket can't be given more pieces than it claims"

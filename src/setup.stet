@@ -8,12 +8,13 @@ import ./state { State }
 import ./values { Name, Rate }
 
 pub fn set_calendar(edit state: State, _by: Supervisor, calendar: Calendar) {
-  has_work = state.tallies.size() > 0 or state.attendance.size() > 0
-  if has_work and state.calendar != calendar { fail Rejection.in_use }
+  is_in_use = state.tallies.size() > 0 or state.attendance.size() > 0 or state.open_period > 1
+  if is_in_use and state.calendar != calendar { fail Rejection.in_use }
   state.calendar = calendar
 }
 
 pub fn set_settings(edit state: State, _by: Supervisor, from: Period, settings: Settings) {
+  if from < state.open_period { fail Rejection.closed }
   state.settings.put(from, settings)
 }
 

@@ -89,6 +89,8 @@ pub Slip is store.Row
 
 pub fn Slip.new(settings: Settings) -> Slip { Slip { settings } }
 
+pub fn Slip.is_empty(self) -> Bool { @lines.is_empty() }
+
 pub fn Slip.add_week(edit self, week: Week) {
   claim @total.units == old @total.units + week_cents(@settings, week.work)
 

@@ -6,6 +6,7 @@ import ./attendance { Attendance }
 import ./calendar { Calendar, Period }
 import ./pay { Settings }
 import ./rejection { Rejection }
+import ./slip { Slip }
 import ./tally { Tally }
 import ./values { Name, Pieces, Rate }
 
@@ -13,6 +14,8 @@ import ./values { Name, Pieces, Rate }
 pub data Worker {}
 
 pub data Bundle { style: Name, size: Pieces }
+
+pub data Closing { snapshot: Text, supervisor: Text, at: Moment }
 
 // A bundle, and an operation on it.
 pub type TallyKey = (Name, Name)
@@ -48,6 +51,8 @@ pub type State {
 
   // The next period to close. All those before it are closed.
   pub open_period: Period = 1,
+  pub closings: store.Table<Period, Closing> = store.Table(),
+  pub slips: store.Table<(Period, Name), Slip, store.OnDisk> = store.Table(),
 
   // By the first period that they apply to.
   pub settings: store.Table<Period, Settings> = store.Table(),
@@ -90,4 +95,8 @@ pub fn State.tally(self, key: TallyKey) -> Tally {
   if @tallies.get(key) is some(tally) { return tally }
   bundle = @bundles.get(key.0) else fail Rejection.no_bundle
   Tally(bundle.style, bundle.size)
+}
+
+pub fn State.count_disputes(self, period: Period) -> Int {
+  @tallies.count_by(it => it.disputed, period)
 }

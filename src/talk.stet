@@ -44,10 +44,7 @@ fn serve(edit connection: listener.Connection, user: User) {
         // The client may be speaking another protocol, so its later lines mustn't run as commands.
         Rejection(:unknown) => return connection.send(refusal(:unknown))
         Rejection(reason) => refusal(reason)
-        loading.Refused(refused) => refused.problems
-            .map(it => "row {it.row} {it.reason.words()}\n")
-            .join("")
-          + refusal(:refused)
+        loading.Refused(refused) => list_problems(refused.problems)
         error.Error(failure) => {
           Log.line("the store failed: {failure}")
           refusal(if failure.had_no_effect() { :not_saved } else { :unsure })
@@ -68,6 +65,10 @@ pub fn send_goodbye(socket: net.Conn, reason: listener.EndReason) {
 }
 
 fn refusal(reason: Rejection) -> Text { "ERR {reason.words()}\n" }
+
+fn list_problems(problems: [loading.Problem]) -> Text {
+  problems.map(it => "row {it.row} {it.reason.words()}\n").join("") + refusal(:refused)
+}
 
 // Skips blank lines.
 fn next_line(edit connection: listener.Connection) -> List<u8> {
@@ -91,8 +92,10 @@ fn respond(edit connection: listener.Connection, user: User) -> Text {
       "OK added {counts.added} repeated {counts.repeated}\n"
     }
     :query(query) => store.read_state(database.state(), state => queries.run(state, query))
-    :command(command) =>
-      database.change(rules.no_caller(), (state, _) => commands.run(edit state, user, command))
+    :command(command) => database.change(
+      rules.no_caller(),
+      (state, tx) => commands.run(edit state, user, command, tx.now),
+    )
   }
 }
 

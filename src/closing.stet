@@ -1,0 +1,48 @@
+// Reviews and closes a pay period. A review locks nothing, so clerks can go on loading. Closing
+// works the slips out again, and saves them only if they're the ones that were reviewed.
+import ./calendar { Period }
+import ./drafts
+import ./register { Register }
+import ./rejection { Rejection }
+import ./staff { Supervisor }
+import ./state { Closing, State }
+
+pub fn review(state: State, period: Period) -> Register {
+  var register = Register(state.known_calendar(), period)
+  if period < state.open_period {
+    for row in state.slips.all().under(period) { register.add(row.key().1, row.value()) }
+  } else {
+    for worker in state.workers.all().keys() {
+      slip = drafts.draft(state, period, worker)
+      if not slip.is_empty() { register.add(worker, slip) }
+    }
+  }
+
+  register
+}
+
+// If this fails, discard the State, which may have some of the slips.
+pub fn close(edit state: State, by: Supervisor, period: Period, snapshot: Str, now: Moment) {
+  if state.closings.get(period) is some(earlier) {
+    if earlier.snapshot == snapshot { return }  // A supervisor who got no reply has sent it again.
+    fail Rejection.closed
+  }
+
+  dates = state.known_calendar()
+  if period != state.open_period { fail Rejection.out_of_order }
+  if dates.last_day(period) > calendar.latest_today(now) { fail Rejection.future }
+  if state.settings_for(period) is none { fail Rejection.no_settings }
+  if state.count_disputes(period) > 0 { fail Rejection.disputed }
+
+  var register = Register(dates, period)
+  for worker in state.workers.all().keys() {
+    slip = drafts.draft(state, period, worker)
+    if slip.is_empty() { continue }
+    register.add(worker, slip)
+    state.slips.insert((period, worker), slip)
+  }
+
+  if register.snapshot() != snapshot { fail Rejection.stale }
+  state.closings.insert(period, Closing { snapshot, supervisor: by.name, at: now })
+  state.open_period = period + 1
+}
