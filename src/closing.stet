@@ -1,7 +1,7 @@
 // Reviews and closes a pay period. A review locks nothing, so clerks can go on loading. Closing
 // works the slips out again, and saves them only if they're the ones that were reviewed.
 import ./calendar { Period }
-import ./drafts
+import ./drafts { Draft }
 import ./register { Register }
 import ./rejection { Rejection }
 import ./staff { Supervisor }
@@ -13,7 +13,7 @@ pub fn review(state: State, period: Period) -> Register {
     for row in state.slips.all().under(period) { register.add(row.key().1, row.value()) }
   } else {
     for worker in state.workers.all().keys() {
-      slip = drafts.draft(state, period, worker)
+      slip = drafts.for_worker(state, period, worker).slip
       if not slip.is_empty() { register.add(worker, slip) }
     }
   }
@@ -36,10 +36,11 @@ pub fn close(edit state: State, by: Supervisor, period: Period, snapshot: Str, n
 
   var register = Register(dates, period)
   for worker in state.workers.all().keys() {
-    slip = drafts.draft(state, period, worker)
+    Draft { slip, weeks } = drafts.for_worker(state, period, worker)
     if slip.is_empty() { continue }
     register.add(worker, slip)
     state.slips.insert((period, worker), slip)
+    for (start, work) in weeks { state.paid_weeks.put((worker, start), work) }
   }
 
   if register.snapshot() != snapshot { fail Rejection.stale }

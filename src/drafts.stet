@@ -1,18 +1,34 @@
 // Works out a worker's slip for a period that hasn't closed, from what has been loaded so far.
 import time
 import ./calendar { Period }
+import ./pay { Work }
 import ./rejection { Rejection }
 import ./slip { Slip, Week }
 import ./state { State }
 import ./values { Name }
 
-pub fn draft(state: State, period: Period, worker: Name) -> Slip {
+// `weeks` has the first day of each week on the slip, and that week's totals once it's paid.
+pub data Draft { slip: Slip, weeks: List<(time.Date, Work)> = [] }
+
+pub fn for_worker(state: State, period: Period, worker: Name) -> Draft {
   require period >= state.open_period
 
-  var slip = Slip(state.settings_for(period) else fail Rejection.no_settings)
-  for week in weeks_due(state, period, worker) { slip.add_week(week) }
+  var draft = Draft { slip: Slip(state.settings_for(period) else fail Rejection.no_settings) }
+  for week in weeks_due(state, period, worker) {
+    own_period = state.known_calendar().period_of(week.start)
+      else panic("work from before the calendar is refused")
+    if own_period == period {
+      draft.slip.add_week(week)
+      draft.weeks.push((week.start, week.work_after(Work {})))
+    } else {
+      settings = state.settings_for(own_period) else panic("a period can't close without settings")
+      paid = state.paid_weeks.get((worker, week.start)) else Work {}
+      draft.slip.add_late_week(week, settings, paid)
+      draft.weeks.push((week.start, week.work_after(paid)))
+    }
+  }
 
-  slip
+  draft
 }
 
 // Returns the worker's attendance and tickets for this period's slip, earliest week first.

@@ -33,8 +33,9 @@ pub fn overtime_minutes(settings: Settings, work: Work) -> WeekMinutes {
 }
 
 pub fn extras(settings: Settings, work: Work) -> Extras {
-  claim work.piecework.units + result.top_up.units == straight_cents(settings, work)
-  claim result.overtime.units == overtime_cents(settings, work)
+  spec piecework = work.piecework.units
+  claim piecework + result.top_up.units == straight_cents(settings, piecework, work.minutes)
+  claim result.overtime.units == overtime_cents(settings, piecework, work.minutes)
 
   minimum = Money.units((settings.minimum.units * work.minutes).ceil_div(60))
   top_up = max(minimum - work.piecework, 0)
@@ -47,42 +48,49 @@ pub fn extras(settings: Settings, work: Work) -> Extras {
   Extras { top_up, overtime }
 }
 
+// ## The rules, in cents
+
+pub spec fn week_cents(settings: Settings, piecework: Int, minutes: Int) -> Int {
+  straight_cents(settings, piecework, minutes) + overtime_cents(settings, piecework, minutes)
+}
+
 // The pay before overtime is the piecework or the minimum, whichever is more. So overtime never
 // counts toward the minimum.
-pub spec fn straight_cents(settings: Settings, work: Work) -> Int {
-  claim 60 * result >= settings.minimum.units * work.minutes
+pub spec fn straight_cents(settings: Settings, piecework: Int, minutes: Int) -> Int {
+  claim 60 * result >= settings.minimum.units * minutes
 
-  max(work.piecework.units, (settings.minimum.units * work.minutes).ceil_div(60))
+  max(piecework, (settings.minimum.units * minutes).ceil_div(60))
 }
 
 // Each minute of overtime earns the premium on the week's average pay for a minute.
-pub spec fn overtime_cents(settings: Settings, work: Work) -> Int {
-  over = work.minutes - settings.overtime_after
+pub spec fn overtime_cents(settings: Settings, piecework: Int, minutes: Int) -> Int {
+  over = minutes - settings.overtime_after
   if over <= 0 { return 0 }
-  (straight_cents(settings, work) * over * settings.premium).ceil_div(work.minutes * 100)
+  (straight_cents(settings, piecework, minutes) * over * settings.premium).ceil_div(minutes * 100)
 }
 
 // **No harm from more work.** Another ticket or another hour never lowers a week's pay.
-pub proof fn more_work_never_pays_less(settings: Settings, less: Work, more: Work) {
-  require less.piecework <= more.piecework and less.minutes <= more.minutes
-  claim straight_cents(settings, less) <= straight_cents(settings, more)
-  claim overtime_cents(settings, less) <= overtime_cents(settings, more)
+pub proof fn more_work_never_pays_less(
+  settings: Settings,
+  piecework: Int,
+  minutes: Int,
+  more_piecework: Int,
+  more_minutes: Int,
+) {
+  require 0 <= piecework <= more_piecework and 0 <= minutes <= more_minutes
+  claim week_cents(settings, piecework, minutes)
+    <= week_cents(settings, more_piecework, more_minutes)
 
-  if less.minutes > settings.overtime_after {
+  if minutes > settings.overtime_after {
     // Overtime's share of the week grows with the week, and so does the pay that it's a share of.
-    spec less_over = less.minutes - settings.overtime_after
-    spec more_over = more.minutes - settings.overtime_after
-    spec less_base = straight_cents(settings, less) * settings.premium
-    spec more_base = straight_cents(settings, more) * settings.premium
-    prove less_over * more.minutes <= more_over * less.minutes
-    prove 0 <= less_base <= more_base
-    prove less_base * (less_over * more.minutes) <= more_base * (more_over * less.minutes)
-    rounding_keeps_order(
-      less_base * less_over,
-      less.minutes * 100,
-      more_base * more_over,
-      more.minutes * 100,
-    )
+    spec over = minutes - settings.overtime_after
+    spec more_over = more_minutes - settings.overtime_after
+    spec base = straight_cents(settings, piecework, minutes) * settings.premium
+    spec more_base = straight_cents(settings, more_piecework, more_minutes) * settings.premium
+    prove over * more_minutes <= more_over * minutes
+    prove 0 <= base <= more_base
+    prove base * (over * more_minutes) <= more_base * (more_over * minutes)
+    rounding_keeps_order(base * over, minutes * 100, more_base * more_over, more_minutes * 100)
   }
 }
 

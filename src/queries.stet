@@ -59,7 +59,8 @@ fn describe_tally(key: TallyKey, tally: Tally, open: Period) -> Text {
 fn describe_slip(state: State, period: Period, worker: Name) -> Text {
   if not state.workers.has(worker) { fail Rejection.no_worker }
   if period >= state.open_period {
-    return "slip {worker} period {period} draft\n{drafts.draft(state, period, worker).text()}OK\n"
+    draft = drafts.for_worker(state, period, worker)
+    return "slip {worker} period {period} draft\n{draft.slip.text()}OK\n"
   }
 
   slip = state.slips.get((period, worker)) else fail Rejection.no_slip

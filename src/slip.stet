@@ -49,54 +49,92 @@ pub fn Week.add_day(edit self, date: time.Date, minutes: DayMinutes) {
   @work.minutes += minutes
 }
 
-// Lists the week's work by day, and then its top-up and overtime.
-fn Week.itemize(self, settings: Settings) -> List<Line> {
-  claim result.sum(line => line.amount).units == week_cents(settings, @work)
+// The week's totals, counting what earlier slips have paid for.
+pub fn Week.work_after(self, paid: Work) -> Work {
+  claim result.piecework == paid.piecework + @work.piecework
+  claim result.minutes == paid.minutes + @work.minutes
+
+  Work { piecework: paid.piecework + @work.piecework, minutes: paid.minutes + @work.minutes }
+}
+
+// Lists the week's work by day, and then the difference that it makes to the top-up and overtime.
+fn Week.itemize(self, settings: Settings, paid: Work) -> List<Line> {
+  claim result.sum(line => line.amount).units == cents_added(settings, paid, @work)
   claim result.sum(line => line.minutes_attended()) == @work.minutes
 
+  work = @work_after(paid)
+  before = pay.extras(settings, paid)
+  after = pay.extras(settings, work)
+  top_up = after.top_up - before.top_up
+  overtime = after.overtime - before.overtime
+  minutes = pay.overtime_minutes(settings, work) - pay.overtime_minutes(settings, paid)
+
   var lines = @lines.sorted_by(line => line.date)
-  extras = pay.extras(settings, @work)
-  overtime = pay.overtime_minutes(settings, @work)
-  if extras.top_up != 0 {
-    lines.push(Line { date: @start, item: :top_up, amount: extras.top_up })
+  if top_up != 0 {
+    lines.push(Line { date: @start, item: :top_up, amount: top_up })
   }
 
-  if overtime != 0 {
-    lines.push(Line { date: @start, item: :overtime(overtime), amount: extras.overtime })
+  if overtime != 0 or minutes != 0 {
+    lines.push(Line { date: @start, item: :overtime(minutes), amount: overtime })
   }
 
   lines
 }
 
-spec fn week_cents(settings: Settings, work: Work) -> Int {
-  pay.straight_cents(settings, work) + pay.overtime_cents(settings, work)
+// How much more a week is worth with this work than without it.
+spec fn cents_added(settings: Settings, paid: Work, more: Work) -> Int {
+  pay.week_cents(settings, paid.piecework.units + more.piecework.units, paid.minutes + more.minutes)
+    - pay.week_cents(settings, paid.piecework.units, paid.minutes)
 }
 
 // ## The slip
 
 pub type Slip {
   pub readonly settings: Settings,
-  pub readonly lines: List<Line> = [],
+  pub readonly lines: List<Line> = [],        // for the period's own weeks
+  pub readonly adjustments: List<Line> = [],  // for late work in weeks that had closed
   pub readonly total: Money = 0,
 }
   // **Exact sum.**
-  claim @total == @lines.sum(line => line.amount)
+  claim @total == @lines.sum(line => line.amount) + @adjustments.sum(line => line.amount)
 
-  // **Minimum.** It pays at least the minimum for the time that it lists, whatever is held.
-  claim 60 * @total.units >= @settings.minimum.units * @lines.sum(line => line.minutes_attended())
+  // **Minimum.** The period's own lines reach the minimum for its hours, whatever is held.
+  claim 60 * @lines.sum(line => line.amount).units
+    >= @settings.minimum.units * @lines.sum(line => line.minutes_attended())
+
+  // Adjustments never take anything from that.
+  claim @adjustments.sum(line => line.amount) >= 0
 
 pub Slip is store.Row
 
 pub fn Slip.new(settings: Settings) -> Slip { Slip { settings } }
 
-pub fn Slip.is_empty(self) -> Bool { @lines.is_empty() }
+pub fn Slip.is_empty(self) -> Bool { @lines.is_empty() and @adjustments.is_empty() }
 
 pub fn Slip.add_week(edit self, week: Week) {
-  claim @total.units == old @total.units + week_cents(@settings, week.work)
+  claim @total.units
+    == old @total.units + pay.week_cents(@settings, week.work.piecework.units, week.work.minutes)
 
-  lines = week.itemize(@settings)
+  lines = week.itemize(@settings, Work {})
   @total += lines.sum(line => line.amount)
   @lines.append(lines)
+}
+
+// `settings` are those that the week closed with, and `paid` is its work on all the earlier slips.
+pub fn Slip.add_late_week(edit self, week: Week, settings: Settings, paid: Work) {
+  // **Late work.** The week ends up paid just what it would have been if nothing were late.
+  claim @total.units == old @total.units + cents_added(settings, paid, week.work)
+
+  proof pay.more_work_never_pays_less(
+    settings,
+    paid.piecework.units,
+    paid.minutes,
+    paid.piecework.units + week.work.piecework.units,
+    paid.minutes + week.work.minutes,
+  )
+  lines = week.itemize(settings, paid)
+  @total += lines.sum(line => line.amount)
+  @adjustments.append(lines)
 }
 
 // ## As text
@@ -105,6 +143,7 @@ pub fn Slip.add_week(edit self, week: Week) {
 pub fn Slip.text(self) -> Text {
   var text = ""
   for line in @lines { text.add("{line.description()} {line.amount}\n") }
+  for line in @adjustments { text.add("late-{line.description()} {line.amount}\n") }
 
   text + "total {@total}\n"
 }

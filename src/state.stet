@@ -4,7 +4,7 @@ import server/saved_state
 import server/store
 import ./attendance { Attendance }
 import ./calendar { Calendar, Period }
-import ./pay { Settings }
+import ./pay { Settings, Work }
 import ./rejection { Rejection }
 import ./slip { Slip }
 import ./tally { Tally }
@@ -53,6 +53,9 @@ pub type State {
   pub open_period: Period = 1,
   pub closings: store.Table<Period, Closing> = store.Table(),
   pub slips: store.Table<(Period, Name), Slip, store.OnDisk> = store.Table(),
+
+  // The work that closed slips have paid for, by worker and the first day of its week.
+  pub paid_weeks: store.Table<DayKey, Work, store.OnDisk> = store.Table(),
 
   // By the first period that they apply to.
   pub settings: store.Table<Period, Settings> = store.Table(),
