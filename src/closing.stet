@@ -6,6 +6,7 @@ import ./register { Register }
 import ./rejection { Rejection }
 import ./staff { Supervisor }
 import ./state { Closing, State }
+import ./values { Name }
 
 pub fn review(state: State, period: Period) -> Register {
   var register = Register(state.known_calendar(), period)
@@ -21,7 +22,6 @@ pub fn review(state: State, period: Period) -> Register {
   register
 }
 
-// If this fails, discard the State, which may have some of the slips.
 pub fn close(edit state: State, by: Supervisor, period: Period, snapshot: Str, now: Moment) {
   if state.closings.get(period) is some(earlier) {
     if earlier.snapshot == snapshot { return }  // A supervisor who got no reply has sent it again.
@@ -34,16 +34,33 @@ pub fn close(edit state: State, by: Supervisor, period: Period, snapshot: Str, n
   if state.settings_for(period) is none { fail Rejection.no_settings }
   if state.count_disputes(period) > 0 { fail Rejection.disputed }
 
-  var register = Register(dates, period)
-  for worker in state.workers.all().keys() {
-    Draft { slip, weeks } = drafts.for_worker(state, period, worker)
-    if slip.is_empty() { continue }
-    register.add(worker, slip)
+  finals = drafts_as_reviewed(state, period, snapshot)
+  spec earlier_slips = state.slips
+  for (worker, draft) in take finals {
+    invariant every key: (Period, Name) {
+      if earlier_slips.row(key) is some(kept) {
+        state.slips.row(key) is some(it) and identical(it, kept)
+      }
+    }
+
+    Draft { slip, weeks } = take draft
     state.slips.insert((period, worker), slip)
     for (start, work) in weeks { state.paid_weeks.put((worker, start), work) }
   }
 
-  if register.snapshot() != snapshot { fail Rejection.stale }
   state.closings.insert(period, Closing { snapshot, supervisor: by.name, at: now })
   state.open_period = period + 1
+}
+
+fn drafts_as_reviewed(state: State, period: Period, snapshot: Str) -> List<(Name, Draft)> {
+  var register = Register(state.known_calendar(), period), all = List<(Name, Draft)>()
+  for worker in state.workers.all().keys() {
+    draft = drafts.for_worker(state, period, worker)
+    if draft.slip.is_empty() { continue }
+    register.add(worker, draft.slip)
+    all.push((worker, draft))
+  }
+
+  if register.snapshot() != snapshot { fail Rejection.stale }
+  all
 }

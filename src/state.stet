@@ -7,7 +7,7 @@ import ./calendar { Calendar, Period }
 import ./pay { Settings, Work }
 import ./rejection { Rejection }
 import ./slip { Slip }
-import ./tally { Tally }
+import ./tally { Share, Tally }
 import ./values { Name, Pieces, Rate }
 
 // Workers are listed so that a mistyped name is refused, and not paid.
@@ -78,7 +78,48 @@ pub State is store.Tables
 pub const database = saved_state.Database<State>.new()
 
 pub State is saved_state.Stored {
-  fn rules(_before: State, _after: State, edit _tx: saved_state.Tx) {}
+  // This runs after every change, and nothing is saved if a rule is broken.
+  fn rules(before: State, after: State, edit tx: saved_state.Tx) {
+    open = before.open_period
+
+    slips_are_fixed = after.slips.all_old_rows(before.slips, _ => false)
+    kept_slips = tx.keeps_rule("a closed slip is never changed or removed", slips_are_fixed)
+    proved require kept_slips
+
+    made_by_closing = after.slips.all_changes(
+      before.slips,
+      (key, _, _) => key.0 == open and after.open_period == open + 1,
+    )
+    tx.guard_rule("a slip is saved only as its period closes", made_by_closing)
+
+    closes_in_turn = after.open_period == open
+      or (after.open_period == open + 1 and after.count_disputes(open) == 0)
+    tx.guard_rule("periods close one at a time, with no disputes, and never reopen", closes_in_turn)
+
+    settings_are_fixed = after.settings.all_changes(before.settings, (from, _, _) => from >= open)
+    tx.guard_rule("a closed period's settings never change", settings_are_fixed)
+
+    tickets_are_fixed = after.tallies.all_changes(
+      before.tallies,
+      (_, earlier, later) => shares_before(open, earlier) == shares_before(open, later),
+    )
+    tx.guard_rule("a closed period's tickets never change", tickets_are_fixed)
+
+    sizes_match = after.tallies.all_changes(before.tallies, (key, _, _) => after.sizes_match(key))
+      and after.bundles.all_changes(before.bundles, (name, _, _) => {
+        after.tallies.all().under(name).keys().all(key => after.sizes_match(key))
+      })
+
+    tx.guard_rule("each tally has its bundle's size", sizes_match)
+  }
+}
+
+fn shares_before(period: Period, tally: Tally?) -> List<Share> {
+  if tally is some(it) { it.shares.filter(share => share.period < period) } else { [] }
+}
+
+fn State.sizes_match(self, key: TallyKey) -> Bool {
+  @tallies.read(key, tally => tally.size) == @bundles.get(key.0)?.size
 }
 
 pub fn State.known_calendar(self) -> Calendar { @calendar else fail Rejection.no_calendar }

@@ -1,0 +1,62 @@
+// These tests break each rule in `State.rules` on purpose, which the commands never do.
+import ./tally { Ticket }
+
+const usual: Settings = Settings { minimum: 10, overtime_after: 40 * 60, premium: 50 }
+
+fn State.add_ticket(edit self, id: Name, pieces: Pieces, period: Period) {
+  ticket = Ticket { id, worker: "ann", date: time.Date { year: 2027, month: 1, day: 4 }, pieces }
+  var tally = @tally(("B1", "collar"))
+  tally.add(ticket, period, period)
+  @tallies.put(("B1", "collar"), tally)
+}
+
+// Returns the rule that this edit breaks, or "". It starts with period 1 closed, in which Ann was
+// paid for half of a bundle of 20.
+fn broken_rule(make_edit: fn(edit State) fails Rejection) -> Text {
+  var before = State { open_period: 2 }
+  before.bundles.put("B1", Bundle { style: "polo", size: 20 })
+  before.add_ticket("T1", 10, 1)
+  before.slips.put((1, "ann"), Slip(usual))
+
+  var after = copy before, tx = saved_state.fake_tx("", Moment.epoch())
+  make_edit(edit after)
+  saved_state.run_rules(before, after, edit tx)
+  if tx.broken_rule is some(rule) { copy rule.text() } else { "" }
+}
+
+test "a closed slip can't be replaced or removed, and a closed period can't gain one" {
+  other = Slip(Settings { ..usual, premium: 0 })
+  expect broken_rule(state => state.slips.put((1, "ann"), other)).contains("never changed")
+  expect broken_rule(state => state.slips.remove((1, "ann"))).contains("never changed")
+  for period in 1..=2 {
+    expect broken_rule(state => state.slips.put((period, "bo"), other)).contains("as its period")
+  }
+}
+
+test "a period can't reopen, be skipped or close in dispute" {
+  expect broken_rule(state => { state.open_period = 3 }) == ""
+  expect broken_rule(state => { state.open_period = 1 }).contains("one at a time")
+  expect broken_rule(state => { state.open_period = 4 }).contains("one at a time")
+
+  in_dispute = broken_rule(state => {
+    state.add_ticket("T2", 11, 2)
+    state.open_period = 3
+  })
+
+  expect in_dispute.contains("no disputes")
+}
+
+test "a closed period's settings and tickets can't change" {
+  expect broken_rule(state => state.settings.put(2, usual)) == ""
+  expect broken_rule(state => state.settings.put(1, usual)).contains("settings")
+
+  expect broken_rule(state => state.add_ticket("T2", 1, 2)) == ""
+  expect broken_rule(state => state.add_ticket("T2", 1, 1)).contains("tickets")
+  expect broken_rule(state => state.tallies.remove(("B1", "collar"))).contains("tickets")
+}
+
+test "a tally's size can't differ from its bundle's" {
+  expect broken_rule(state => state.tallies.put(("B1", "cuff"), Tally("polo", 21))).contains("size")
+  expect broken_rule(state => state.bundles.put("B1", Bundle { style: "polo", size: 9 }))
+    .contains("size")
+}
