@@ -1,6 +1,6 @@
 // Helpers for the tests that run the real main on a simulated network, disk and clock. That clock
 // starts on Monday 2027-03-01.
-import server/scenarios { write_bytes_until }
+import server/scenarios { close, write_bytes_until }
 import ./main
 import ./staff { Role }
 
@@ -72,6 +72,14 @@ pub fn snapshot_of(period: Int) -> Text {
 
 pub fn close_period(period: Int) {
   expect send("sue", "CLOSE {period} {snapshot_of(period)}") == "OK"
+}
+
+// Signs the clerk and the supervisor in again, as they have to after a restart.
+pub fn reconnect() {
+  close("carl")
+  close("sue")
+  sign_in("carl", :clerk)
+  sign_in("sue", :supervisor)
 }
 
 fn is_whole(reply: Str) -> Bool {
