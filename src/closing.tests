@@ -1,3 +1,4 @@
+import tasks
 import server/scenarios
 import ./client { close_period, load, load_new, send, snapshot_of, with_factory }
 
@@ -95,5 +96,26 @@ test "nothing changes a closed slip" {
     expect send("sue", "RATE polo body 2027-01-04 1") == "OK"
     load_new(["AMEND ann 2027-01-04 9:00", "TICKET T2 ann 2027-01-04 B1 body 20"])
     expect send("sue", "SLIP 1 ann") == slip
+  })
+}
+
+test "a ticket that races with the close either stops it or goes on the next slip" {
+  with_factory(() => {
+    load_a_day()
+    snapshot = snapshot_of(1)
+    (reply, _) = simulate(
+      only: [],
+      () => tasks.all(
+        () => {
+          // A load takes two requests, so this takes two as well.
+          _ = send("sue", "PERIOD")
+          send("sue", "CLOSE 1 {snapshot}")
+        },
+        () => load_new(["TICKET T2 ann 2027-01-05 B2 body 1"]),
+      ),
+    )
+    expect reply == "OK" or reply == "ERR stale"
+    expect send("sue", "SLIP 1 ann").count(" T2 ") == if reply == "OK" { 0 } else { 1 }
+    expect send("sue", "SLIP 2 ann").count(" T2 ") == if reply == "OK" { 1 } else { 0 }
   })
 }

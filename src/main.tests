@@ -1,6 +1,7 @@
 // Tests of connections, and of what happens when the machine fails.
+import tasks
 import server/scenarios { checkpoint, send_sigterm, set_disk_fault, write_bytes }
-import ./client { send, with_server }
+import ./client { load, load_new, reconnect, send, snapshot_of, with_factory, with_server }
 
 with scenarios
 
@@ -50,5 +51,46 @@ test "a shutdown doesn't wait for an idle client" {
     send_sigterm()
     expect since.exit_codes() == [0]
     expect checkpoint().at - since.at < 1000
+  })
+}
+
+// These two run many times, each with a different fault inside `simulate`, such as a crash, a power
+// loss, a full disk or a failed sync.
+test "whatever fails, a load is saved whole or not at all, and a confirmed one is kept" {
+  with_factory(() => {
+    rows: List<Text> = [
+      "BUNDLE B3 polo 5",
+      "TICKET T1 ann 2027-01-04 B3 body 5",
+      "ATTEND bo 2027-01-04 8:00",
+    ]
+    first = simulate(() => load("carl", rows))
+
+    reconnect()
+    again = load("carl", rows)
+    was_saved = again == "OK added 0 repeated 3"
+    was_dropped = again == "OK added 3 repeated 0"
+    expect if was_saved {
+      first != "ERR not_saved"
+    } else {
+      was_dropped and not first.starts_with("OK")
+    }
+
+    expect send("sue", "REVIEW 1").contains("OK slips 2 pay 205.00 ")
+  })
+}
+
+test "whatever fails, a period closes whole or not at all, and can be closed by a retry" {
+  with_factory(() => {
+    load_new(["TICKET T1 ann 2027-01-04 B1 body 5", "ATTEND bo 2027-01-04 8:00"])
+    register = send("sue", "REVIEW 1")
+    request = "CLOSE 1 {snapshot_of(1)}"
+    reply = simulate(() => send("sue", request))
+
+    reconnect()
+    is_closed = send("sue", "PERIOD").starts_with("period 2 ")
+    expect if is_closed { reply != "ERR not_saved" } else { reply != "OK" }
+    expect send("sue", "REVIEW 1") == register
+    expect send("sue", request) == "OK"
+    expect send("sue", "REVIEW 1") == register
   })
 }
