@@ -1,5 +1,5 @@
 import tasks
-import server/scenarios { close }
+import server/scenarios { close, wait, write_bytes }
 import ./client { load, load_new, send, sign_in, with_factory, with_server }
 
 with scenarios
@@ -42,6 +42,18 @@ test "a load that isn't committed saves nothing" {
 
     sign_in("carl", :clerk)
     expect load("carl", ["WORKER ann"]) == "OK added 1 repeated 0"
+  })
+}
+
+test "a load may take minutes to arrive" {
+  with_server(() => {
+    expect send("carl", "BEGIN") == "OK"
+    for i in 0..3 {
+      expect write_bytes("carl", "WORKER w{i}\n", 1s).bytes().is_empty()
+      wait(1m)
+    }
+
+    expect send("carl", "COMMIT") == "OK added 3 repeated 0"
   })
 }
 

@@ -7,11 +7,12 @@ test "a connection that doesn't begin by signing in is closed, and runs nothing"
   with_server(() => {
     for (line, reason) in [
       ("RATE polo collar 2027-01-04 0.35", "sign_in"),
+      (" ", "sign_in"),
       ("LOGIN owner {supervisor_token}", "sign_in"),
       ("LOGIN supervisor guess", "bad_token"),
       ("LOGIN supervisor {clerk_token}", "bad_token"),
     ] {
-      reply = write_bytes(line, "{line}\nLOGIN supervisor {supervisor_token}\n", 1s)
+      reply = write_bytes("sending {line}", "{line}\nLOGIN supervisor {supervisor_token}\n", 1s)
       lines = reply.bytes().utf8_lossy().lines().map(it => copy it)
       expect lines.size == 1 and lines[0].starts_with("ERR {reason} ")
       expect reply.is_closed()

@@ -24,7 +24,9 @@ pub const options: listener.Options = listener.Options {
 }
 
 pub fn handle_connection(edit connection: listener.Connection, roster: Roster) {
-  first_line = next_line(edit connection)
+  // Blank lines aren't skipped yet, or a stranger could keep a connection by sending them.
+  connection.mark_idle()
+  first_line = connection.read_line(max_line_size)
   user = {
     (role, token) = protocol.parse_login(first_line)
     roster.sign_in(connection.socket, role, token)
