@@ -32,7 +32,11 @@ fn main() {
   system.private_file_modes()  // so that this machine's other users can't read the payroll
   options = cli.read<Options>("piecework")
   roster = Roster.from_environment()
-  with saved_state.Store = saved_state_disk.open(database) {
+
+  // A period's slips are saved in one change, which must never be refused for its size. The quotas
+  // on loading limit it instead.
+  store_options = saved_state.Options { max_change_bytes: system.no_limit }
+  with saved_state.Store = saved_state_disk.open(database, store_options) {
     database.upkeep().run(() => run_listener(options.listen, roster))
   }
 }

@@ -1,0 +1,120 @@
+#!/usr/bin/env python3
+"""Takes a whole pay period through the built server, with the longest names and the largest loads.
+
+Usage: period.py [TICKETS]. The program's path is in PROGRAM, and a free port in PORT.
+"""
+import os
+import socket
+import subprocess
+import sys
+import time
+
+TICKETS = int(sys.argv[1]) if len(sys.argv) > 1 else 100_000
+MAX_ROWS, MAX_PER_SLIP, MAX_PER_PERIOD, MAX_WORKERS = 50_000, 10_000, 1_000_000, 50_000
+SEWERS = TICKETS // MAX_PER_SLIP
+OPERATIONS = 20
+PORT = int(os.environ["PORT"])
+TOKEN = "token-of-sue-the-supervisor"
+
+
+def name(kind, number):
+    return f"{kind}{number:031}"
+
+
+class Server:
+    def __init__(self):
+        settings = {"CLERKS": "carl:token-of-carl-the-clerk", "SUPERVISORS": f"sue:{TOKEN}"}
+        self.process = subprocess.Popen(
+            [os.environ["PROGRAM"], "--listen", f"127.0.0.1:{PORT}"],
+            env={**os.environ, **settings, "DATA": "data"},
+            stdout=subprocess.PIPE,
+        )
+        assert self.process.stdout.readline().startswith(b"listening")
+        self.socket = socket.create_connection(("127.0.0.1", PORT), timeout=300)
+        self.replies = self.socket.makefile()
+
+    def ask(self, request):
+        """Returns the reply's lines."""
+        self.socket.sendall(f"{request}\n".encode())
+        lines = []
+        for line in self.replies:
+            lines.append(line.rstrip("\n"))
+            if line.startswith(("OK", "ERR")):
+                return lines
+        sys.exit("the server closed the connection")
+
+    def expect(self, request, start):
+        reply = self.ask(request)
+        assert reply[0].startswith(start), reply
+
+    def load(self, rows, start):
+        self.expect("BEGIN", "OK")
+        self.expect("\n".join([*rows, "COMMIT"]), start)
+
+    def load_all(self, count, make_row):
+        for first in range(0, count, MAX_ROWS):
+            rows = [make_row(i) for i in range(first, min(first + MAX_ROWS, count))]
+            self.load(rows, f"OK added {len(rows)} repeated 0")
+
+
+def ticket(number, worker):
+    """Each is for the most pieces at the highest rate, and so pays 1,000,000,000."""
+    bundle, operation = divmod(number, OPERATIONS)
+    return (
+        f"TICKET {name('t', number)} {name('w', worker)} 2026-01-05"
+        f" {name('b', bundle)} {name('o', operation)} 10000"
+    )
+
+
+def load_period(server):
+    server.expect("CALENDAR 2026-01-05 2", "OK")
+    server.expect("SETTINGS 1 1000000 0:00 300", "OK")
+    for operation in range(OPERATIONS):
+        server.expect(f"RATE {name('s', 0)} {name('o', operation)} 2026-01-05 100000", "OK")
+
+    server.load(["WORKER ann"] * (MAX_ROWS + 1), "ERR too_many_rows")
+    server.load_all(MAX_WORKERS, lambda i: f"WORKER {name('w', i)}")
+    server.load(["WORKER ann"], "row 1 quota")
+    server.load_all(MAX_WORKERS, lambda i: f"ATTEND {name('w', i)} 2026-01-05 24:00")
+
+    bundles = TICKETS // OPERATIONS + 1
+    server.load_all(bundles, lambda i: f"BUNDLE {name('b', i)} {name('s', 0)} 10000")
+    server.load_all(TICKETS, lambda i: ticket(i, i % SEWERS))
+    server.load([ticket(TICKETS, 0)], "row 1 quota")
+    if TICKETS == MAX_PER_PERIOD:
+        server.load([ticket(TICKETS, SEWERS)], "row 1 quota")
+
+
+def close_period(server):
+    """Returns the register."""
+    register = server.ask("REVIEW 1")
+
+    # Those with no tickets get the minimum, and every hour earns a premium of 300%.
+    pay = 4 * (TICKETS * 1_000_000_000 + (MAX_WORKERS - SEWERS) * 24 * 1_000_000)
+    assert register[-1].startswith(f"OK slips {MAX_WORKERS} pay {pay}.00 disputes 0"), register[-1]
+
+    started = time.monotonic()
+    server.expect(f"CLOSE 1 {register[-1].split()[-1]}", "OK")
+    print(f"closed {TICKETS} tickets in {time.monotonic() - started:.1f} s")
+    return register
+
+
+server = Server()
+try:
+    server.expect(f"LOGIN supervisor {TOKEN}", "OK")
+    load_period(server)
+    register = close_period(server)
+
+    server.process.kill()
+    server.process.wait()
+    server = Server()
+    server.expect(f"LOGIN supervisor {TOKEN}", "OK")
+    assert server.ask("REVIEW 1") == register
+    slip = server.ask(f"SLIP 1 {name('w', 0)}")
+    assert slip[0].endswith(" closed"), slip[0]
+    assert sum(line.startswith("ticket ") for line in slip) == MAX_PER_SLIP
+
+    server.process.terminate()
+    assert server.process.wait(60) == 0
+finally:
+    server.process.kill()
