@@ -11,6 +11,21 @@
 2. Nobody's pay falls below the minimum for the hours that they attended, even while their tickets are disputed.
 3. A closed pay slip never changes, and its lines sum exactly to its total.
 4. The slips that a period closes with are the ones that the supervisor reviewed.
-5. Every ticket is paid once. A late one brings its worker what it would have on time, and never costs them anything.
+5. Every ticket is paid once. The pieces of a late one bring its worker what they would have on time, and never cost them anything.
 6. A load is saved whole or not at all, and what the server has confirmed survives a crash.
 7. Only a supervisor can set pay, settle a dispute or close a period.
+
+## Other rules
+- A dispute holds up every period that one of its unpaid tickets is in, so a ticket for next week can stop this week from closing.
+- A settled operation is in dispute again if a new ticket takes it over its size. Its tickets keep the pieces that they were given, until a supervisor changes them.
+- Settling can't give a ticket more than it claims. Once its period has closed, its pieces are final, even if they're 0.
+- A ticket's id is used for good, so a canceled ticket is loaded again under a new one. A bundle's style can't be changed either.
+- A bundle can't be resized below the pieces that any of its operations has been paid for.
+- A ticket earns the rate for the day of the work. Changing a rate reprices the unpaid tickets, and no paid ones.
+- Late work is paid under the settings of its own period. A closed period's settings can't change.
+- The top-up and overtime are rounded up to a cent. Overtime doesn't count toward the minimum, and one week's pay doesn't count toward another's.
+- Tickets are paid even if their worker has no attendance that week. A worker with neither gets no slip.
+- Work can't be dated in the future, and a period can't close before its last day. A day counts as having come once it has begun anywhere on Earth.
+- The calendar can't change once a ticket or attendance has been loaded, or a period has closed.
+- Names are case-sensitive. Blank lines after LOGIN are skipped, and aren't counted as rows.
+- A repeated SETTLE gets `stale` if the first was saved. A repeated CLOSE gets `OK`.
