@@ -88,8 +88,6 @@ pub proof fn more_work_never_pays_less(
     spec base = straight_cents(settings, piecework, minutes) * settings.premium
     spec more_base = straight_cents(settings, more_piecework, more_minutes) * settings.premium
     prove over * more_minutes <= more_over * minutes
-    prove 0 <= base <= more_base
-    prove base * (over * more_minutes) <= more_base * (more_over * minutes)
     rounding_keeps_order(base * over, minutes * 100, more_base * more_over, more_minutes * 100)
   }
 }
@@ -99,7 +97,5 @@ proof fn rounding_keeps_order(a: Int, b: Int, c: Int, d: Int) {
   claim a.ceil_div(b) <= c.ceil_div(d)
 
   spec rounded = c.ceil_div(d)
-  prove c <= rounded * d
   prove c * b <= rounded * d * b
-  prove a <= rounded * b
 }
