@@ -37,6 +37,7 @@ pub fn close(edit state: State, by: Supervisor, period: Period, snapshot: Str, n
   finals = drafts_as_reviewed(state, period, snapshot)
   spec earlier_slips = state.slips
   for (worker, draft) in take finals {
+    // The store's rule that a closed slip never changes is proved from this.
     invariant every key: (Period, Name) {
       if earlier_slips.row(key) is some(kept) {
         state.slips.row(key) is some(it) and identical(it, kept)

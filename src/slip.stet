@@ -34,6 +34,7 @@ pub fn Week.add_ticket(edit self, bundle: Name, operation: Name, share: Share, r
   // It pays for the pieces that the tally allows, and for none that are in dispute.
   spec pieces = if share.is_held { 0 } else { share.allowed }
   claim @work.piecework == old @work.piecework + pay.ticket_pay(pieces, rate)
+  claim @work.minutes == old @work.minutes
 
   job = Job { ticket: share.ticket.id, bundle, operation, pieces: share.allowed, rate }
   item: Item = if share.is_held { :held(job) } else { :ticket(job) }
@@ -44,6 +45,7 @@ pub fn Week.add_ticket(edit self, bundle: Name, operation: Name, share: Share, r
 
 pub fn Week.add_day(edit self, date: time.Date, minutes: DayMinutes) {
   claim @work.minutes == old @work.minutes + minutes
+  claim @work.piecework == old @work.piecework
 
   @lines.push(Line { date, item: :attended(minutes), amount: 0 })
   @work.minutes += minutes
