@@ -61,27 +61,71 @@ pub fn Tally.add(edit self, ticket: Ticket, period: Period, open: Period) {
   claim keeps_paid(old @shares, @shares, open)
   claim if succeeds { @claimed() == old @claimed() + ticket.pieces }
 
+  // The new share is all of this ticket, in this period. The others may only be held.
+  claim if succeeds {
+    differ_only_in_holds(old @shares + [Share { ticket, period, allowed: ticket.pieces }], @shares)
+  }
+
+  claim @size == old @size
+
   if @shares.size >= max_tickets { fail Rejection.quota }
   @revise(@shares + [Share { ticket, period, allowed: ticket.pieces }], @size, open)
 }
 
 // Gives these tickets their pieces. The others keep what they had.
 pub fn Tally.settle(edit self, awards: [Award], supervisor: Str, open: Period) {
+  // It's refused only for an award that can't be given, or for too many pieces in all.
+  claim succeeds
+    == (every award in awards { can_give(award, old @shares, open) }
+      and (old @shares).sum(share => pieces_awarded(share, awards)) <= old @size)
+
+  // **Settlement.** Each ticket can then be paid for just what the supervisor awarded.
+  claim if succeeds {
+    @shares.size == old @shares.size and every index, share in old @shares {
+      @shares[index].ticket == share.ticket
+        and @shares[index].period == share.period
+        and @shares[index].allowed == pieces_awarded(share, awards)
+    }
+  }
+
   claim if succeeds { not @is_disputed() }
   claim keeps_paid(old @shares, @shares, open)
+  claim @size == old @size
 
   var shares = copy @shares
-  for award in awards {
-    index =
-      shares.find_where(share => share.ticket.id == award.ticket) else fail Rejection.no_ticket
-    share = shares[index]
-    if share.is_paid(open) { fail Rejection.paid }
-    if award.pieces > share.ticket.pieces { fail Rejection.over_ticket }
-    shares[index] = Share { ..share, allowed: award.pieces, settled_by: copy supervisor }
+  for done, award in awards {
+    invariant every earlier in awards[..done] { can_give(earlier, @shares, open) }
+    invariant shares.size == @shares.size and every index, share in @shares {
+      shares[index].ticket == share.ticket
+        and shares[index].period == share.period
+        and shares[index].is_held == share.is_held
+        and shares[index].allowed == pieces_awarded(share, awards[..done])
+    }
+
+    invariant keeps_paid(@shares, shares, open)
+
+    prove can_give(award, shares, open) == can_give(award, @shares, open)
+    shares = with_award(shares, award, supervisor, open)
   }
 
   if shares.sum(share => share.allowed) > @size { fail Rejection.over_bundle }
   @revise(shares, @size, open)
+}
+
+fn with_award(shares: [Share], award: Award, supervisor: Str, open: Period) -> List<Share> {
+  claim succeeds == can_give(award, shares, open)
+
+  if not shares.any(share => share.ticket.id == award.ticket) { fail Rejection.no_ticket }
+  for share in shares {
+    if share.ticket.id != award.ticket { continue }
+    if share.is_paid(open) { fail Rejection.paid }
+    if award.pieces > share.ticket.pieces { fail Rejection.over_ticket }
+  }
+
+  shares.map(share => {
+    if share.ticket.id != award.ticket { return share }
+    Share { ..share, allowed: award.pieces, settled_by: copy supervisor }
+  })
 }
 
 // Corrects the bundle's size, which may begin or end a dispute.
@@ -89,6 +133,7 @@ pub fn Tally.resize(edit self, size: Pieces, open: Period) {
   claim succeeds == (paid_pieces(old @shares, open) <= size)
   claim keeps_paid(old @shares, @shares, open)
   claim if succeeds { @size == size }
+  claim differ_only_in_holds(old @shares, @shares)
 
   if paid_pieces(@shares, open) > size { fail Rejection.paid }
   @revise(@shares, size, open)
@@ -105,6 +150,8 @@ fn Tally.revise(edit self, shares: [Share], size: Pieces, open: Period) {
 }
 
 fn paid_pieces(shares: [Share], open: Period) -> Int {
+  claim result == shares.sum(it => if it.period < open and not it.is_held { it.allowed } else { 0 })
+
   shares.sum(share => if share.is_paid(open) { share.allowed } else { 0 })
 }
 
@@ -113,4 +160,26 @@ spec fn keeps_paid(before: [Share], after: [Share], open: Period) -> Bool {
   before.size <= after.size and every index, share in before {
     if share.period < open and not share.is_held { after[index] == share }
   }
+}
+
+spec fn differ_only_in_holds(before: [Share], after: [Share]) -> Bool {
+  before.size == after.size and every index, share in before {
+    after[index] == Share { ..share, is_held: after[index].is_held }
+  }
+}
+
+// Whether the award is for one of these tickets that hasn't been paid, and that claims as much.
+spec fn can_give(award: Award, shares: [Share], open: Period) -> Bool {
+  shares.any(share => share.ticket.id == award.ticket) and every share in shares {
+    if share.ticket.id == award.ticket {
+      (share.period >= open or share.is_held) and award.pieces <= share.ticket.pieces
+    }
+  }
+}
+
+// The last award for this ticket, or what it had if there's none.
+spec fn pieces_awarded(share: Share, awards: [Award]) -> Int {
+  last = awards.last() else return share.allowed
+  if last.ticket == share.ticket.id { return last.pieces }
+  pieces_awarded(share, awards[..awards.size - 1])
 }

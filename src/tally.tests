@@ -28,6 +28,15 @@ test "one piece too many holds every unpaid ticket, until it's settled" {
   expect tally.shares.map(share => share.settled_by is not none) == [true, false, false]
 }
 
+test "a settlement can give back pieces that an earlier one took away" {
+  var tally = shared_bundle()
+  tally.settle([award("T1", 0)], "sue", 1)
+  expect tally.payable() == [0, 8]
+  tally.settle([award("T2", 7), award("T1", 12)], "sam", 1)
+  expect tally.payable() == [12, 7]
+  expect tally.shares.all(share => share.settled_by == "sam")
+}
+
 test "a late ticket can't take pieces that have been paid" {
   var tally = shared_bundle()
   tally.add(ticket("T3", 5), 2, 2)
