@@ -1,9 +1,10 @@
 // Runs random histories on the real server and on a plain model, which calls none of its code. The
-// model has no adjustments: a slip pays all that a worker has ever earned, less what they've had.
+// model works out each week from all the work that was ever loaded, and a slip pays that, less what
+// its worker has had.
 import random
 import time
 import server/scenarios { power_loss, start }
-import ./client { close_period, load, reconnect, send, snapshot_of, with_server }
+import ./client { load, reconnect, send, snapshot_of, with_server }
 
 const periods = 4
 const workers: [Str] = ["ann", "bo"]
@@ -15,9 +16,11 @@ const bundles = 4
 // start of the calendar. Amounts are in cents, and rates in hundredths of a cent.
 data Terms { minimum: Int, limit: Int, premium: Int }
 data Job { bundle: Int, operation: Int }
-data Day { minutes: Int, paid: Int = 0 }
+data Day { minutes: Int, paid: Int = 0, is_due: Bool = true }
+data WeekPay { piecework: Int = 0, top_up: Int = 0, overtime: Int = 0, overtime_minutes: Int = 0 }
 
 data Ticket {
+  id: Int,
   worker: Int,
   day: Int,
   job: Job,
@@ -33,9 +36,9 @@ type Model {
   rates: Map<(Int, Int, Int), Int> = Map(),  // by style, operation and the first day
   sizes: List<Int> = List.filled(bundles, 20),
   tickets: List<Ticket> = [],
-  days: Map<(Int, Int), Day> = Map(),  // by worker and day
-  paid: List<Int> = [0, 0],
-  slips: Map<Text, Text> = Map(),  // each closed one, by the request for it
+  days: Map<(Int, Int), Day> = Map(),     // by worker and day
+  had: Map<(Int, Int), WeekPay> = Map(),  // by worker and week
+  closed: Map<Text, Text> = Map(),        // the replies about closed periods, by their requests
 }
 
 // The calendar starts on a Wednesday, which leaves 24 weeks before the test's own date.
@@ -84,7 +87,7 @@ fn Model.ticket_pay(self, ticket: Ticket) -> Int {
   (ticket.allowed * @rate_on(ticket.job, ticket.day) + 50) / 100
 }
 
-fn Model.week_pay(self, worker: Int, week: Int) -> Int {
+fn Model.week_pay(self, worker: Int, week: Int) -> WeekPay {
   Terms { minimum, limit, premium } = @terms_for(@period_of(7 * week))
   var piecework = 0, minutes = 0
   for it in @tickets {
@@ -96,15 +99,108 @@ fn Model.week_pay(self, worker: Int, week: Int) -> Int {
   }
 
   straight = max(piecework, (minimum * minutes + 59) / 60)
-  if minutes <= limit { return straight }
-  straight + (straight * (minutes - limit) * premium + minutes * 100 - 1) / (minutes * 100)
+  over = max(minutes - limit, 0)
+  overtime = if over == 0 {
+    0
+  } else {
+    (straight * over * premium + minutes * 100 - 1) / (minutes * 100)
+  }
+
+  WeekPay { piecework, top_up: straight - piecework, overtime, overtime_minutes: over }
 }
 
-fn Model.owed(self, worker: Int) -> Int {
-  var earned = 0
-  for week in 0..@weeks * @open { earned += @week_pay(worker, week) }
+// ## What the server should say
 
-  earned - @paid[worker]
+fn Model.is_on_slip(self, period: Int, day: Int) -> Bool { max(@period_of(day), @open) == period }
+
+fn Model.disputes(self, period: Int) -> List<Job> {
+  all_jobs().filter(
+    job => @is_disputed(job) and @tickets.any(it => {
+      it.job == job and it.paid is none and @is_on_slip(period, it.day)
+    })
+  )
+}
+
+// These are for a period that hasn't closed.
+fn Model.weeks_on_slip(self, period: Int) -> List<Int> {
+  List.filled_by(periods * @weeks, week => week).filter(week => @is_on_slip(period, 7 * week))
+}
+
+fn Model.owed(self, period: Int, worker: Int) -> Int {
+  @weeks_on_slip(period).sum(week => {
+    earned = @week_pay(worker, week)
+    had = @had.get((worker, week)) else WeekPay {}
+    earned.piecework + earned.top_up + earned.overtime - had.piecework - had.top_up - had.overtime
+  })
+}
+
+fn Model.day_lines(self, worker: Int, day: Int) -> List<Text> {
+  var lines = List<Text>()
+  if @days.get((worker, day)) is some(it) and it.is_due {
+    lines.push("attended {date(day)} {hours(it.minutes - it.paid)} 0.00")
+  }
+
+  due = @tickets.filter(it => it.worker == worker and it.day == day and it.paid is none)
+  for it in due.sorted_by(it => (it.job.bundle, it.job.operation)) {
+    kind = if @is_disputed(it.job) { "held" } else { "ticket" }
+    price = "{it.allowed} {fine_money(@rate_on(it.job, day))} {money(@ticket_pay(it))}"
+    lines.push("{kind} {date(day)} {it.id} {it.job.text()} {price}")
+  }
+
+  lines
+}
+
+fn Model.week_lines(self, worker: Int, week: Int) -> List<Text> {
+  var lines = List<Text>()
+  for day in 7 * week..7 * week + 7 { lines.append(@day_lines(worker, day)) }
+
+  earned = @week_pay(worker, week)
+  had = @had.get((worker, week)) else WeekPay {}
+  if earned.top_up != had.top_up {
+    lines.push("top-up {date(7 * week)} {money(earned.top_up - had.top_up)}")
+  }
+
+  minutes = earned.overtime_minutes - had.overtime_minutes
+  if earned.overtime != had.overtime or minutes != 0 {
+    lines.push("overtime {date(7 * week)} {hours(minutes)} {money(earned.overtime - had.overtime)}")
+  }
+
+  lines
+}
+
+fn Model.slip_lines(self, period: Int, worker: Int) -> List<Text> {
+  var own = List<Text>(), late = List<Text>()
+  for week in @weeks_on_slip(period) {
+    for line in @week_lines(worker, week) {
+      if @period_of(7 * week) == period { own.push(line) } else { late.push("late-{line}") }
+    }
+  }
+
+  own + late
+}
+
+fn Model.slip(self, period: Int, worker: Int, status: Str) -> Text {
+  lines = @slip_lines(period, worker).map(line => "{line}\n").join("")
+  total = money(@owed(period, worker))
+  "slip {workers[worker]} period {period} {status}\n{lines}total {total}\nOK"
+}
+
+// The reply to REVIEW, up to its snapshot.
+fn Model.register(self, period: Int) -> Text {
+  var text = "", slips = 0, total = 0
+  for worker, name in workers {
+    if @slip_lines(period, worker).is_empty() { continue }
+    var minutes = 0
+    for (who, day), it in @days {
+      if who == worker and @period_of(day) == period { minutes += it.minutes }
+    }
+
+    text.add("worker {name} hours {hours(minutes)} pay {money(@owed(period, worker))}\n")
+    slips += 1
+    total += @owed(period, worker)
+  }
+
+  text + "OK slips {slips} pay {money(total)} disputes {@disputes(period).size}"
 }
 
 // ## Steps
@@ -136,7 +232,7 @@ fn Model.set_rate(edit self, job: Job, from: Int, edit rng: random.Rng) {
 fn Model.add_ticket(edit self, worker: Int, day: Int, job: Job, pieces: Int) {
   row = "TICKET {@tickets.size} {workers[worker]} {date(day)} {job.text()} {pieces}"
   expect load("carl", [row]) == "OK added 1 repeated 0"
-  @tickets.push(Ticket { worker, day, job, pieces, allowed: pieces })
+  @tickets.push(Ticket { id: @tickets.size, worker, day, job, pieces, allowed: pieces })
 }
 
 fn Model.attend(edit self, worker: Int, day: Int, minutes: Int) {
@@ -145,7 +241,7 @@ fn Model.attend(edit self, worker: Int, day: Int, minutes: Int) {
   row = "{word} {workers[worker]} {date(day)} {hours(minutes)}"
   paid = known?.paid else 0
   expect load("carl", [row]).starts_with(if minutes < paid { "row 1 paid" } else { "OK" })
-  if minutes >= paid { @days[(worker, day)] = Day { minutes, paid } }
+  if minutes >= paid and known?.minutes != minutes { @days[(worker, day)] = Day { minutes, paid } }
 }
 
 fn Model.resize(edit self, bundle: Int, size: Int) {
@@ -156,11 +252,11 @@ fn Model.resize(edit self, bundle: Int, size: Int) {
 
 fn Model.settle(edit self, job: Job, edit rng: random.Rng) {
   var left = @sizes[job.bundle] - @paid_pieces(job), awards = ""
-  for id, edit it in @tickets {
+  for edit it in @tickets {
     if it.job != job or it.paid is not none { continue }
     it.allowed = rng.below(min(it.pieces, left) + 1)
     left -= it.allowed
-    awards.add(" {id}={it.allowed}")
+    awards.add(" {it.id}={it.allowed}")
   }
 
   if awards.is_empty() { return }
@@ -169,33 +265,49 @@ fn Model.settle(edit self, job: Job, edit rng: random.Rng) {
 }
 
 fn Model.close(edit self, edit rng: random.Rng) {
-  end = 7 * @weeks * @open
-  for job in all_jobs() {
-    is_due = @tickets.any(it => it.job == job and it.paid is none and it.day < end)
-    if is_due and @is_disputed(job) {
-      expect send("sue", "CLOSE {@open} {snapshot_of(@open)}") == "ERR disputed"
-      @settle(job, edit rng)
-    }
+  for job in @disputes(@open) {
+    expect send("sue", "CLOSE {@open} {snapshot_of(@open)}") == "ERR disputed"
+    @settle(job, edit rng)
   }
 
-  close_period(@open)
+  snapshot = snapshot_of(@open)
+  expect send("sue", "CLOSE {@open} {snapshot}") == "OK"
+  @closed["CLOSE {@open} {snapshot}"] = "OK"
+  @closed["REVIEW {@open}"] = "{@register(@open)} snapshot {snapshot}"
   for worker, name in workers {
-    request = "SLIP {@open} {name}"
-    slip = send("sue", request)
-    expect (if slip == "ERR no_slip" { 0 } else { checked_total(slip) }) == @owed(worker)
-    @paid[worker] += @owed(worker)
-    @slips[request] = slip
+    is_empty = @slip_lines(@open, worker).is_empty()
+    @closed["SLIP {@open} {name}"] = if is_empty {
+      "ERR no_slip"
+    } else {
+      @slip(@open, worker, "closed")
+    }
+
+    for week in @weeks_on_slip(@open) { @had[(worker, week)] = @week_pay(worker, week) }
   }
 
   for id in 0..@tickets.size {
-    if @tickets[id].day < end { @tickets[id].paid = @ticket_pay(@tickets[id]) }
+    if @is_on_slip(@open, @tickets[id].day) { @tickets[id].paid = @ticket_pay(@tickets[id]) }
   }
 
+  end = 7 * @weeks * @open
   for (_, day), edit it in @days {
-    if day < end { it.paid = it.minutes }
+    if day < end {
+      it = Day { minutes: it.minutes, paid: it.minutes, is_due: false }
+    }
   }
 
   @open += 1
+  for request, reply in @closed { expect send("sue", request) == reply }
+}
+
+fn Model.compare_drafts(self, period: Int) {
+  for worker, name in workers {
+    slip = send("carl", "SLIP {period} {name}")
+    expect slip == @slip(period, worker, "draft")
+    expect checked_total(slip) == @owed(period, worker)
+  }
+
+  expect send("carl", "REVIEW {period}").cut_text(" snapshot ").0 == @register(period)
 }
 
 // Work may be late, on time or for the next period. Few days are used, so that they repeat.
@@ -222,15 +334,12 @@ fn checked_total(slip: Str) -> Int {
   total
 }
 
-fn pieces_on(slip: Str, job: Job) -> Int {
-  slip.lines().sum(line => match line.words().list()[..] {
-    ["ticket" | "late-ticket", _, _, bundle, operation, pieces, _, _] => if "{bundle} {operation}"
-        == job.text() {
-      number(pieces)
-    } else {
-      0
-    }
-    else => 0
+// The id and the pieces of each ticket for this job that the slip pays for.
+fn tickets_on(slip: Str, job: Job) -> List<(Int, Int)> {
+  slip.lines().filter_map(line => match line.words().list()[..] {
+    ["ticket" | "late-ticket", _, id, bundle, operation, pieces, _, _]
+      if "{bundle} {operation}" == job.text() => some((number(id), number(pieces)))
+    else => none
   })
 }
 
@@ -259,16 +368,18 @@ test "the server pays what the model does" with scenarios {
           }
         }
 
-        expect checked_total(send("sue", "SLIP {model.open} {workers[worker]}"))
-          == model.owed(worker)
+        model.compare_drafts(model.open + rng.below(2))
       }
 
       model.close(edit rng)
     }
 
-    for request, slip in model.slips { expect send("sue", request) == slip }
+    // Every ticket has been paid once, and no bundle has been overpaid.
     for job in all_jobs() {
-      expect model.slips.values().sum(slip => pieces_on(slip, job)) <= model.sizes[job.bundle]
+      paid = model.closed.values().flat_map(reply => tickets_on(reply, job))
+      expect paid.map(it => it.0).sorted()
+        == model.tickets.filter(it => it.job == job).map(it => it.id)
+      expect paid.sum(it => it.1) <= model.sizes[job.bundle]
     }
   })
 }
