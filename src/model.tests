@@ -229,19 +229,67 @@ fn Model.set_rate(edit self, job: Job, from: Int, edit rng: random.Rng) {
   @rates[(job.style(), job.operation, from)] = rate
 }
 
-fn Model.add_ticket(edit self, worker: Int, day: Int, job: Job, pieces: Int) {
-  row = "TICKET {@tickets.size} {workers[worker]} {date(day)} {job.text()} {pieces}"
-  expect load("carl", [row]) == "OK added 1 repeated 0"
-  @tickets.push(Ticket { id: @tickets.size, worker, day, job, pieces, allowed: pieces })
+// What a row of a load does.
+type Effect = added | repeated | refused(Text)
+
+fn Ticket.row(self) -> Text {
+  "TICKET {@id} {workers[@worker]} {date(@day)} {@job.text()} {@pieces}"
 }
 
-fn Model.attend(edit self, worker: Int, day: Int, minutes: Int) {
+fn Model.attend(edit self, worker: Int, day: Int, minutes: Int) -> (Text, Effect) {
   known = @days.get((worker, day))
   word = if known is none { "ATTEND" } else { "AMEND" }
   row = "{word} {workers[worker]} {date(day)} {hours(minutes)}"
   paid = known?.paid else 0
-  expect load("carl", [row]).starts_with(if minutes < paid { "row 1 paid" } else { "OK" })
-  if minutes >= paid and known?.minutes != minutes { @days[(worker, day)] = Day { minutes, paid } }
+  if known?.minutes == minutes { return (row, :repeated) }
+  if minutes < paid { return (row, :refused("paid")) }
+  @days[(worker, day)] = Day { minutes, paid }
+  (row, :added)
+}
+
+// Makes up a row, and applies it.
+fn Model.add_row(edit self, edit rng: random.Rng) -> (Text, Effect) {
+  worker = rng.below(workers.size)
+  day = @pick_day(edit rng)
+  kind = rng.below(20)
+  if kind < 3 and rng.choice(@tickets) is some(known) {
+    if kind > 0 { return (known.row(), :repeated) }
+    return (Ticket { ..known, pieces: known.pieces + 1 }.row(), :refused("differs"))
+  }
+
+  // This may repeat a day, or take back a correction that hasn't been paid.
+  if kind < 5 {
+    return @attend(worker, day, @days.get((worker, day))?.paid else 0)
+  }
+
+  if kind < 12 { return @attend(worker, day, rng.below(24 * 60 + 1)) }
+
+  pieces = 1 + rng.below(12)
+  job = pick_job(edit rng)
+  ticket = Ticket { id: @tickets.size, worker, day, job, pieces, allowed: pieces }
+  @tickets.push(ticket)
+  (ticket.row(), :added)
+}
+
+// Nothing of a load is kept if any of its rows is refused, or if it's rolled back.
+fn Model.load_rows(edit self, edit rng: random.Rng) {
+  var draft = copy self, rows = List<Text>(), added = 0, problems = ""
+  for position in 1..=1 + rng.below(5) {
+    (row, effect) = draft.add_row(edit rng)
+    rows.push(row)
+    if effect is :added { added += 1 }
+    if effect is :refused(reason) { problems.add("row {position} {reason}\n") }
+  }
+
+  if rng.below(10) == 0 {
+    expect send("carl", "BEGIN") == "OK"
+    expect send("carl", "{rows.join("\n")}\nROLLBACK") == "OK"
+  } else if problems.is_empty() {
+    expect load("carl", rows) == "OK added {added} repeated {rows.size - added}"
+    self = draft
+  } else {
+    expect load("carl", rows) == "{problems}ERR refused"
+  }
 }
 
 fn Model.resize(edit self, bundle: Int, size: Int) {
@@ -264,14 +312,42 @@ fn Model.settle(edit self, job: Job, edit rng: random.Rng) {
   expect send("sue", "SETTLE {job.text()} {version}{awards}") == "OK"
 }
 
-fn Model.close(edit self, edit rng: random.Rng) {
+fn Model.settle_disputes(edit self, edit rng: random.Rng) {
   for job in @disputes(@open) {
     expect send("sue", "CLOSE {@open} {snapshot_of(@open)}") == "ERR disputed"
     @settle(job, edit rng)
   }
+}
+
+// All that a review of the open period vouches for.
+fn Model.under_review(self) -> List<(Text, Terms)> {
+  List
+    .filled_by(workers.size, worker => worker)
+    .filter(worker => not @slip_lines(@open, worker).is_empty())
+    .map(worker => (@slip(@open, worker, "draft"), @terms_for(@open)))
+}
+
+// Something happens between the review and the close, which may or may not change a slip.
+fn Model.close(edit self, edit rng: random.Rng) {
+  @settle_disputes(edit rng)
+  first_snapshot = snapshot_of(@open)
+  reviewed = @under_review()
+  @step(edit rng)
+  @settle_disputes(edit rng)
 
   snapshot = snapshot_of(@open)
+  if @under_review() == reviewed {
+    expect snapshot == first_snapshot
+  } else {
+    expect send("sue", "CLOSE {@open} {first_snapshot}") == "ERR stale"
+  }
+
   expect send("sue", "CLOSE {@open} {snapshot}") == "OK"
+  @pay(snapshot)
+  for request, reply in @closed { expect send("sue", request) == reply }
+}
+
+fn Model.pay(edit self, snapshot: Str) {
   @closed["CLOSE {@open} {snapshot}"] = "OK"
   @closed["REVIEW {@open}"] = "{@register(@open)} snapshot {snapshot}"
   for worker, name in workers {
@@ -297,7 +373,22 @@ fn Model.close(edit self, edit rng: random.Rng) {
   }
 
   @open += 1
-  for request, reply in @closed { expect send("sue", request) == reply }
+}
+
+fn Model.step(edit self, edit rng: random.Rng) {
+  job = pick_job(edit rng)
+  match rng.below(20) {
+    0..=11 => @load_rows(edit rng)
+    12 => @settle(job, edit rng)
+    13 | 14 => @resize(job.bundle, 1 + rng.below(60))
+    15 | 16 => @set_rate(job, @pick_day(edit rng), edit rng)
+    17 | 18 => @set_terms(1 + rng.below(periods), edit rng)
+    else => {
+      power_loss()
+      start([])
+      reconnect()
+    }
+  }
 }
 
 fn Model.compare_drafts(self, period: Int) {
@@ -308,6 +399,10 @@ fn Model.compare_drafts(self, period: Int) {
   }
 
   expect send("carl", "REVIEW {period}").cut_text(" snapshot ").0 == @register(period)
+
+  page = send("carl", "DISPUTES {period}")
+  listed = page.lines().filter_map(line => line.strip_prefix("operation ")?.cut_text(" version").0)
+  expect listed.join(",") == @disputes(period).map(job => job.text()).join(",")
 }
 
 // Work may be late, on time or for the next period. Few days are used, so that they repeat.
@@ -343,31 +438,13 @@ fn tickets_on(slip: Str, job: Job) -> List<(Int, Int)> {
   })
 }
 
-test "the server pays what the model does" with scenarios {
-  set_time_limit(120s)
-  seed = each(0..24)
-  var rng = random.new(seed), model = Model { weeks: 1 + seed % 6 }
+fn run_history(seed: Int, weeks: Int) {
+  var rng = random.new(seed), model = Model { weeks }
   with_server(() => {
     model.set_up(edit rng)
     while model.open <= periods {
       for _ in 0..24 {
-        day = model.pick_day(edit rng)
-        worker = rng.below(workers.size)
-        job = pick_job(edit rng)
-        match rng.below(24) {
-          0..=7 => model.add_ticket(worker, day, job, 1 + rng.below(12))
-          8..=15 => model.attend(worker, day, rng.below(24 * 60 + 1))
-          16 => model.settle(job, edit rng)
-          17 | 18 => model.resize(job.bundle, 1 + rng.below(60))
-          19 | 20 => model.set_rate(job, day, edit rng)
-          21 | 22 => model.set_terms(1 + rng.below(periods), edit rng)
-          else => {
-            power_loss()
-            start([])
-            reconnect()
-          }
-        }
-
+        model.step(edit rng)
         model.compare_drafts(model.open + rng.below(2))
       }
 
@@ -382,4 +459,16 @@ test "the server pays what the model does" with scenarios {
       expect paid.sum(it => it.1) <= model.sizes[job.bundle]
     }
   })
+}
+
+test "the server pays what the model does" with scenarios {
+  set_time_limit(120s)
+  seed = each(0..24)
+  run_history(seed, 1 + seed % 6)
+}
+
+// `stet test --for` gives this one new histories each time.
+test "the server pays what the model does in other histories" (seed: u32) with scenarios {
+  set_time_limit(120s)
+  run_history(seed, 1 + seed % 6)
 }
