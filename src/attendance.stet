@@ -13,16 +13,18 @@ pub data Attendance {
 // The time that the slip for its period has to cover.
 pub fn Attendance.minutes_due(self) -> DayMinutes { @minutes - @paid_earlier }
 
-// `period` is the one that would pay for this day if it were loaded now.
-pub fn Attendance.amended(self, minutes: DayMinutes, period: Period) -> Attendance {
+// `open` is the next period to close.
+pub fn Attendance.amended(self, minutes: DayMinutes, open: Period) -> Attendance {
   // Time that has been paid for is neither taken back nor paid for again.
-  spec already_paid = if @period < period { @minutes } else { @paid_earlier }
+  spec already_paid = if @period < open { @minutes } else { @paid_earlier }
   claim succeeds == (minutes >= already_paid)
   claim if succeeds {
-    already_paid + result.minutes_due() == minutes and result.period == period
+    result.minutes == minutes
+      and already_paid + result.minutes_due() == minutes
+      and result.period == max(@period, open)
   }
 
-  paid_earlier = if @period < period { @minutes } else { @paid_earlier }
+  paid_earlier = if @period < open { @minutes } else { @paid_earlier }
   if minutes < paid_earlier { fail Rejection.paid }
-  Attendance { minutes, period, paid_earlier }
+  Attendance { minutes, period: max(@period, open), paid_earlier }
 }

@@ -11,6 +11,9 @@ test "a day can be corrected either way until it's paid, and then only upward" {
   expect corrected.amended(480, 2).minutes_due() == 0
   expect corrected.amended(479, 2) fails :paid
   expect corrected.amended(630, 3).minutes_due() == 30
+
+  next_week = Attendance { minutes: 480, period: 2 }
+  expect next_week.amended(60, 1) == Attendance { minutes: 60, period: 2 }
 }
 
 test "only AMEND changes a day that has been loaded" with scenarios {

@@ -5,7 +5,7 @@ import ./attendance { Attendance }
 import ./calendar { Period }
 import ./protocol { Row }
 import ./rejection { Rejection }
-import ./state { Bundle, DayKey, State, TallyKey, Worker }
+import ./state { Bundle, DayKey, State, TallyKey, Worker, minutes_paid }
 import ./tally { Ticket }
 import ./values { DayMinutes, Name }
 
@@ -29,6 +29,11 @@ type Effect = added | repeated
 pub fn apply(edit state: State, rows: [Row], today: time.Date) -> Counts fails Refused {
   var counts = Counts {}, problems = List<Problem>()
   for index, row in rows {
+    invariant every key: DayKey {
+      minutes_paid(state.open_period, state.attendance.row(key))
+        == minutes_paid(state.open_period, (old state).attendance.row(key))
+    }
+
     effect = apply_row(edit state, row, today) catch reason {
       problems.push(Problem { row: index + 1, reason })
       if problems.size == max_listed_problems { break }
@@ -51,7 +56,7 @@ fn apply_row(edit state: State, row: Row, today: time.Date) -> Effect fails Reje
     :bundle(name, style, size) => add_bundle(edit state, name, Bundle { style, size })
     :ticket(key, ticket) => add_ticket(edit state, key, ticket, today)
     :attend(key, minutes) => add_attendance(edit state, key, minutes, today)
-    :amend(key, minutes) => amend_attendance(edit state, key, minutes, today)
+    :amend(key, minutes) => amend_attendance(edit state, key, minutes)
     :malformed(reason) => fail reason
   }
 }
@@ -108,16 +113,10 @@ fn add_attendance(edit state: State, key: DayKey, minutes: DayMinutes, today: ti
   :added
 }
 
-fn amend_attendance(
-  edit state: State,
-  key: DayKey,
-  minutes: DayMinutes,
-  today: time.Date,
-) -> Effect {
+fn amend_attendance(edit state: State, key: DayKey, minutes: DayMinutes) -> Effect {
   known = state.attendance.get(key) else fail Rejection.no_attendance
   if known.minutes == minutes { return :repeated }
-  period = period_to_pay_in(state, key.0, key.1, today)
-  state.attendance.put(key, known.amended(minutes, period))
+  state.attendance.put(key, known.amended(minutes, state.open_period))
   :added
 }
 

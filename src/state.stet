@@ -81,6 +81,7 @@ pub State is saved_state.Stored {
   // This runs after every change, and nothing is saved if a rule is broken.
   fn rules(before: State, after: State, edit tx: saved_state.Tx) {
     open = before.open_period
+    closes = after.open_period != open
 
     slips_are_fixed = after.slips.all_old_rows(before.slips, _ => false)
     kept_slips = tx.keeps_rule("a closed slip is never changed or removed", slips_are_fixed)
@@ -95,6 +96,33 @@ pub State is saved_state.Stored {
     closes_in_turn = after.open_period == open
       or (after.open_period == open + 1 and after.count_disputes(open) == 0)
     tx.guard_rule("periods close one at a time, with no disputes, and never reopen", closes_in_turn)
+
+    closings_are_fixed = after.closings.all_changes(
+      before.closings,
+      (period, earlier, _) => closes and period == open and earlier is none,
+    ) and (not closes or after.closings.has(open))
+    kept_closings = tx.keeps_rule(
+      "a closing is recorded as its period closes, and never changes",
+      closings_are_fixed,
+    )
+    proved require kept_closings
+
+    weeks_are_fixed = closes or after.paid_weeks.all_changes(before.paid_weeks, (_, _, _) => false)
+    kept_weeks =
+      tx.keeps_rule("what a week has been paid for changes only at a close", weeks_are_fixed)
+    proved require kept_weeks
+
+    time_is_fixed = after.attendance.all_changes(
+      before.attendance,
+      (_, earlier, later) => minutes_paid(open, earlier) == minutes_paid(open, later),
+    )
+    kept_time = tx.keeps_rule("the time that has been paid for never changes", time_is_fixed)
+    proved require kept_time
+
+    calendar_is_fixed = after.calendar == before.calendar
+      or (open == 1 and before.tallies.size() == 0 and before.attendance.size() == 0)
+    kept_calendar = tx.keeps_rule("the calendar never changes once it's in use", calendar_is_fixed)
+    proved require kept_calendar
 
     settings_are_fixed = after.settings.all_changes(before.settings, (from, _, _) => from >= open)
     tx.guard_rule("a closed period's settings never change", settings_are_fixed)
@@ -116,6 +144,12 @@ pub State is saved_state.Stored {
 
 fn shares_before(period: Period, tally: Tally?) -> List<Share> {
   if tally is some(it) { it.shares.filter(share => share.period < period) } else { [] }
+}
+
+// How much of a day is on the slips before this period.
+pub fn minutes_paid(period: Period, day: Attendance?) -> Int {
+  it = day else return 0
+  if it.period < period { it.minutes } else { it.paid_earlier }
 }
 
 fn State.sizes_match(self, key: TallyKey) -> Bool {

@@ -3,20 +3,31 @@ import ./tally { Ticket }
 
 const usual: Settings = Settings { minimum: 10, overtime_after: 40 * 60, premium: 50 }
 
+const monday: time.Date = time.Date { year: 2027, month: 1, day: 4 }
+const closing: Closing = Closing { snapshot: "", supervisor: "sue", at: Moment.epoch() }
+
+fn State.close(edit self) {
+  @closings.put(@open_period, closing)
+  @open_period += 1
+}
+
 fn State.add_ticket(edit self, id: Name, pieces: Pieces, period: Period) {
-  ticket = Ticket { id, worker: "ann", date: time.Date { year: 2027, month: 1, day: 4 }, pieces }
+  ticket = Ticket { id, worker: "ann", date: monday, pieces }
   var tally = @tally(("B1", "collar"))
   tally.add(ticket, period, period)
   @tallies.put(("B1", "collar"), tally)
 }
 
 // Returns the rule that this edit breaks, or "". It starts with period 1 closed, in which Ann was
-// paid for half of a bundle of 20.
+// paid for half of a bundle of 20, and for 8 hours.
 fn broken_rule(make_edit: fn(edit State) fails Rejection) -> Text {
-  var before = State { open_period: 2 }
+  var before = State { calendar: Calendar { start: monday, weeks: 1 } }
   before.bundles.put("B1", Bundle { style: "polo", size: 20 })
   before.add_ticket("T1", 10, 1)
+  before.attendance.put(("ann", monday), Attendance { minutes: 480, period: 1 })
   before.slips.put((1, "ann"), Slip(usual))
+  before.paid_weeks.put(("ann", monday), Work { piecework: 5, minutes: 480 })
+  before.close()
 
   var after = copy before, tx = saved_state.fake_tx("", Moment.epoch())
   make_edit(edit after)
@@ -34,16 +45,65 @@ test "a closed slip can't be replaced or removed, and a closed period can't gain
 }
 
 test "a period can't reopen, be skipped or close in dispute" {
-  expect broken_rule(state => { state.open_period = 3 }) == ""
+  expect broken_rule(state => state.close()) == ""
   expect broken_rule(state => { state.open_period = 1 }).contains("one at a time")
   expect broken_rule(state => { state.open_period = 4 }).contains("one at a time")
 
   in_dispute = broken_rule(state => {
     state.add_ticket("T2", 11, 2)
-    state.open_period = 3
+    state.close()
   })
 
   expect in_dispute.contains("no disputes")
+}
+
+test "a closing is recorded at the close, and only then" {
+  other = Closing { ..closing, snapshot: "other" }
+  expect broken_rule(state => { state.open_period = 3 }).contains("a closing")
+  expect broken_rule(state => state.closings.remove(1)).contains("a closing")
+  for period in 1..=2 {
+    expect broken_rule(state => state.closings.put(period, other)).contains("a closing")
+  }
+
+  during_a_close = broken_rule(state => {
+    state.close()
+    state.closings.put(each(1, 3), other)
+  })
+
+  expect during_a_close.contains("a closing")
+}
+
+test "a week's paid totals can't change between closes" {
+  expect broken_rule(state => state.paid_weeks.remove(("ann", monday))).contains("a week")
+  for worker in ["ann", "bo"] {
+    expect broken_rule(state => state.paid_weeks.put((worker, monday), Work {})).contains("a week")
+  }
+}
+
+fn rule_broken_by_day(worker: Name, day: Attendance) -> Text {
+  broken_rule(state => state.attendance.put((worker, monday), day))
+}
+
+test "paid time can't be taken back, paid again or made up" {
+  expect rule_broken_by_day("ann", Attendance { minutes: 500, period: 2, paid_earlier: 480 }) == ""
+  expect rule_broken_by_day("bo", Attendance { minutes: 500, period: 2 }) == ""
+
+  expect broken_rule(state => state.attendance.remove(("ann", monday))).contains("the time")
+  for day in [
+    Attendance { minutes: 479, period: 1 },
+    Attendance { minutes: 500, period: 1 },
+    Attendance { minutes: 500, period: 2 },
+    Attendance { minutes: 500, period: 2, paid_earlier: 481 },
+  ] {
+    expect rule_broken_by_day("ann", day).contains("the time")
+  }
+
+  expect rule_broken_by_day("bo", Attendance { minutes: 60, period: 1 }).contains("the time")
+}
+
+test "the calendar can't change once it's in use" {
+  fortnightly = Calendar { start: monday, weeks: 2 }
+  expect broken_rule(state => { state.calendar = fortnightly }).contains("calendar")
 }
 
 test "a closed period's settings and tickets can't change" {
