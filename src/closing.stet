@@ -37,10 +37,10 @@ pub fn close(edit state: State, by: Supervisor, period: Period, snapshot: Str, n
   finals = drafts_as_reviewed(state, period, snapshot)
   spec earlier_slips = state.slips
   for (worker, draft) in take finals {
-    // The store's rule that a closed slip never changes is proved from this.
+    // The store's rules about slips are proved from this.
     invariant every key: (Period, Name) {
-      if earlier_slips.row(key) is some(kept) {
-        state.slips.row(key) is some(it) and identical(it, kept)
+      if key.0 != period or earlier_slips.row(key) is not none {
+        identical(state.slips.row(key), earlier_slips.row(key))
       }
     }
 

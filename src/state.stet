@@ -91,11 +91,16 @@ pub State is saved_state.Stored {
       before.slips,
       (key, _, _) => key.0 == open and after.open_period == open + 1,
     )
-    tx.guard_rule("a slip is saved only as its period closes", made_by_closing)
+    kept_saving = tx.keeps_rule("a slip is saved only as its period closes", made_by_closing)
+    proved require kept_saving
 
     closes_in_turn = after.open_period == open
       or (after.open_period == open + 1 and after.count_disputes(open) == 0)
-    tx.guard_rule("periods close one at a time, with no disputes, and never reopen", closes_in_turn)
+    kept_order = tx.keeps_rule(
+      "periods close one at a time, with no disputes, and never reopen",
+      closes_in_turn,
+    )
+    proved require kept_order
 
     closings_are_fixed = after.closings.all_changes(
       before.closings,
@@ -125,7 +130,8 @@ pub State is saved_state.Stored {
     proved require kept_calendar
 
     settings_are_fixed = after.settings.all_changes(before.settings, (from, _, _) => from >= open)
-    tx.guard_rule("a closed period's settings never change", settings_are_fixed)
+    kept_settings = tx.keeps_rule("a closed period's settings never change", settings_are_fixed)
+    proved require kept_settings
 
     tickets_are_fixed = after.tallies.all_changes(
       before.tallies,
