@@ -3,6 +3,7 @@ import time
 import server/saved_state
 import server/store
 import ./attendance { Attendance }
+import ./audit
 import ./calendar { Calendar, Period }
 import ./pay { Settings, Work }
 import ./rejection { Rejection }
@@ -145,6 +146,10 @@ pub State is saved_state.Stored {
       })
 
     tx.guard_rule("each tally has its bundle's size", sizes_match)
+
+    fault = if closes { audit.find_fault(before, after) } else { none }
+    tx.guard_rule("a period closes with each of its tickets paid once", fault != some(:tickets))
+    tx.guard_rule("a period closes with each of its days listed once", fault != some(:days))
   }
 }
 

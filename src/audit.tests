@@ -1,0 +1,102 @@
+// These tests close a period with slips that are wrong on purpose, which CLOSE never does.
+import server/saved_state
+import ./calendar { Calendar }
+import ./loading
+import ./pay { Settings, Work }
+import ./protocol
+import ./slip { Week }
+import ./state { Closing }
+import ./tally { Share }
+
+const usual: Settings = Settings { minimum: 10, overtime_after: 40 * 60, premium: 50 }
+
+fn january(day: time.Day) -> time.Date { time.Date { year: 2027, month: 1, day } }
+
+// In period 1, Ann has the tickets T1 and T2, and attended on the 4th and the 5th. T3 and the 11th
+// are in period 2.
+fn loaded() -> State {
+  var state = State { calendar: Calendar { start: january(4), weeks: 1 } }
+  state.settings.put(1, usual)
+  state.rates.put(("polo", "body", january(4)), 25)
+  lines: [Str] = [
+    "WORKER ann",
+    "BUNDLE B1 polo 20",
+    "TICKET T1 ann 2027-01-04 B1 body 2",
+    "TICKET T2 ann 2027-01-04 B1 body 2",
+    "TICKET T3 ann 2027-01-11 B1 body 2",
+    "ATTEND ann 2027-01-04 8:00",
+    "ATTEND ann 2027-01-05 8:00",
+    "ATTEND ann 2027-01-11 8:00",
+  ]
+  rows = lines.map(line => {
+    :row(row) = protocol.parse_in_load(line) else panic("each line is a row")
+    row
+  })
+
+  _ = loading.apply(edit state, rows, january(11))
+  state
+}
+
+fn week_with(tickets: [Name], days: [time.Day]) -> Week {
+  tally = loaded().tally(("B1", "body"))
+  var week = Week(january(4))
+  for id in tickets {
+    week.add_ticket("B1", "body", tally.share_of(id) else panic("it was loaded"), 25)
+  }
+
+  for day in days { week.add_day(january(day), 8 * 60) }
+
+  week
+}
+
+fn State.close_with(edit self, week: Week) {
+  var slip = Slip(usual)
+  slip.add_week(week)
+  @slips.put((1, "ann"), slip)
+  @paid_weeks.put(("ann", january(4)), week.work_after(Work {}))
+  @closings.put(1, Closing { snapshot: "", supervisor: "sue", at: Moment.epoch() })
+  @open_period = 2
+}
+
+// Returns the rule that this edit breaks, or "".
+fn broken_rule(make_edit: fn(edit State)) -> Text {
+  before = loaded()
+  var after = copy before, tx = saved_state.fake_tx("", Moment.epoch())
+  make_edit(edit after)
+  saved_state.run_rules(before, after, edit tx)
+  if tx.broken_rule is some(rule) { copy rule.text() } else { "" }
+}
+
+fn rule_broken_by(week: Week) -> Text { broken_rule(state => state.close_with(week)) }
+
+test "a period closes with all of its work" {
+  expect rule_broken_by(week_with(["T1", "T2"], [4, 5])) == ""
+}
+
+test "a period can't close with a ticket left out, paid twice or held" {
+  lists: [List<Name>] = [["T1"], ["T1", "T1"], ["T1", "T2", "T2"], ["T1", "T2", "T3"]]
+  for tickets in lists {
+    expect rule_broken_by(week_with(tickets, [4, 5])).contains("tickets")
+  }
+
+  var week = week_with(["T1", "T2"], [4, 5])
+  share = Share { ..loaded().tally(("B1", "body")).shares[2], is_held: true }
+  week.add_ticket("B1", "body", share, 25)
+  expect rule_broken_by(week).contains("tickets")
+}
+
+test "a period can't close with a day left out or listed twice" {
+  lists: [List<time.Day>] = [[4], [4, 4], [4, 5, 5], [4, 5, 6]]
+  for days in lists {
+    expect rule_broken_by(week_with(["T1", "T2"], days)).contains("days")
+  }
+}
+
+test "a period can't close without the slip of someone who worked" {
+  without_slip = broken_rule(state => {
+    state.close_with(week_with(["T1", "T2"], [4, 5]))
+    state.slips.remove((1, "ann"))
+  })
+
+  expect without_slip.contains("tickets")
+}
