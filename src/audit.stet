@@ -3,30 +3,39 @@
 // makes them from here, or one mistake would be in both.
 import time
 import ./calendar { Period }
+import ./pay { Work }
 import ./slip { Slip }
-import ./state { State }
+import ./state { DayKey, State }
 import ./values { Name }
 
-pub type Fault = tickets | days
+pub type Fault = tickets | days | weeks
 
 // `after` is what a change that closes `before`'s open period would save.
 pub fn find_fault(before: State, after: State) -> Fault? {
-  check_period(after, before.open_period) catch fault { return fault }
+  check_period(before, after) catch fault { return fault }
   none
 }
 
 // If no ticket or day is listed twice, and as many are listed as were loaded, none was left out.
-fn check_period(state: State, period: Period) fails Fault {
-  var tickets = 0, days = 0
-  for row in state.slips.all().under(period) {
-    listed = list_work(row.value())
+fn check_period(before: State, after: State) fails Fault {
+  period = before.open_period
+  var tickets = 0, days = 0, weeks = Map<DayKey, Work>()
+  for row in after.slips.all().under(period) {
+    (_, worker) = row.key()
+    slip = row.value()
+    listed = list_work(slip)
     tickets += listed.tickets.size
     days += listed.days.size
+    for start, work in work_by_week(before, worker, slip) { weeks[(worker, start)] = work }
   }
 
   // This count was kept as they were loaded, and doesn't depend on the index that drafts use.
-  if tickets != (state.tickets_per_period.get(period) else 0) { fail Fault.tickets }
-  if days != state.attendance.all_by(it => it.slip).under(period).count() { fail Fault.days }
+  if tickets != (after.tickets_per_period.get(period) else 0) { fail Fault.tickets }
+  if days != after.attendance.all_by(it => it.slip).under(period).count() { fail Fault.days }
+
+  has_all = weeks.all((key, work) => after.paid_weeks.get(key) == work)
+  has_no_others = after.paid_weeks.all_changes(before.paid_weeks, (key, _, _) => weeks.has(key))
+  if not has_all or not has_no_others { fail Fault.weeks }
 }
 
 data Listed { tickets: Set<Name> = Set(), days: Set<time.Date> = Set() }
@@ -43,4 +52,22 @@ fn list_work(slip: Slip) -> Listed {
   }
 
   listed
+}
+
+// Adds the slip's lines to what earlier slips have paid for in the same weeks.
+fn work_by_week(before: State, worker: Name, slip: Slip) -> Map<time.Date, Work> {
+  dates = before.calendar else panic("a period can't close without a calendar")
+  var weeks = Map<time.Date, Work>()
+  for line in slip.lines + slip.adjustments {
+    start = dates.week_of(line.date)
+    edit work =
+      weeks.get_or_insert_by(start, () => before.paid_weeks.get((worker, start)) else Work {})
+    match line.item {
+      :ticket(_) => work.piecework += line.amount
+      :attended(minutes) => work.minutes += minutes
+      :held(_) | :top_up | :overtime(_) => {}
+    }
+  }
+
+  weeks
 }

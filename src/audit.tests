@@ -2,7 +2,7 @@
 import server/saved_state
 import ./calendar { Calendar }
 import ./loading
-import ./pay { Settings, Work }
+import ./pay { Settings }
 import ./protocol
 import ./slip { Week }
 import ./state { Closing }
@@ -99,4 +99,30 @@ test "a period can't close without the slip of someone who worked" {
   })
 
   expect without_slip.contains("tickets")
+}
+
+test "a close records what each week on its slips was paid for, and touches no other week" {
+  key = ("ann", january(4))
+  wrong_totals = broken_rule(state => {
+    state.close_with(week_with(["T1", "T2"], [4, 5]))
+    match each(0..4) {
+      0 => state.paid_weeks.remove(key)
+      1 => state.paid_weeks.put(key, Work { piecework: 100, minutes: 16 * 60 + 1 })
+      2 => state.paid_weeks.put(key, Work { piecework: 160, minutes: 16 * 60 })  // with the top-up
+      else => state.paid_weeks.put(("bo", january(4)), Work { piecework: 1 })
+    }
+  })
+
+  expect wrong_totals.contains("paid weeks")
+}
+
+test "a close adds to a week's earlier totals, and doesn't replace them" {
+  var before = loaded()
+  before.paid_weeks.put(("ann", january(4)), Work { piecework: 7, minutes: 60 })
+  var after = copy before
+  after.close_with(week_with(["T1", "T2"], [4, 5]))
+  expect find_fault(before, after) == :weeks
+
+  after.paid_weeks.put(("ann", january(4)), Work { piecework: 107, minutes: 17 * 60 })
+  expect find_fault(before, after) is none
 }

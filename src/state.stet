@@ -150,6 +150,7 @@ pub State is saved_state.Stored {
     fault = if closes { audit.find_fault(before, after) } else { none }
     tx.guard_rule("a period closes with each of its tickets paid once", fault != some(:tickets))
     tx.guard_rule("a period closes with each of its days listed once", fault != some(:days))
+    tx.guard_rule("a close adds just its slips' work to the paid weeks", fault != some(:weeks))
   }
 }
 
