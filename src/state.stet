@@ -171,8 +171,22 @@ fn State.sizes_match(self, key: TallyKey) -> Bool {
 pub fn State.known_calendar(self) -> Calendar { @calendar else fail Rejection.no_calendar }
 
 pub fn State.settings_for(self, period: Period) -> Settings? {
+  claim if result is some(settings) { @has_settings(period, settings) }
+  claim if result is none {
+    every from: Period { from > period or @settings.row(from) is none }
+  }
+
   var earlier = @settings.all().through(period).reversed()
   earlier.next()?.value()
+}
+
+// Whether these are the settings that begin last, of those that begin by this period.
+pub spec fn State.has_settings(self, period: Period, settings: Settings) -> Bool {
+  any from: Period {
+    from <= period
+      and @settings.row(from) == settings
+      and every later: Period { not (from < later <= period) or @settings.row(later) is none }
+  }
 }
 
 pub fn State.rate_on(self, style: Name, operation: Name, date: time.Date) -> Rate? {
