@@ -4,7 +4,7 @@
 import time
 import ./calendar { Period }
 import ./pay { Work }
-import ./slip { Slip }
+import ./slip { Line, Slip }
 import ./state { DayKey, State }
 import ./values { Name }
 
@@ -70,4 +70,34 @@ fn work_by_week(before: State, worker: Name, slip: Slip) -> Map<time.Date, Work>
   }
 
   weeks
+}
+
+// ## What's proved of each slip
+
+// These would take a second read of every ticket, so they're proved and not checked.
+pub spec fn is_backed(state: State, period: Period, worker: Name, slip: Slip) -> Bool {
+  state.has_settings(period, slip.settings)
+    and lists_due_work(state, period, worker, slip.lines)
+    and lists_due_work(state, period, worker, slip.adjustments)
+}
+
+pub spec fn lists_due_work(state: State, period: Period, worker: Name, lines: [Line]) -> Bool {
+  every line in lines { is_due(state, period, worker, line) }
+}
+
+// Whether the line is for this worker's work in this period, with just the pieces that its tally
+// allows, or just the time that no earlier slip has paid for.
+pub spec fn is_due(state: State, period: Period, worker: Name, line: Line) -> Bool {
+  match line.item {
+    :ticket(job) | :held(job) => state.tallies.row((job.bundle, job.operation)) is some(tally)
+      and any share in tally.shares {
+        share.period == period
+          and share.ticket.worker == worker
+          and line.lists(job.bundle, job.operation, share)
+      }
+    :attended(minutes) => state.attendance.row((worker, line.date)) is some(day)
+      and day.period == period
+      and minutes == day.minutes - day.paid_earlier
+    :top_up | :overtime(_) => true
+  }
 }

@@ -1,5 +1,6 @@
 // Reviews and closes a pay period. A review locks nothing, so clerks can go on loading. Closing
 // works the slips out again, and saves them only if they're the ones that were reviewed.
+import ./audit { is_backed }
 import ./calendar { Period }
 import ./drafts { Draft }
 import ./register { Register }
@@ -44,6 +45,12 @@ pub fn close(edit state: State, by: Supervisor, period: Period, snapshot: Str, n
       }
     }
 
+    invariant every key: (Period, Name) {
+      if earlier_slips.row(key) is none and state.slips.row(key) is some(slip) {
+        is_backed(state, key.0, key.1, slip)
+      }
+    }
+
     Draft { slip, weeks } = take draft
     state.slips.insert((period, worker), slip)
     for (start, work) in weeks { state.paid_weeks.put((worker, start), work) }
@@ -54,6 +61,10 @@ pub fn close(edit state: State, by: Supervisor, period: Period, snapshot: Str, n
 }
 
 fn drafts_as_reviewed(state: State, period: Period, snapshot: Str) -> List<(Name, Draft)> {
+  claim if succeeds {
+    every (worker, draft) in result { is_backed(state, period, worker, draft.slip) }
+  }
+
   var register = Register(state.known_calendar(), period), all = List<(Name, Draft)>()
   for worker in state.workers.all().keys() {
     draft = drafts.for_worker(state, period, worker)

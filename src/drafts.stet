@@ -1,5 +1,6 @@
 // Works out a worker's slip for a period that hasn't closed, from what has been loaded so far.
 import time
+import ./audit { is_backed, lists_due_work }
 import ./calendar { Period }
 import ./pay { Work }
 import ./rejection { Rejection }
@@ -12,9 +13,12 @@ pub data Draft { slip: Slip, weeks: List<(time.Date, Work)> = [] }
 
 pub fn for_worker(state: State, period: Period, worker: Name) -> Draft {
   require period >= state.open_period
+  claim if succeeds { is_backed(state, period, worker, result.slip) }
 
   var draft = Draft { slip: Slip(state.settings_for(period) else fail Rejection.no_settings) }
   for week in weeks_due(state, period, worker) {
+    invariant is_backed(state, period, worker, draft.slip)
+
     own_period = state.known_calendar().period_of(week.start)
       else panic("work from before the calendar is refused")
     if own_period == period {
@@ -33,18 +37,30 @@ pub fn for_worker(state: State, period: Period, worker: Name) -> Draft {
 
 // Returns the worker's attendance and tickets for this period's slip, earliest week first.
 fn weeks_due(state: State, period: Period, worker: Name) -> List<Week> {
+  claim if succeeds {
+    every week in result { lists_due_work(state, period, worker, week.lines) }
+  }
+
   dates = state.known_calendar()
   var weeks = Map<time.Date, Week>()
   for row in state.attendance.all_with_key(it => it.slip, (period, worker)) {
-    (_, date) = row.key()
+    invariant every _, week in weeks { lists_due_work(state, period, worker, week.lines) }
+
+    (name, date) = row.key()
+    day = row.value()
+    if name != worker or day.period != period { panic("the index finds only this slip's days") }
     start = dates.week_of(date)
-    weeks.get_or_insert(start, Week(start)).add_day(date, row.value().minutes_due())
+    weeks.get_or_insert(start, Week(start)).add_day(date, day.minutes_due())
   }
 
   for row in state.tallies.all_with_key(it => it.slip, (period, worker)) {
+    invariant every _, week in weeks { lists_due_work(state, period, worker, week.lines) }
+
     (bundle, operation) = row.key()
     tally = row.value()
     for share in tally.shares {
+      invariant every _, week in weeks { lists_due_work(state, period, worker, week.lines) }
+
       if share.period != period or share.ticket.worker != worker { continue }
       rate = state.rate_on(tally.style, operation, share.ticket.date)
         else panic("a ticket is loaded only if it has a rate, and rates aren't removed")

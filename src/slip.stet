@@ -21,10 +21,33 @@ pub fn Line.minutes_attended(self) -> DayMinutes {
   if @item is :attended(minutes) { minutes } else { 0 }
 }
 
+// Whether it's worked out from the week's other lines.
+pub spec fn Line.is_extra(self) -> Bool { @item is :top_up | :overtime(_) }
+
+// Whether it lists this share as its tally has it.
+pub spec fn Line.lists(self, bundle: Name, operation: Name, share: Share) -> Bool {
+  @date == share.ticket.date and match @item {
+    :ticket(job) => not share.is_held and job.is_for(bundle, operation, share)
+    :held(job) => share.is_held and job.is_for(bundle, operation, share)
+    :attended(_) | :top_up | :overtime(_) => false
+  }
+}
+
+spec fn Job.is_for(self, bundle: Name, operation: Name, share: Share) -> Bool {
+  @ticket == share.ticket.id
+    and @bundle == bundle
+    and @operation == operation
+    and @pieces == share.allowed
+}
+
 // ## A week
 
 // The tickets and days of one week that a slip has to pay for.
-pub type Week { pub readonly start: time.Date, lines: List<Line> = [], work: Work = Work {} }
+pub type Week {
+  pub readonly start: time.Date,
+  pub readonly lines: List<Line> = [],
+  pub readonly work: Work = Work {},
+}
   claim @work.piecework == @lines.sum(line => line.amount)
   claim @work.minutes == @lines.sum(line => line.minutes_attended())
 
@@ -35,6 +58,10 @@ pub fn Week.add_ticket(edit self, bundle: Name, operation: Name, share: Share, r
   spec pieces = if share.is_held { 0 } else { share.allowed }
   claim @work.piecework == old @work.piecework + pay.ticket_pay(pieces, rate)
   claim @work.minutes == old @work.minutes
+  claim @start == old @start
+  claim @lines.last() is some(line)
+    and @lines == old @lines + [line]
+    and line.lists(bundle, operation, share)
 
   job = Job { ticket: share.ticket.id, bundle, operation, pieces: share.allowed, rate }
   item: Item = if share.is_held { :held(job) } else { :ticket(job) }
@@ -46,6 +73,8 @@ pub fn Week.add_ticket(edit self, bundle: Name, operation: Name, share: Share, r
 pub fn Week.add_day(edit self, date: time.Date, minutes: DayMinutes) {
   claim @work.minutes == old @work.minutes + minutes
   claim @work.piecework == old @work.piecework
+  claim @start == old @start
+  claim @lines == old @lines + [Line { date, item: :attended(minutes), amount: 0 }]
 
   @lines.push(Line { date, item: :attended(minutes), amount: 0 })
   @work.minutes += minutes
@@ -63,6 +92,7 @@ pub fn Week.work_after(self, paid: Work) -> Work {
 fn Week.itemize(self, settings: Settings, paid: Work) -> List<Line> {
   claim result.sum(line => line.amount).units == cents_added(settings, paid, @work)
   claim result.sum(line => line.minutes_attended()) == @work.minutes
+  claim every line in result { line.is_extra() or @lines.has(line) }
 
   work = @work_after(paid)
   before = pay.extras(settings, paid)
@@ -84,7 +114,7 @@ fn Week.itemize(self, settings: Settings, paid: Work) -> List<Line> {
 }
 
 // How much more a week is worth with this work than without it.
-spec fn cents_added(settings: Settings, paid: Work, more: Work) -> Int {
+pub spec fn cents_added(settings: Settings, paid: Work, more: Work) -> Int {
   pay.week_cents(settings, paid.piecework.units + more.piecework.units, paid.minutes + more.minutes)
     - pay.week_cents(settings, paid.piecework.units, paid.minutes)
 }
@@ -117,6 +147,11 @@ pub fn Slip.add_week(edit self, week: Week) {
   claim @total.units
     == old @total.units + pay.week_cents(@settings, week.work.piecework.units, week.work.minutes)
 
+  // It lists all of the week's time, and no work but the week's.
+  claim minutes_in(@lines) == old minutes_in(@lines) + week.work.minutes
+  claim adds_only(week, old @lines, @lines)
+  claim @adjustments == old @adjustments and @settings == old @settings
+
   lines = week.itemize(@settings, Work {})
   @total += lines.sum(line => line.amount)
   @lines.append(lines)
@@ -126,6 +161,10 @@ pub fn Slip.add_week(edit self, week: Week) {
 pub fn Slip.add_late_week(edit self, week: Week, settings: Settings, paid: Work) {
   // **Late work.** The week ends up paid just what it would have been if nothing were late.
   claim @total.units == old @total.units + cents_added(settings, paid, week.work)
+
+  claim minutes_in(@adjustments) == old minutes_in(@adjustments) + week.work.minutes
+  claim adds_only(week, old @adjustments, @adjustments)
+  claim @lines == old @lines and @settings == old @settings
 
   proof pay.more_work_never_pays_less(
     settings,
@@ -137,6 +176,12 @@ pub fn Slip.add_late_week(edit self, week: Week, settings: Settings, paid: Work)
   lines = week.itemize(settings, paid)
   @total += lines.sum(line => line.amount)
   @adjustments.append(lines)
+}
+
+pub spec fn minutes_in(lines: [Line]) -> Int { lines.sum(line => line.minutes_attended()) }
+
+spec fn adds_only(week: Week, before: [Line], after: [Line]) -> Bool {
+  every line in after { before.has(line) or week.lines.has(line) or line.is_extra() }
 }
 
 // ## As text

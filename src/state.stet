@@ -147,6 +147,15 @@ pub State is saved_state.Stored {
 
     tx.guard_rule("each tally has its bundle's size", sizes_match)
 
+    // A slip is saved only with its period's settings, and with lines for work that's due on it.
+    if not tx.skips_proof {
+      proved require every key: (Period, Name) {
+        if before.slips.row(key) is none and after.slips.row(key) is some(slip) {
+          audit.is_backed(after, key.0, key.1, slip)
+        }
+      }
+    }
+
     fault = if closes { audit.find_fault(before, after) } else { none }
     tx.guard_rule("a period closes with each of its tickets paid once", fault != some(:tickets))
     tx.guard_rule("a period closes with each of its days listed once", fault != some(:days))
