@@ -4,8 +4,9 @@
 import time
 import ./calendar { Period }
 import ./pay { Work }
-import ./slip { Line, Slip }
+import ./slip { Job, Line, Slip }
 import ./state { DayKey, State }
+import ./tally { Share, Tally }
 import ./values { Name }
 
 pub type Fault = tickets | days | weeks
@@ -99,5 +100,36 @@ pub spec fn is_due(state: State, period: Period, worker: Name, line: Line) -> Bo
       and day.period == period
       and minutes == day.minutes - day.paid_earlier
     :top_up | :overtime(_) => true
+  }
+}
+
+// **No bundle is overpaid.** `paid` is an operation's ticket lines from all the closed slips. Each
+// was due when its period closed, and its share hasn't changed since. A share is due on only one
+// slip, and `find_fault` refuses a slip that lists it twice.
+pub proof fn slips_stay_within_bundle(tally: Tally, bundle: Name, operation: Name, paid: [Job]) {
+  require are_cleared(paid, bundle, operation, tally.shares), paid.all_distinct(job => job.ticket)
+  claim paid.sum(job => job.pieces) <= tally.size
+
+  at_most_cleared(paid, bundle, operation, tally.shares)
+}
+
+spec fn are_cleared(jobs: [Job], bundle: Name, operation: Name, shares: [Share]) -> Bool {
+  every job in jobs {
+    any share in shares { not share.is_held and job.is_for(bundle, operation, share) }
+  }
+}
+
+proof fn at_most_cleared(jobs: [Job], bundle: Name, operation: Name, shares: [Share]) {
+  require are_cleared(jobs, bundle, operation, shares), jobs.all_distinct(job => job.ticket)
+  claim jobs.sum(job => job.pieces)
+    <= shares.sum(share => if share.is_held { 0 } else { share.allowed })
+  decreases jobs.size
+
+  // Each job uses up its own share, which no other job can be for.
+  if jobs.last() is some(job)
+      and shares.find_where(share => not share.is_held and job.is_for(bundle, operation, share))
+        is some(at) {
+    sum_without(shares, at, share => if share.is_held { 0 } else { share.allowed })
+    at_most_cleared(jobs[..jobs.size - 1], bundle, operation, shares.without(at))
   }
 }

@@ -33,7 +33,7 @@ pub spec fn Line.lists(self, bundle: Name, operation: Name, share: Share) -> Boo
   }
 }
 
-spec fn Job.is_for(self, bundle: Name, operation: Name, share: Share) -> Bool {
+pub spec fn Job.is_for(self, bundle: Name, operation: Name, share: Share) -> Bool {
   @ticket == share.ticket.id
     and @bundle == bundle
     and @operation == operation
