@@ -1,26 +1,65 @@
 // Works out a worker's slip for a period that hasn't closed, from what has been loaded so far.
 import time
+import ./attendance { Attendance }
 import ./audit { is_backed, lists_due_work }
-import ./calendar { Period }
+import ./calendar { Calendar, Period }
 import ./pay { Work }
 import ./rejection { Rejection }
-import ./slip { Slip, Week }
-import ./state { State }
+import ./slip { Slip, Week, minutes_in }
+import ./state { DayKey, State }
 import ./values { Name }
 
 // `weeks` has the first day of each week on the slip, and that week's totals once it's paid.
 pub data Draft { slip: Slip, weeks: List<(time.Date, Work)> = [] }
 
+type Day = (DayKey, Attendance)
+
 pub fn for_worker(state: State, period: Period, worker: Name) -> Draft {
   require period >= state.open_period
   claim if succeeds { is_backed(state, period, worker, result.slip) }
 
-  var draft = Draft { slip: Slip(state.settings_for(period) else fail Rejection.no_settings) }
-  for week in weeks_due(state, period, worker) {
-    invariant is_backed(state, period, worker, draft.slip)
+  days = state.attendance.all_with_key(it => it.slip, (period, worker)).to_list()
+  for_days(state, period, worker, days)
+}
 
-    own_period = state.known_calendar().period_of(week.start)
-      else panic("work from before the calendar is refused")
+// A proof can't tell which rows an index on disk finds, so these claims start from those days.
+fn for_days(state: State, period: Period, worker: Name, days: [Day]) -> Draft {
+  proved require every (key, day) in days { state.attendance.row(key) == day }
+  claim if succeeds { is_backed(state, period, worker, result.slip) }
+
+  // **Hours.** All of the time is listed, and the time in the period itself is in its own lines.
+  claim if succeeds {
+    state.calendar is some(dates)
+      and minutes_in(result.slip.lines) == minutes_within(dates, period, days)
+      and minutes_in(result.slip.lines) + minutes_in(result.slip.adjustments) == minutes_due(days)
+  }
+
+  // **Minimum.** So the pay reaches the period's minimum for that time, whatever is in dispute.
+  claim if succeeds {
+    state.calendar is some(dates)
+      and 60 * result.slip.total.units
+        >= result.slip.settings.minimum.units * minutes_within(dates, period, days)
+  }
+
+  // **Late work** is added to what its week was paid for, under that week's own settings.
+  claim before Slip.add_late_week(_, week, settings, paid) {
+    paid == (state.paid_weeks.row((worker, week.start)) else Work {})
+      and state.calendar is some(dates)
+      and any own: Period {
+        dates.is_in(own, week.start) and state.has_settings(own, settings)
+      }
+  }
+
+  var draft = Draft { slip: Slip(state.settings_for(period) else fail Rejection.no_settings) }
+  dates = state.known_calendar()
+  weeks = weeks_due(state, dates, period, worker, days)
+  for done, week in weeks {
+    invariant is_backed(state, period, worker, draft.slip)
+    invariant minutes_in(draft.slip.lines) == week_minutes_within(dates, period, weeks[..done])
+    invariant minutes_in(draft.slip.lines) + minutes_in(draft.slip.adjustments)
+      == week_minutes(weeks[..done])
+
+    own_period = dates.period_of(week.start) else panic("work from before the calendar is refused")
     if own_period == period {
       draft.slip.add_week(week)
       draft.weeks.push((week.start, week.work_after(Work {})))
@@ -36,18 +75,23 @@ pub fn for_worker(state: State, period: Period, worker: Name) -> Draft {
 }
 
 // Returns the worker's attendance and tickets for this period's slip, earliest week first.
-fn weeks_due(state: State, period: Period, worker: Name) -> List<Week> {
-  claim if succeeds {
-    every week in result { lists_due_work(state, period, worker, week.lines) }
-  }
+fn weeks_due(
+  state: State,
+  dates: Calendar,
+  period: Period,
+  worker: Name,
+  days: [Day],
+) -> List<Week> {
+  proved require every (key, day) in days { state.attendance.row(key) == day }
+  claim every week in result { lists_due_work(state, period, worker, week.lines) }
+  claim have_time_of(result, days, dates, period)
 
-  dates = state.known_calendar()
   var weeks = Map<time.Date, Week>()
-  for row in state.attendance.all_with_key(it => it.slip, (period, worker)) {
+  for done, ((name, date), day) in days {
+    invariant every start, week in weeks { week.start == start }
     invariant every _, week in weeks { lists_due_work(state, period, worker, week.lines) }
+    invariant have_time_of(weeks.values(), days[..done], dates, period)
 
-    (name, date) = row.key()
-    day = row.value()
     if name != worker or day.period != period { panic("the index finds only this slip's days") }
     start = dates.week_of(date)
     weeks.get_or_insert(start, Week(start)).add_day(date, day.minutes_due())
@@ -55,11 +99,13 @@ fn weeks_due(state: State, period: Period, worker: Name) -> List<Week> {
 
   for row in state.tallies.all_with_key(it => it.slip, (period, worker)) {
     invariant every _, week in weeks { lists_due_work(state, period, worker, week.lines) }
+    invariant have_time_of(weeks.values(), days, dates, period)
 
     (bundle, operation) = row.key()
     tally = row.value()
     for share in tally.shares {
       invariant every _, week in weeks { lists_due_work(state, period, worker, week.lines) }
+      invariant have_time_of(weeks.values(), days, dates, period)
 
       if share.period != period or share.ticket.worker != worker { continue }
       rate = state.rate_on(tally.style, operation, share.ticket.date)
@@ -70,4 +116,27 @@ fn weeks_due(state: State, period: Period, worker: Name) -> List<Week> {
   }
 
   weeks.values().sorted_by(week => week.start)
+}
+
+// ## Adding up time
+
+spec fn minutes_due(days: [Day]) -> Int { days.sum(((_, day)) => day.minutes - day.paid_earlier) }
+
+spec fn minutes_within(dates: Calendar, period: Period, days: [Day]) -> Int {
+  days.sum((((_, date), day)) => if dates.is_in(period, date) {
+    day.minutes - day.paid_earlier
+  } else {
+    0
+  })
+}
+
+spec fn week_minutes(weeks: [Week]) -> Int { weeks.sum(week => week.work.minutes) }
+
+spec fn week_minutes_within(dates: Calendar, period: Period, weeks: [Week]) -> Int {
+  weeks.sum(week => if dates.is_in(period, week.start) { week.work.minutes } else { 0 })
+}
+
+spec fn have_time_of(weeks: [Week], days: [Day], dates: Calendar, period: Period) -> Bool {
+  week_minutes(weeks) == minutes_due(days)
+    and week_minutes_within(dates, period, weeks) == minutes_within(dates, period, days)
 }

@@ -114,7 +114,7 @@ fn Week.itemize(self, settings: Settings, paid: Work) -> List<Line> {
 }
 
 // How much more a week is worth with this work than without it.
-pub spec fn cents_added(settings: Settings, paid: Work, more: Work) -> Int {
+spec fn cents_added(settings: Settings, paid: Work, more: Work) -> Int {
   pay.week_cents(settings, paid.piecework.units + more.piecework.units, paid.minutes + more.minutes)
     - pay.week_cents(settings, paid.piecework.units, paid.minutes)
 }
