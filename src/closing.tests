@@ -1,6 +1,6 @@
 import tasks
 import server/scenarios
-import ./client { close_period, load, load_new, send, snapshot_of, with_factory }
+import ./client { close_period, load, load_new, send, sign_in, snapshot_of, with_factory }
 
 with scenarios
 
@@ -117,5 +117,29 @@ test "a ticket that races with the close either stops it or goes on the next sli
     expect reply == "OK" or reply == "ERR stale"
     expect send("sue", "SLIP 1 ann").count(" T2 ") == if reply == "OK" { 0 } else { 1 }
     expect send("sue", "SLIP 2 ann").count(" T2 ") == if reply == "OK" { 1 } else { 0 }
+  })
+}
+
+test "two supervisors who close at once pay the period once, and a correction isn't lost" {
+  with_factory(() => {
+    load_a_day()
+    sign_in("sam", :supervisor)
+    request = "CLOSE 1 {snapshot_of(1)}"
+    replies = simulate(only: [], () => tasks.map(["sue", "sam", "carl"], name => {
+      if name == "carl" { return load(name, ["AMEND ann 2027-01-04 12:00"]) }
+      _ = send(name, "PERIOD")
+      send(name, request)
+    }))
+
+    expect replies[0] == replies[1] and replies[2] == "OK added 1 repeated 0"
+    was_closed = replies[0] == "OK"
+    expect was_closed or replies[0] == "ERR stale"
+    if not was_closed { close_period(1) }
+
+    // Twelve hours earn 120.00, on one slip or on two.
+    (first, second) = if was_closed { ("100.00", "20.00") } else { ("120.00", "0.00") }
+    expect send("sue", "SLIP 1 ann").ends_with("total {first}\nOK")
+    expect send("sue", "SLIP 2 ann").ends_with("total {second}\nOK")
+    expect send("sue", "PERIOD").starts_with("period 2 ")
   })
 }

@@ -92,5 +92,9 @@ test "whatever fails, a period closes whole or not at all, and can be closed by 
     expect send("sue", "REVIEW 1") == register
     expect send("sue", request) == "OK"
     expect send("sue", "REVIEW 1") == register
+
+    // The week's totals were saved once, so a late ticket replaces just its 80.00 of top-up.
+    load_new(["TICKET T2 bo 2027-01-04 B2 body 4"])
+    expect send("sue", "SLIP 2 bo").ends_with("late-top-up 2027-01-04 -80.00\ntotal 20.00\nOK")
   })
 }
