@@ -5,7 +5,9 @@ import ./attendance { Attendance }
 import ./calendar { Period }
 import ./protocol { Row }
 import ./rejection { Rejection }
-import ./state { Bundle, DayKey, State, TallyKey, Worker, minutes_paid }
+import ./state {
+  Bundle, DayKey, State, TallyKey, Worker, has_tickets_of, keeps_tickets, minutes_paid,
+}
 import ./tally { Ticket }
 import ./values { DayMinutes, Name }
 
@@ -33,6 +35,8 @@ pub fn apply(edit state: State, rows: [Row], today: time.Date) -> Counts fails R
       minutes_paid(state.open_period, state.attendance.row(key))
         == minutes_paid(state.open_period, (old state).attendance.row(key))
     }
+
+    invariant keeps_tickets(old state, state)
 
     effect = apply_row(edit state, row, today) catch reason {
       problems.push(Problem { row: index + 1, reason })
@@ -79,6 +83,17 @@ fn add_bundle(edit state: State, name: Name, bundle: Bundle) -> Effect {
 }
 
 fn add_ticket(edit state: State, key: TallyKey, ticket: Ticket, today: time.Date) -> Effect {
+  // A new ticket is saved with all of its pieces, for the first slip that can pay it.
+  claim if succeeds and result is :added {
+    state.tallies.row(key) is some(tally)
+      and tally.shares.last() is some(share)
+      and share.ticket == ticket
+      and share.allowed == ticket.pieces
+      and is_first_slip_for(state, ticket.date, share.period)
+  }
+
+  claim keeps_tickets(old state, state)
+
   if state.tallies.find(it => it.ticket, ticket.id) is some((known_key, known)) {
     if known_key != key or known.share_of(ticket.id)?.ticket != ticket { fail Rejection.differs }
     return :repeated
@@ -87,7 +102,10 @@ fn add_ticket(edit state: State, key: TallyKey, ticket: Ticket, today: time.Date
   period = period_to_pay_in(state, ticket.worker, ticket.date, today)
   var tally = state.tally(key)
   if state.rate_on(tally.style, key.1, ticket.date) is none { fail Rejection.no_rate }
+  spec earlier = tally
   tally.add(ticket, period, state.open_period)
+  prove has_tickets_of(earlier, tally)
+  prove if state.tallies.row(key) is some(saved) { identical(saved, earlier) }
   count_ticket(edit state, period, ticket.worker)
   state.tallies.put(key, tally)
   :added
@@ -103,6 +121,14 @@ fn count_ticket(edit state: State, period: Period, worker: Name) {
 
 // A second row for a day doesn't replace the first, or half of a split shift would go unpaid.
 fn add_attendance(edit state: State, key: DayKey, minutes: DayMinutes, today: time.Date) -> Effect {
+  // A new day is saved with all of its time, for the first slip that can pay it.
+  claim if succeeds { state.attendance.row(key)?.minutes == minutes }
+  claim if succeeds and (old state).attendance.row(key) is none {
+    state.attendance.row(key) is some(day)
+      and day.paid_earlier == 0
+      and is_first_slip_for(state, key.1, day.period)
+  }
+
   if state.attendance.get(key) is some(known) {
     if known.minutes != minutes { fail Rejection.differs }
     return :repeated
@@ -114,6 +140,8 @@ fn add_attendance(edit state: State, key: DayKey, minutes: DayMinutes, today: ti
 }
 
 fn amend_attendance(edit state: State, key: DayKey, minutes: DayMinutes) -> Effect {
+  claim if succeeds { state.attendance.row(key)?.minutes == minutes }
+
   known = state.attendance.get(key) else fail Rejection.no_attendance
   if known.minutes == minutes { return :repeated }
   state.attendance.put(key, known.amended(minutes, state.open_period))
@@ -126,4 +154,10 @@ fn period_to_pay_in(state: State, worker: Name, date: time.Date, today: time.Dat
   if date > today { fail Rejection.future }
   own = state.known_calendar().period_of(date) else fail Rejection.too_early
   max(own, state.open_period)
+}
+
+spec fn is_first_slip_for(state: State, date: time.Date, period: Period) -> Bool {
+  state.calendar is some(dates) and any own: Period {
+    dates.is_in(own, date) and period == max(own, state.open_period)
+  }
 }

@@ -147,8 +147,11 @@ pub State is saved_state.Stored {
 
     tx.guard_rule("each tally has its bundle's size", sizes_match)
 
-    // A slip is saved only with its period's settings, and with lines for work that's due on it.
+    // These are proved and never run, since checking them would slow a load or a close.
     if not tx.skips_proof {
+      proved require keeps_tickets(before, after)
+
+      // A slip is saved only with its period's settings, and with lines for work that's due on it.
       proved require every key: (Period, Name) {
         if before.slips.row(key) is none and after.slips.row(key) is some(slip) {
           audit.is_backed(after, key.0, key.1, slip)
@@ -165,6 +168,21 @@ pub State is saved_state.Stored {
 
 fn shares_before(period: Period, tally: Tally?) -> List<Share> {
   if tally is some(it) { it.shares.filter(share => share.period < period) } else { [] }
+}
+
+// A ticket that has been loaded is never removed, rewritten or moved to another period's slip.
+pub spec fn keeps_tickets(before: State, after: State) -> Bool {
+  every key: TallyKey {
+    if before.tallies.row(key) is some(earlier) {
+      after.tallies.row(key) is some(later) and has_tickets_of(earlier, later)
+    }
+  }
+}
+
+pub spec fn has_tickets_of(earlier: Tally, later: Tally) -> Bool {
+  earlier.shares.size <= later.shares.size and every index, share in earlier.shares {
+    later.shares[index].ticket == share.ticket and later.shares[index].period == share.period
+  }
 }
 
 // How much of a day is on the slips before this period.
