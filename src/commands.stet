@@ -9,6 +9,8 @@ import ./state { State }
 
 // Returns the reply.
 pub fn run(edit state: State, user: User, command: Command, now: Moment) -> Text {
+  claim if not user.is_supervisor() { fails and identical(state, old state) }
+
   by = user.as_supervisor()
   match command {
     :set_calendar(calendar) => setup.set_calendar(edit state, by, calendar)

@@ -8,7 +8,7 @@ import ./rejection { Rejection }
 import ./state {
   Bundle, DayKey, State, TallyKey, Worker, has_tickets_of, keeps_tickets, minutes_paid,
 }
-import ./tally { Ticket }
+import ./tally { Tally, Ticket }
 import ./values { DayMinutes, Name }
 
 // These quotas keep a load, and the closing of a period, small enough for one change to the store.
@@ -29,6 +29,12 @@ type Effect = added | repeated
 
 // If this fails, discard the State, which has the rows that weren't refused.
 pub fn apply(edit state: State, rows: [Row], today: time.Date) -> Counts fails Refused {
+  // Clerks may load, so a load can't set pay, settle a dispute or close a period.
+  claim identical(state.rates, old state.rates) and identical(state.settings, old state.settings)
+  claim state.calendar == old state.calendar and state.open_period == old state.open_period
+  claim never uses Tally.settle
+  claim never uses Tally.resize
+
   var counts = Counts {}, problems = List<Problem>()
   for index, row in rows {
     invariant every key: DayKey {

@@ -21,6 +21,16 @@ pub fn Roster.from_environment() -> Roster {
 }
 
 pub fn Roster.sign_in(self, socket: net.Conn, role: Role, token: Str) -> User {
+  // A client gets a role only for a token on that role's own list.
+  claim before auth_throttle.verify_token_text(_, given, tokens) {
+    given == token and identical(tokens, if role is :supervisor { @supervisors } else { @clerks })
+  }
+
+  claim if succeeds {
+    result.is_supervisor() == (role is :supervisor)
+      and auth_throttle.verify_token_text returned :valid(_)
+  }
+
   outcome = match role {
     :clerk => auth_throttle.verify_token_text(socket, token, @clerks)
     :supervisor => auth_throttle.verify_token_text(socket, token, @supervisors)
@@ -32,6 +42,8 @@ pub fn Roster.sign_in(self, socket: net.Conn, role: Role, token: Str) -> User {
     :try_later => fail Rejection.throttled
   }
 }
+
+pub spec fn User.is_supervisor(self) -> Bool { @role is :supervisor }
 
 pub fn User.as_supervisor(self) -> Supervisor {
   claim succeeds == (@role is :supervisor)

@@ -1,5 +1,5 @@
 import server/scenarios { write_bytes }
-import ./client { clerk_token, send, supervisor_token, with_server }
+import ./client { clerk_token, send, supervisor_token, with_factory, with_server }
 
 with scenarios
 
@@ -31,6 +31,23 @@ test "a clerk can't run a supervisor's commands" {
       "CLOSE 1 0123",
     ] {
       expect send("carl", command) == "ERR forbidden"
+    }
+  })
+}
+
+test "a stranger's refusal says nothing of the tokens or the payroll" {
+  with_factory(() => {
+    bad_token = "ERR bad_token nobody in that role has that token\n"
+    sign_in = "ERR sign_in begin with LOGIN clerk TOKEN or LOGIN supervisor TOKEN\n"
+    for (line, refusal) in [
+      ("LOGIN supervisor {supervisor_token[..supervisor_token.size - 1]}", bad_token),
+      ("LOGIN supervisor {supervisor_token}x", bad_token),
+      ("LOGIN supervisor sue", bad_token),
+      ("LOGIN clerk {supervisor_token}", bad_token),
+      ("SLIP 1 ann", sign_in),
+      ("SLIP 1 nobody", sign_in),
+    ] {
+      expect write_bytes("sending {line}", "{line}\nREVIEW 1\n", 1s).bytes() == refusal.bytes
     }
   })
 }

@@ -3,6 +3,7 @@ import error
 import net
 import server/listener
 import server/rules
+import server/saved_state
 import server/store
 import ./calendar
 import ./commands
@@ -24,6 +25,12 @@ pub const options: listener.Options = listener.Options {
 }
 
 pub fn handle_connection(edit connection: listener.Connection, roster: Roster) {
+  // The payroll isn't read or changed for a stranger, so nothing that they're told depends on it.
+  claim never uses saved_state.Store except [serve]
+  claim before serve(_, user) {
+    last Roster.sign_in returned signed_in and identical(signed_in, user)
+  }
+
   // Blank lines aren't skipped yet, or a stranger could keep a connection by sending them.
   connection.mark_idle()
   first_line = connection.read_line(max_line_size)
@@ -59,6 +66,8 @@ fn serve(edit connection: listener.Connection, user: User) {
 }
 
 pub fn send_goodbye(socket: net.Conn, reason: listener.EndReason) {
+  claim never uses saved_state.Store  // A stranger may get this too.
+
   match reason {
     :full => _ = Net.write(socket, refusal(:full))
     :too_long => _ = Net.write(socket, refusal(:too_long))
