@@ -41,7 +41,6 @@ pub fn Calendar.week_of(self, date: time.Date) -> time.Date {
 fn Calendar.day(self, days_after_start: Int) -> time.Date {
   claim @days_to(result) == days_after_start
 
-  proof time.date_round_trip_from_day(time.epoch_day(@start) + days_after_start)
   @start.plus_days(days_after_start) else panic("the last period ends long before the year 9999")
 }
 

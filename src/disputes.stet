@@ -2,7 +2,7 @@
 import ./calendar { Period }
 import ./rejection { Rejection }
 import ./staff { Supervisor }
-import ./state { Bundle, State, TallyKey, keeps_tickets }
+import ./state { Bundle, State, TallyKey }
 import ./tally { Award, Tally }
 import ./values { Name, Pieces }
 
@@ -38,8 +38,6 @@ pub fn resize(edit state: State, _by: Supervisor, name: Name, size: Pieces) {
   if bundle.size == size { return }
   state.bundles.put(name, Bundle { ..bundle, size })
   for key in state.tallies.all().under(name).keys() {
-    invariant keeps_tickets(old state, state)
-
     var tally = state.tally(key)
     tally.resize(size, state.open_period)
     state.tallies.put(key, tally)

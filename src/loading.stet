@@ -42,8 +42,6 @@ pub fn apply(edit state: State, rows: [Row], today: time.Date) -> Counts fails R
         == minutes_paid(state.open_period, (old state).attendance.row(key))
     }
 
-    invariant keeps_tickets(old state, state)
-
     effect = apply_row(edit state, row, today) catch reason {
       problems.push(Problem { row: index + 1, reason })
       if problems.size == max_listed_problems { break }

@@ -87,7 +87,7 @@ pub proof fn more_work_never_pays_less(
     spec more_over = more_minutes - settings.overtime_after
     spec base = straight_cents(settings, piecework, minutes) * settings.premium
     spec more_base = straight_cents(settings, more_piecework, more_minutes) * settings.premium
-    prove over * more_minutes <= more_over * minutes
+    prove over * more_minutes <= more_over * minutes  // That's the share, without dividing.
     rounding_keeps_order(base * over, minutes * 100, more_base * more_over, more_minutes * 100)
   }
 }
