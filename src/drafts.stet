@@ -18,6 +18,9 @@ pub fn for_worker(state: State, period: Period, worker: Name) -> Draft {
   require period >= state.open_period
   claim if succeeds { is_backed(state, period, worker, result.slip) }
 
+  // Nothing but missing terms keeps a worker from having a draft. A dispute doesn't.
+  claim succeeds == has_terms(state, period)
+
   days = state.attendance.all_with_key(it => it.slip, (period, worker)).to_list()
   for_days(state, period, worker, days)
 }
@@ -26,6 +29,7 @@ pub fn for_worker(state: State, period: Period, worker: Name) -> Draft {
 fn for_days(state: State, period: Period, worker: Name, days: [Day]) -> Draft {
   proved require every (key, day) in days { state.attendance.row(key) == day }
   claim if succeeds { is_backed(state, period, worker, result.slip) }
+  claim succeeds == has_terms(state, period)
 
   // **Hours.** All of the time is listed, and the time in the period itself is in its own lines.
   claim if succeeds {
@@ -116,6 +120,11 @@ fn weeks_due(
   }
 
   weeks.values().sorted_by(week => week.start)
+}
+
+spec fn has_terms(state: State, period: Period) -> Bool {
+  state.calendar is not none
+    and any from: Period { from <= period and state.settings.row(from) is not none }
 }
 
 // ## Adding up time
