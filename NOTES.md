@@ -13,7 +13,8 @@
 4. The slips that a period closes with are the ones that the supervisor reviewed.
 5. Every ticket is paid once. The pieces of a late one bring its worker what they would have on time, and never cost them anything.
 6. A load is saved whole or not at all, and what the server has confirmed survives a crash.
-7. Only a supervisor can set pay, settle a dispute or close a period.
+7. Only a supervisor can set pay, settle a dispute or close a period. Nobody learns anything of the payroll without signing in.
+8. Attended time is paid once, and never taken back. The record of a closing never changes, and a week's paid totals are those of its closed slips.
 
 ## Other rules
 - A dispute holds up every period that one of its unpaid tickets is in, so a ticket for next week can stop this week from closing.
