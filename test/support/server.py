@@ -1,0 +1,49 @@
+"""Starts the built server, and talks to it. Its path is in PROGRAM, and a free port in PORT."""
+import os
+import socket
+import subprocess
+import sys
+
+MAX_ROWS, MAX_PER_SLIP, MAX_PER_PERIOD, MAX_WORKERS = 50_000, 10_000, 1_000_000, 50_000
+PORT = int(os.environ["PORT"])
+TOKEN = "token-of-sue-the-supervisor"
+
+
+def name(kind, number):
+    return f"{kind}{number:031}"
+
+
+class Server:
+    def __init__(self):
+        settings = {"CLERKS": "carl:token-of-carl-the-clerk", "SUPERVISORS": f"sue:{TOKEN}"}
+        self.process = subprocess.Popen(
+            [os.environ["PROGRAM"], "--listen", f"127.0.0.1:{PORT}"],
+            env={**os.environ, **settings, "DATA": "data"},
+            stdout=subprocess.PIPE,
+        )
+        assert self.process.stdout.readline().startswith(b"listening")
+        self.socket = socket.create_connection(("127.0.0.1", PORT), timeout=300)
+        self.replies = self.socket.makefile()
+
+    def ask(self, request):
+        """Returns the reply's lines."""
+        self.socket.sendall(f"{request}\n".encode())
+        lines = []
+        for line in self.replies:
+            lines.append(line.rstrip("\n"))
+            if line.startswith(("OK", "ERR")):
+                return lines
+        sys.exit("the server closed the connection")
+
+    def expect(self, request, start):
+        reply = self.ask(request)
+        assert reply[0].startswith(start), reply
+
+    def load(self, rows, start):
+        self.expect("BEGIN", "OK")
+        self.expect("\n".join([*rows, "COMMIT"]), start)
+
+    def load_all(self, count, make_row):
+        for first in range(0, count, MAX_ROWS):
+            rows = [make_row(i) for i in range(first, min(first + MAX_ROWS, count))]
+            self.load(rows, f"OK added {len(rows)} repeated 0")
