@@ -6,7 +6,8 @@ Usage: period.py [TICKETS]. The program's path is in PROGRAM, and a free port in
 import sys
 import time
 
-from support.server import MAX_PER_PERIOD, MAX_PER_SLIP, MAX_ROWS, MAX_WORKERS, TOKEN, Server, name
+from support.server import MAX_LATE_DAYS, MAX_PER_PERIOD, MAX_PER_SLIP, MAX_ROWS, MAX_WORKERS
+from support.server import TOKEN, Server, name
 
 TICKETS = int(sys.argv[1]) if len(sys.argv) > 1 else 100_000
 SEWERS = TICKETS // MAX_PER_SLIP
@@ -55,6 +56,18 @@ def close_period(server):
     return register
 
 
+def load_late_days(server):
+    """Period 1 has closed, so these days go on period 2's slips."""
+
+    def late_day(number):
+        day, worker = divmod(number, MAX_WORKERS)
+        return f"ATTEND {name('w', worker)} 2026-01-{6 + day:02} 8:00"
+
+    server.load_all(MAX_LATE_DAYS, late_day)
+    server.load([late_day(MAX_LATE_DAYS)], "row 1 quota")
+    server.load([f"ATTEND {name('w', 0)} 2026-01-19 8:00"], "OK added 1")
+
+
 server = Server()
 try:
     server.expect(f"LOGIN supervisor {TOKEN}", "OK")
@@ -69,6 +82,7 @@ try:
     slip = server.ask(f"SLIP 1 {name('w', 0)}")
     assert slip[0].endswith(" closed"), slip[0]
     assert sum(line.startswith("ticket ") for line in slip) == MAX_PER_SLIP
+    load_late_days(server)
 
     server.process.terminate()
     assert server.process.wait(60) == 0
