@@ -17,6 +17,9 @@ const max_workers = 50_000
 const max_tickets_per_slip = 10_000
 const max_tickets_per_period = 1_000_000
 
+// That's a week for every worker. A period's own days are limited by its length.
+const max_late_days_per_period = 7 * max_workers
+
 const max_listed_problems = 100
 
 pub data Counts { added: Size = 0, repeated: Size = 0 }
@@ -139,6 +142,7 @@ fn add_attendance(edit state: State, key: DayKey, minutes: DayMinutes, today: ti
   }
 
   period = period_to_pay_in(state, key.0, key.1, today)
+  if state.known_calendar().period_of(key.1) != period { count_late_day(edit state) }
   state.attendance.insert(key, Attendance { minutes, period })
   :added
 }
@@ -148,8 +152,16 @@ fn amend_attendance(edit state: State, key: DayKey, minutes: DayMinutes) -> Effe
 
   known = state.attendance.get(key) else fail Rejection.no_attendance
   if known.minutes == minutes { return :repeated }
-  state.attendance.put(key, known.amended(minutes, state.open_period))
+  day = known.amended(minutes, state.open_period)
+  if day.period != known.period { count_late_day(edit state) }
+  state.attendance.put(key, day)
   :added
+}
+
+fn count_late_day(edit state: State) {
+  in_period = state.late_days_per_period.get(state.open_period) else 0
+  if in_period >= max_late_days_per_period { fail Rejection.quota }
+  state.late_days_per_period.put(state.open_period, in_period + 1)
 }
 
 // Work is paid in its own period, or in the open one if its own has closed.

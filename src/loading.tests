@@ -1,5 +1,6 @@
 import tasks
 import server/scenarios { close, wait, write_bytes }
+import ./calendar { Calendar }
 import ./client { load, load_new, send, sign_in, with_factory, with_server }
 
 with scenarios
@@ -127,4 +128,41 @@ test "when clerks load claims on one bundle at once, the conflict is found" {
       == ["OK added 1 repeated 1", "OK added 1 repeated 1", "OK added 2 repeated 0"]
     expect send("sue", "OPERATION B1 collar").count("7 of 7 held") == 3
   })
+}
+
+fn january(day: time.Day) -> time.Date { time.Date { year: 2027, month: 1, day } }
+
+// Ann works, and periods are weekly from the 4th.
+fn factory() -> State {
+  var state = State { calendar: Calendar { start: january(4), weeks: 1 } }
+  state.workers.insert("ann", Worker {})
+  state
+}
+
+test "a late day counts once toward its period's quota, whether it's new or amended" {
+  var state = factory()
+  today = january(31)
+  for day in [4, 5, 6] {
+    _ = add_attendance(edit state, ("ann", january(day)), 60, today)
+  }
+
+  state.open_period = 2
+  state.late_days_per_period.put(2, max_late_days_per_period - 2)
+  _ = amend_attendance(edit state, ("ann", january(4)), 90)
+  _ = add_attendance(edit state, ("ann", january(7)), 60, today)
+  expect amend_attendance(edit state, ("ann", january(5)), 90) fails :quota
+  expect add_attendance(edit state, ("ann", january(8)), 60, today) fails :quota
+
+  // None of these adds a late day.
+  expect amend_attendance(edit state, ("ann", january(6)), 60) is :repeated
+  for day in [11, 18] {
+    _ = add_attendance(edit state, ("ann", january(day)), 60, today)
+  }
+
+  for day in [4, 7, 11, 18] { _ = amend_attendance(edit state, ("ann", january(day)), 120) }
+
+  // The days that were refused can go on the next period's slips.
+  state.open_period = 3
+  expect amend_attendance(edit state, ("ann", january(5)), 90) is :added
+  expect add_attendance(edit state, ("ann", january(8)), 60, today) is :added
 }

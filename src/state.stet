@@ -70,6 +70,9 @@ pub type State {
   pub tickets_per_period: store.Table<Period, Int> = store.Table(),
   pub tickets_per_slip: store.Table<(Period, Name), Int, store.OnDisk> = store.Table(),
 
+  // For the quota on days that go on a later period's slips than their own.
+  pub late_days_per_period: store.Table<Period, Int> = store.Table(),
+
   // By style, operation and the first day that the rate applies to.
   pub rates: store.Table<(Name, Name, time.Date), Rate> = store.Table(),
 }
