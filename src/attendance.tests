@@ -1,5 +1,5 @@
 import server/scenarios
-import ./client { load, load_new, send, with_factory }
+import ./client { close_period, load, load_new, send, with_factory }
 
 test "a day can be corrected either way until it's paid, and then only upward" {
   day = Attendance { minutes: 480, period: 1 }
@@ -42,5 +42,28 @@ test "attendance needs a known worker, and hours that fit in a day that has come
     }
 
     load_new(["ATTEND ann 2027-01-04 24:00", "ATTEND ann 2027-01-05 0:00"])
+  })
+}
+
+test "a load that corrects its own attendance can be sent again" with scenarios {
+  with_factory(() => {
+    rows: List<Text> = [
+      "ATTEND ann 2027-01-04 8:00",
+      "AMEND ann 2027-01-04 10:00",
+      "AMEND ann 2027-01-04 9:00",
+    ]
+    load_new(rows)
+    expect load("carl", rows) == "OK added 0 repeated 3"
+
+    close_period(1)
+    expect load("carl", rows) == "OK added 0 repeated 3"
+    expect send("sue", "REVIEW 2").starts_with("OK slips 0 ")
+
+    // These aren't repeats, and the second half of a split shift still mustn't go unnoticed.
+    for other in ["AMEND ann 2027-01-04 9:30", "ATTEND ann 2027-01-04 9:00"] {
+      expect load("carl", [rows[0], other]) == "row 1 differs\nERR refused"
+    }
+
+    expect load("carl", rows + [rows[0]]) == "row 4 differs\nERR refused"
   })
 }
