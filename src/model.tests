@@ -286,6 +286,9 @@ fn Model.load_rows(edit self, edit rng: random.Rng) {
     expect send("carl", "{rows.join("\n")}\nROLLBACK") == "OK"
   } else if problems.is_empty() {
     expect load("carl", rows) == "OK added {added} repeated {rows.size - added}"
+
+    // A clerk who missed that reply would send it all again.
+    expect load("carl", rows) == "OK added 0 repeated {rows.size}"
     self = draft
   } else {
     expect load("carl", rows) == "{problems}ERR refused"
