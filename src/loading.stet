@@ -38,11 +38,20 @@ pub fn apply(edit state: State, rows: [Row], today: time.Date) -> Counts fails R
   claim never uses Tally.settle
   claim never uses Tally.resize
 
+  corrected_at = saved_corrections(state, rows)
   var counts = Counts {}, problems = List<Problem>()
   for index, row in rows {
     invariant every key: DayKey {
       minutes_paid(state.open_period, state.attendance.row(key))
         == minutes_paid(state.open_period, (old state).attendance.row(key))
+    }
+
+    // These rows only lead up to the time that their day already has.
+    if row is :attend(day, _) | :amend(day, _)
+        and corrected_at.get(day) is some(at)
+        and index < at {
+      counts.repeated += 1
+      continue
     }
 
     effect = apply_row(edit state, row, today) catch reason {
@@ -59,6 +68,21 @@ pub fn apply(edit state: State, rows: [Row], today: time.Date) -> Counts fails R
 
   if not problems.is_empty() { fail Refused { problems } }
   counts
+}
+
+// Finds each day's last AMEND, and returns the positions of those that the day already agrees with.
+fn saved_corrections(state: State, rows: [Row]) -> Map<DayKey, Int> {
+  var positions = Map<DayKey, Int>()
+  for index, row in rows {
+    :amend(key, minutes) = row else continue
+    if state.attendance.get(key)?.minutes == minutes {
+      positions[key] = index
+    } else {
+      positions.swap_remove(key)
+    }
+  }
+
+  positions
 }
 
 fn apply_row(edit state: State, row: Row, today: time.Date) -> Effect fails Rejection {

@@ -273,12 +273,23 @@ fn Model.add_row(edit self, edit rng: random.Rng) -> (Text, Effect) {
 
 // Nothing of a load is kept if any of its rows is refused, or if it's rolled back.
 fn Model.load_rows(edit self, edit rng: random.Rng) {
-  var draft = copy self, rows = List<Text>(), added = 0, problems = ""
-  for position in 1..=1 + rng.below(5) {
-    (row, effect) = draft.add_row(edit rng)
-    rows.push(row)
-    if effect is :added { added += 1 }
-    if effect is :refused(reason) { problems.add("row {position} {reason}\n") }
+  var draft = copy self, made = List<(Text, Effect)>(), problems = ""
+  for _ in 0..=rng.below(5) { made.push(draft.add_row(edit rng)) }
+
+  // If a load leaves a day as it found it, all of its rows for that day are repeats.
+  for (worker, day), it in @days {
+    amend = "AMEND {workers[worker]} {date(day)} "
+    if made.last_where(row => row.0.starts_with(amend))?.0 != amend + hours(it.minutes) { continue }
+    draft.days[(worker, day)] = it
+    for edit row in made {
+      if row.0.starts_with(amend) { row.1 = :repeated }
+    }
+  }
+
+  rows = made.map(row => row.0)
+  added = made.count(row => row.1 is :added)
+  for index, (_, effect) in made {
+    if effect is :refused(reason) { problems.add("row {index + 1} {reason}\n") }
   }
 
   if rng.below(10) == 0 {
