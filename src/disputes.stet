@@ -3,7 +3,7 @@ import ./calendar { Period }
 import ./rejection { Rejection }
 import ./staff { Supervisor }
 import ./state { Bundle, State, TallyKey }
-import ./tally { Award, Tally }
+import ./tally { Award, Tally, gives_awards }
 import ./values { Name, Pieces }
 
 const page_size = 50
@@ -26,6 +26,15 @@ pub fn page(state: State, period: Period, after: TallyKey?) -> Page {
 // `version` is the one that the supervisor saw. If a ticket has arrived since, or a colleague has
 // decided first, they have to look again.
 pub fn settle(edit state: State, by: Supervisor, key: TallyKey, version: Int, awards: [Award]) {
+  // It's accepted only for the version that's stored, and what's stored then is what was awarded.
+  claim if succeeds and (old state).tallies.row(key) is some(seen) {
+    seen.version == version
+      and state.tallies.row(key) is some(saved)
+      and saved.version > version
+      and not saved.is_disputed()
+      and gives_awards(seen.shares, saved.shares, awards)
+  }
+
   var tally = state.tally(key)
   if tally.version != version { fail Rejection.stale }
   tally.settle(awards, by.name, state.open_period)

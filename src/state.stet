@@ -226,6 +226,8 @@ pub fn State.rate_on(self, style: Name, operation: Name, date: time.Date) -> Rat
 
 // Returns an empty Tally for an operation that has no tickets yet.
 pub fn State.tally(self, key: TallyKey) -> Tally {
+  claim if @tallies.row(key) is some(saved) { succeeds and identical(result, saved) }
+
   if @tallies.get(key) is some(tally) { return tally }
   bundle = @bundles.get(key.0) else fail Rejection.no_bundle
   Tally(bundle.style, bundle.size)

@@ -43,6 +43,9 @@ pub type Tally {
   // **Disputes.** Pay is held exactly when more pieces are claimed than the bundle has.
   claim @shares.any(share => share.is_held) == (@shares.sum(share => share.allowed) > @size)
 
+  // **Versions.** A tally that has changed never has a version that it had before.
+  claim every method { @version > old @version or identical(self, old self) }
+
 pub Tally is store.Row
 
 pub fn Tally.new(style: Name, size: Pieces) -> Tally { Tally { style, size } }
@@ -80,15 +83,9 @@ pub fn Tally.settle(edit self, awards: [Award], supervisor: Str, open: Period) {
       and (old @shares).sum(share => pieces_awarded(share, awards)) <= old @size)
 
   // **Settlement.** Each ticket can then be paid for just what the supervisor awarded.
-  claim if succeeds {
-    @shares.size == old @shares.size and every index, share in old @shares {
-      @shares[index].ticket == share.ticket
-        and @shares[index].period == share.period
-        and @shares[index].allowed == pieces_awarded(share, awards)
-    }
-  }
+  claim if succeeds { gives_awards(old @shares, @shares, awards) }
 
-  claim if succeeds { not @is_disputed() }
+  claim if succeeds { not @is_disputed() and @version > old @version }
   claim keeps_paid(old @shares, @shares, open)
   claim @size == old @size
 
@@ -165,6 +162,14 @@ spec fn keeps_paid(before: [Share], after: [Share], open: Period) -> Bool {
 spec fn differ_only_in_holds(before: [Share], after: [Share]) -> Bool {
   before.size == after.size and every index, share in before {
     after[index] == Share { ..share, is_held: after[index].is_held }
+  }
+}
+
+pub spec fn gives_awards(before: [Share], after: [Share], awards: [Award]) -> Bool {
+  before.size == after.size and every index, share in before {
+    after[index].ticket == share.ticket
+      and after[index].period == share.period
+      and after[index].allowed == pieces_awarded(share, awards)
   }
 }
 
