@@ -5,6 +5,9 @@
 - **What if a late ticket claims pieces that were already paid?** Pay is never taken back, so the late ticket can get only the pieces that are left, which may be none, even if it was the rightful one.
 - **Does a late ticket add to a week that was topped up to the minimum?** Only by what it would have added on time. The week is worked out again, so the next slip shows the ticket and a matching cut in the top-up.
 - **How is overtime reckoned?** By the week, as a premium on that week's average hourly pay. There's no daily overtime, and so a pay period is a whole number of weeks. The owner should check this against local law.
+- **Should a rate or a setting replace those that were entered for later dates?** Not here. So a minimum of 20.00 from period 3 lapses in period 5, if 10.00 was entered for period 5 before. An entry can be overwritten but not removed, and no request lists the rates.
+- **May a period close before its last day has ended?** Here it may, from 10:00 UTC on the day before, since the server doesn't know the factory's time zone. The rest of that day's work is then paid a period late.
+- **Are the quotas large enough?** The spec has none. An operation's 101st ticket can never be loaded, even if some were canceled or the bundle has pieces left. Late days beyond 350,000 wait for the next period.
 
 ## Rules that must always hold
 1. The pieces paid for an operation never exceed the pieces in its bundle.
@@ -29,4 +32,5 @@
 - Work can't be dated in the future, and a period can't close before its last day. A day counts as having come once it has begun anywhere on Earth.
 - The calendar can't change once a ticket or attendance has been loaded, or a period has closed.
 - Names are case-sensitive. Blank lines after LOGIN are skipped, and aren't counted as rows.
+- A load that's sent again gets `differs` if one of its days has since been amended, or one of its bundles resized, even though it was saved.
 - A repeated SETTLE gets `stale` if the first was saved. A repeated CLOSE gets `OK`.

@@ -32,6 +32,8 @@ fn check_period(before: State, after: State) fails Fault {
 
   // This count was kept as they were loaded, and doesn't depend on the index that drafts use.
   if tickets != (after.tickets_per_period.get(period) else 0) { fail Fault.tickets }
+
+  // The days have no such count, so this wouldn't notice one that the index itself had left out.
   if days != after.attendance.all_by(it => it.slip).under(period).count() { fail Fault.days }
 
   has_all = weeks.all((key, work) => after.paid_weeks.get(key) == work)
