@@ -13,7 +13,7 @@ import tempfile
 import time
 
 os.environ["PROGRAM"] = os.path.abspath(os.environ["PROGRAM"])
-os.environ["STET_MEMORY"] = "4G"
+os.environ["STET_MEMORY"] = "6G"
 sys.path.append(os.path.join(os.path.dirname(os.path.abspath(__file__)), "../test"))
 
 from support.server import MAX_PER_PERIOD, MAX_WORKERS, TOKEN, Server, name
