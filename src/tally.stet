@@ -2,16 +2,23 @@
 // modules can't write a Tally's fields.
 //
 // Closing a period doesn't edit its tickets. A ticket has been paid once its period is before the
-// open one, so each method is told which that is.
+// open one, and so has a correction, so each method is told which that is.
 import time
 import server/store
 import ./calendar { Period }
 import ./rejection { Rejection }
-import ./values { Name, PieceCount, Pieces }
+import ./values { Name, PieceCount, Pieces, Rate }
 
 const max_tickets = 100
 
 pub data Ticket { id: Name, worker: Name, date: time.Date, pieces: Pieces }
+
+// The last change to the pieces of a ticket that had been paid.
+pub data Correction {
+  period: Period,            // the one whose slip it goes on
+  paid_earlier: PieceCount,  // the pieces that the slips before that paid for
+  rate: Rate,                // the one that the ticket closed with
+}
 
 // A ticket's part of the bundle.
 pub data Share {
@@ -20,6 +27,7 @@ pub data Share {
   allowed: PieceCount,       // what the ticket says, unless a supervisor has changed that
   is_held: Bool = false,     // while there's a dispute
   settled_by: Text? = none,  // the last supervisor to decide on it
+  correction: Correction? = none,
 } where allowed <= ticket.pieces
 
 pub data Award { ticket: Name, pieces: PieceCount }
@@ -30,6 +38,17 @@ pub fn Share.payable(self) -> PieceCount {
 }
 
 pub fn Share.is_paid(self, open: Period) -> Bool { @period < open and not @is_held }
+
+// The correction that goes on this period's slip.
+pub fn Share.correction_in(self, period: Period) -> Correction? {
+  if @correction is some(it) and it.period == period { it } else { none }
+}
+
+// The pieces that closed slips have paid for, net of their corrections.
+pub fn Share.pieces_paid(self, open: Period) -> PieceCount {
+  if not @is_paid(open) { return 0 }
+  @correction_in(open)?.paid_earlier else @allowed
+}
 
 pub type Tally {
   pub readonly style: Name,
@@ -79,7 +98,7 @@ pub fn Tally.add(edit self, ticket: Ticket, period: Period, open: Period) {
 pub fn Tally.settle(edit self, awards: [Award], supervisor: Str, open: Period) {
   // It's refused only for an award that can't be given, or for too many pieces in all.
   claim succeeds
-    == (every award in awards { can_give(award, old @shares, open) }
+    == (every award in awards { can_give(award, old @shares, Map(), open) }
       and (old @shares).sum(share => pieces_awarded(share, awards)) <= old @size)
 
   // **Settlement.** Each ticket can then be paid for just what the supervisor awarded.
@@ -89,9 +108,29 @@ pub fn Tally.settle(edit self, awards: [Award], supervisor: Str, open: Period) {
   claim keeps_paid(old @shares, @shares, open)
   claim @size == old @size
 
+  @correct(awards, Map(), supervisor, open)
+}
+
+// Settles, and may also change the paid tickets in `rates`, which has the rates they closed with.
+pub fn Tally.correct(
+  edit self,
+  awards: [Award],
+  rates: Map<Name, Rate>,
+  supervisor: Str,
+  open: Period,
+) {
+  claim succeeds
+    == (every award in awards { can_give(award, old @shares, rates, open) }
+      and (old @shares).sum(share => pieces_awarded(share, awards)) <= old @size)
+
+  claim if succeeds { gives_awards(old @shares, @shares, awards) }
+  claim if succeeds { not @is_disputed() and @version > old @version }
+  claim corrects_only(old @shares, @shares, rates, open)
+  claim @size == old @size
+
   var shares = copy @shares
   for done, award in awards {
-    invariant every earlier in awards[..done] { can_give(earlier, @shares, open) }
+    invariant every earlier in awards[..done] { can_give(earlier, @shares, rates, open) }
     invariant shares.size == @shares.size and every index, share in @shares {
       shares[index].ticket == share.ticket
         and shares[index].period == share.period
@@ -99,46 +138,65 @@ pub fn Tally.settle(edit self, awards: [Award], supervisor: Str, open: Period) {
         and shares[index].allowed == pieces_awarded(share, awards[..done])
     }
 
-    invariant keeps_paid(@shares, shares, open)
+    invariant corrects_only(@shares, shares, rates, open)
 
-    prove can_give(award, shares, open) == can_give(award, @shares, open)
-    shares = with_award(shares, award, supervisor, open)
+    prove can_give(award, shares, rates, open) == can_give(award, @shares, rates, open)
+    shares = with_award(shares, award, rates, supervisor, open)
   }
 
   if shares.sum(share => share.allowed) > @size { fail Rejection.over_bundle }
   @revise(shares, @size, open)
 }
 
-fn with_award(shares: [Share], award: Award, supervisor: Str, open: Period) -> List<Share> {
-  claim succeeds == can_give(award, shares, open)
+fn with_award(
+  shares: [Share],
+  award: Award,
+  rates: Map<Name, Rate>,
+  supervisor: Str,
+  open: Period,
+) -> List<Share> {
+  claim succeeds == can_give(award, shares, rates, open)
 
   if not shares.any(share => share.ticket.id == award.ticket) { fail Rejection.no_ticket }
   for share in shares {
     if share.ticket.id != award.ticket { continue }
-    if share.is_paid(open) { fail Rejection.paid }
+    if share.is_paid(open) and not rates.has(award.ticket) { fail Rejection.paid }
     if award.pieces > share.ticket.pieces { fail Rejection.over_ticket }
   }
 
   shares.map(share => {
     if share.ticket.id != award.ticket { return share }
-    Share { ..share, allowed: award.pieces, settled_by: copy supervisor }
+    correction = if share.is_paid(open) and rates.get(award.ticket) is some(rate) {
+      share.correction_to(award.pieces, rate, open)
+    } else {
+      share.correction
+    }
+
+    Share { ..share, allowed: award.pieces, settled_by: copy supervisor, correction }
   })
+}
+
+// Returns none if those are the pieces that it has been paid for.
+fn Share.correction_to(self, pieces: PieceCount, rate: Rate, open: Period) -> Correction? {
+  paid_earlier = @pieces_paid(open)
+  if pieces == paid_earlier { none } else { Correction { period: open, paid_earlier, rate } }
 }
 
 // Corrects the bundle's size, which may begin or end a dispute.
 pub fn Tally.resize(edit self, size: Pieces, open: Period) {
-  claim succeeds == (paid_pieces(old @shares, open) <= size)
+  claim succeeds
+    == (paid_pieces(old @shares, open) <= size and closed_pieces(old @shares, open) <= size)
   claim keeps_paid(old @shares, @shares, open)
   claim if succeeds { @size == size }
   claim differ_only_in_holds(old @shares, @shares)
 
-  if paid_pieces(@shares, open) > size { fail Rejection.paid }
+  if max(paid_pieces(@shares, open), closed_pieces(@shares, open)) > size { fail Rejection.paid }
   @revise(@shares, size, open)
 }
 
 // In a dispute every unpaid ticket is held, since the first to be loaded needn't be the right one.
 fn Tally.revise(edit self, shares: [Share], size: Pieces, open: Period) {
-  proved require paid_pieces(shares, open) <= size
+  proved require closed_pieces(shares, open) <= size
 
   is_over = shares.sum(share => share.allowed) > size
   @shares = shares.map(share => Share { ..share, is_held: is_over and not share.is_paid(open) })
@@ -146,17 +204,62 @@ fn Tally.revise(edit self, shares: [Share], size: Pieces, open: Period) {
   @version += 1
 }
 
+// What closed slips have paid for so far.
 fn paid_pieces(shares: [Share], open: Period) -> Int {
+  claim result == shares.sum(share => net_paid(share, open))
+
+  shares.sum(share => share.pieces_paid(open))
+}
+
+// What the same tickets will have been paid for, once the open period's corrections are.
+fn closed_pieces(shares: [Share], open: Period) -> Int {
   claim result == shares.sum(it => if it.period < open and not it.is_held { it.allowed } else { 0 })
 
   shares.sum(share => if share.is_paid(open) { share.allowed } else { 0 })
 }
 
-// **Paid is final.** A ticket that has been paid stays just as it is.
+// The pieces on the slips before this period, which is the open one or a later one.
+pub spec fn net_paid(share: Share, period: Int) -> Int {
+  if share.period >= period or share.is_held { return 0 }
+  if share.correction is some(it) and it.period == period { it.paid_earlier } else { share.allowed }
+}
+
+// A ticket that has been paid stays just as it is.
 spec fn keeps_paid(before: [Share], after: [Share], open: Period) -> Bool {
   before.size <= after.size and every index, share in before {
     if share.period < open and not share.is_held { after[index] == share }
   }
+}
+
+// **Corrections.** A paid ticket changes only if it's in `rates`. It's then still not held, and
+// what it has been paid for stands. Any difference is due in the open period, at that rate.
+spec fn corrects_only(
+  before: [Share],
+  after: [Share],
+  rates: Map<Name, Rate>,
+  open: Period,
+) -> Bool {
+  before.size == after.size and every index, share in before {
+    if share.period >= open or share.is_held {
+      after[index].correction == share.correction
+    } else {
+      after[index] == share
+        or (rates.get(share.ticket.id) is some(rate)
+          and is_corrected(share, after[index], rate, open))
+    }
+  }
+}
+
+spec fn is_corrected(before: Share, after: Share, rate: Rate, open: Period) -> Bool {
+  not after.is_held
+    and if after.correction is some(it) {
+      it.period == open
+        and it.rate == rate
+        and it.paid_earlier == net_paid(before, open)
+        and it.paid_earlier != after.allowed
+    } else {
+      after.allowed == net_paid(before, open)
+    }
 }
 
 spec fn differ_only_in_holds(before: [Share], after: [Share]) -> Bool {
@@ -173,11 +276,12 @@ pub spec fn gives_awards(before: [Share], after: [Share], awards: [Award]) -> Bo
   }
 }
 
-// Whether the award is for one of these tickets that hasn't been paid, and that claims as much.
-spec fn can_give(award: Award, shares: [Share], open: Period) -> Bool {
+// Whether the award is for one of these tickets that's unpaid or in `rates`, and claims as much.
+spec fn can_give(award: Award, shares: [Share], rates: Map<Name, Rate>, open: Period) -> Bool {
   shares.any(share => share.ticket.id == award.ticket) and every share in shares {
     if share.ticket.id == award.ticket {
-      (share.period >= open or share.is_held) and award.pieces <= share.ticket.pieces
+      (share.period >= open or share.is_held or rates.has(award.ticket))
+        and award.pieces <= share.ticket.pieces
     }
   }
 }

@@ -55,6 +55,59 @@ test "correcting the size begins or ends a dispute" {
   expect tally.payable() == [12, 8]
 }
 
+// Gives pieces to T1 and T2, which closed at a rate of 2.
+fn Tally.correct_both(edit self, first: PieceCount, second: PieceCount, open: Period) {
+  rates = Map<Name, Rate>.of_pairs([("T1", 2), ("T2", 2)])
+  @correct([award("T1", first), award("T2", second)], rates, "sue", open)
+}
+
+fn Tally.paid(self, open: Period) -> List<Int> { @shares.map(it => Int(it.pieces_paid(open))) }
+
+test "a correction is measured from what has been paid, however often it's changed" {
+  var tally = shared_bundle()
+  for pieces in [0, 5] {
+    tally.correct_both(pieces, 8, 2)
+    expect tally.payable() == [pieces, 8] and tally.paid(2) == [12, 8]
+    expect tally.shares[0].correction_in(2) == Correction { period: 2, paid_earlier: 12, rate: 2 }
+    expect tally.shares[1].correction_in(2) is none
+  }
+
+  expect tally.paid(3) == [5, 8] and tally.shares[0].correction_in(3) is none
+  tally.correct_both(12, 8, 3)
+  expect tally.shares[0].correction_in(3)?.paid_earlier == 5
+  tally.correct_both(5, 8, 3)
+  expect tally.shares[0].correction_in(3) is none and tally.paid(3) == [5, 8]
+}
+
+test "a correction has to fit its ticket and its bundle, and is never held" {
+  var tally = shared_bundle()
+  tally.add(ticket("T3", 5), 2, 2)
+  expect tally.correct_both(13, 0, 2) fails :over_ticket
+  expect tally.correct_both(8, 8, 2) fails :over_bundle
+  tally.correct_both(7, 8, 2)
+  expect tally.payable() == [7, 8, 5]
+  expect tally.settle([award("T1", 7)], "sue", 2) fails :paid
+
+  tally.add(ticket("T4", 1), 2, 2)
+  expect tally.payable() == [7, 8, 0, 0]
+}
+
+test "a bundle has to fit the pieces paid so far, and the corrected ones" {
+  var tally = shared_bundle()
+  tally.correct_both(2, 8, 2)
+  expect tally.resize(19, 2) fails :paid
+  tally.resize(10, 3)
+
+  // These are two totals, so pieces that move between tickets don't count twice.
+  tally.correct_both(10, 0, 3)
+  tally.resize(11, 3)
+  tally.resize(10, 3)
+
+  tally.resize(20, 3)
+  tally.correct_both(12, 0, 3)
+  expect tally.resize(11, 3) fails :paid
+}
+
 test "an operation takes a hundred tickets" {
   var tally = Tally("polo", 1_000)
   for number in 0..100 { tally.add(ticket("T{number}", 1), 1, 1) }
