@@ -47,10 +47,12 @@ fn list_work(slip: Slip) -> Listed {
   var listed = Listed {}
   for line in slip.lines + slip.adjustments {
     match line.item {
-      :ticket(job) => if not listed.tickets.add(job.ticket) { fail Fault.tickets }
+      :ticket(job) | :correction(job, _) => if not listed.tickets.add(job.ticket) {
+        fail Fault.tickets
+      }
       :held(_) => fail Fault.tickets
       :attended(_) => if not listed.days.add(line.date) { fail Fault.days }
-      :top_up | :overtime(_) => {}
+      :top_up | :overtime(_) | :overpaid => {}
     }
   }
 
@@ -66,9 +68,9 @@ fn work_by_week(before: State, worker: Name, slip: Slip) -> Map<time.Date, Work>
     edit work =
       weeks.get_or_insert_by(start, () => before.paid_weeks.get((worker, start)) else Work {})
     match line.item {
-      :ticket(_) => work.piecework += line.amount
+      :ticket(_) | :correction(_, _) => work.piecework += line.amount
       :attended(minutes) => work.minutes += minutes
-      :held(_) | :top_up | :overtime(_) => {}
+      :held(_) | :top_up | :overtime(_) | :overpaid => {}
     }
   }
 
@@ -101,7 +103,14 @@ pub spec fn is_due(state: State, period: Period, worker: Name, line: Line) -> Bo
     :attended(minutes) => state.attendance.row((worker, line.date)) is some(day)
       and day.period == period
       and minutes == day.minutes - day.paid_earlier
-    :top_up | :overtime(_) => true
+    :correction(job, _) => state.tallies.row((job.bundle, job.operation)) is some(tally)
+      and any share in tally.shares {
+        share.correction is some(correction)
+          and correction.period == period
+          and share.ticket.worker == worker
+          and line.corrects(job.bundle, job.operation, share, correction)
+      }
+    :top_up | :overtime(_) | :overpaid => true
   }
 }
 

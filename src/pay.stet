@@ -48,6 +48,13 @@ pub fn extras(settings: Settings, work: Work) -> Extras {
   Extras { top_up, overtime }
 }
 
+pub fn week_pay(settings: Settings, work: Work) -> Money {
+  claim result.units == week_cents(settings, work.piecework.units, work.minutes)
+
+  added = extras(settings, work)
+  work.piecework + added.top_up + added.overtime
+}
+
 // ## The rules, in cents
 
 pub spec fn week_cents(settings: Settings, piecework: Int, minutes: Int) -> Int {

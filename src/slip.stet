@@ -2,7 +2,8 @@
 import time
 import server/store
 import ./pay { Settings, Work }
-import ./tally { Share }
+import ./recovery { Reckoning }
+import ./tally { Correction, Share }
 import ./values { DayMinutes, Money, Name, PieceCount, Rate, WeekMinutes, hours_text }
 
 pub data Job { ticket: Name, bundle: Name, operation: Name, pieces: PieceCount, rate: Rate }
@@ -13,8 +14,10 @@ pub type Item =
   | attended(DayMinutes)
   | top_up
   | overtime(WeekMinutes)
+  | correction(job: Job, paid_earlier: PieceCount)  // The job has a paid ticket's new pieces.
+  | overpaid
 
-// The date of a top-up or of overtime is the first day of its week.
+// The date of a line that isn't for a ticket or a day is the first day of its week.
 pub data Line { date: time.Date, item: Item, amount: Money }
 
 pub fn Line.minutes_attended(self) -> DayMinutes {
@@ -22,15 +25,32 @@ pub fn Line.minutes_attended(self) -> DayMinutes {
 }
 
 // Whether it's worked out from the week's other lines.
-pub spec fn Line.is_extra(self) -> Bool { @item is :top_up | :overtime(_) }
+pub spec fn Line.is_extra(self) -> Bool { @item is :top_up | :overtime(_) | :overpaid }
 
 // Whether it lists this share as its tally has it.
 pub spec fn Line.lists(self, bundle: Name, operation: Name, share: Share) -> Bool {
   @date == share.ticket.date and match @item {
     :ticket(job) => not share.is_held and job.is_for(bundle, operation, share)
     :held(job) => share.is_held and job.is_for(bundle, operation, share)
-    :attended(_) | :top_up | :overtime(_) => false
+    :attended(_) | :top_up | :overtime(_) | :correction(_, _) | :overpaid => false
   }
+}
+
+// Whether it lists the difference between this share's pieces and those that were paid for.
+pub spec fn Line.corrects(
+  self,
+  bundle: Name,
+  operation: Name,
+  share: Share,
+  it: Correction,
+) -> Bool {
+  @date == share.ticket.date
+    and @item is :correction(job, paid_earlier)
+    and job.is_for(bundle, operation, share)
+    and paid_earlier == it.paid_earlier
+    and job.rate == it.rate
+    and @amount.units
+      == (share.allowed * it.rate.units + 50) / 100 - (it.paid_earlier * it.rate.units + 50) / 100
 }
 
 pub spec fn Job.is_for(self, bundle: Name, operation: Name, share: Share) -> Bool {
@@ -42,11 +62,14 @@ pub spec fn Job.is_for(self, bundle: Name, operation: Name, share: Share) -> Boo
 
 // ## A week
 
-// The tickets and days of one week that a slip has to pay for.
+// What a slip adds to a week's totals. Corrections can take piecework away.
+pub data Added { piecework: Money = 0, minutes: WeekMinutes = 0 }
+
+// The tickets, corrections and days of one week that a slip has to pay for.
 pub type Week {
   pub readonly start: time.Date,
   pub readonly lines: List<Line> = [],
-  pub readonly work: Work = Work {},
+  pub readonly work: Added = Added {},
 }
   claim @work.piecework == @lines.sum(line => line.amount)
   claim @work.minutes == @lines.sum(line => line.minutes_attended())
@@ -70,6 +93,27 @@ pub fn Week.add_ticket(edit self, bundle: Name, operation: Name, share: Share, r
   @work.piecework += amount
 }
 
+pub fn Week.add_correction(
+  edit self,
+  bundle: Name,
+  operation: Name,
+  share: Share,
+  correction: Correction,
+) {
+  claim @work.minutes == old @work.minutes
+  claim @start == old @start
+  claim @lines.last() is some(line)
+    and @lines == old @lines + [line]
+    and line.corrects(bundle, operation, share, correction)
+
+  // The change isn't priced by itself, or a ticket's roundings wouldn't add up to its earnings.
+  Correction { paid_earlier, rate, .. } = correction
+  amount = pay.ticket_pay(share.allowed, rate) - pay.ticket_pay(paid_earlier, rate)
+  job = Job { ticket: share.ticket.id, bundle, operation, pieces: share.allowed, rate }
+  @lines.push(Line { date: share.ticket.date, item: :correction(job, paid_earlier), amount })
+  @work.piecework += amount
+}
+
 pub fn Week.add_day(edit self, date: time.Date, minutes: DayMinutes) {
   claim @work.minutes == old @work.minutes + minutes
   claim @work.piecework == old @work.piecework
@@ -88,13 +132,19 @@ pub fn Week.work_after(self, paid: Work) -> Work {
   Work { piecework: paid.piecework + @work.piecework, minutes: paid.minutes + @work.minutes }
 }
 
-// Lists the week's work by day, and then the difference that it makes to the top-up and overtime.
+pub fn Week.reckon(self, settings: Settings, paid: Work) -> Reckoning {
+  Reckoning { start: @start, settings, paid, work: @work_after(paid) }
+}
+
+// Lists the week's work by day, the difference that it makes to the top-up and overtime, and then
+// any overpayment.
 fn Week.itemize(self, settings: Settings, paid: Work) -> List<Line> {
-  claim result.sum(line => line.amount).units == cents_added(settings, paid, @work)
+  claim result.sum(line => line.amount).units == max(cents_added(settings, paid, @work), 0)
   claim result.sum(line => line.minutes_attended()) == @work.minutes
   claim every line in result { line.is_extra() or @lines.has(line) }
 
-  work = @work_after(paid)
+  reckoning = @reckon(settings, paid)
+  work = reckoning.work
   before = pay.extras(settings, paid)
   after = pay.extras(settings, work)
   top_up = after.top_up - before.top_up
@@ -110,11 +160,16 @@ fn Week.itemize(self, settings: Settings, paid: Work) -> List<Line> {
     lines.push(Line { date: @start, item: :overtime(minutes), amount: overtime })
   }
 
+  overpaid = reckoning.overpaid()
+  if overpaid != 0 {
+    lines.push(Line { date: @start, item: :overpaid, amount: overpaid })
+  }
+
   lines
 }
 
 // How much more a week is worth with this work than without it.
-spec fn cents_added(settings: Settings, paid: Work, more: Work) -> Int {
+spec fn cents_added(settings: Settings, paid: Work, more: Added) -> Int {
   pay.week_cents(settings, paid.piecework.units + more.piecework.units, paid.minutes + more.minutes)
     - pay.week_cents(settings, paid.piecework.units, paid.minutes)
 }
@@ -159,20 +214,25 @@ pub fn Slip.add_week(edit self, week: Week) {
 
 // `settings` are those that the week closed with, and `paid` is its work on all the earlier slips.
 pub fn Slip.add_late_week(edit self, week: Week, settings: Settings, paid: Work) {
-  // **Late work.** The week ends up paid just what it would have been if nothing were late.
-  claim @total.units == old @total.units + cents_added(settings, paid, week.work)
+  // **Late work.** The week ends up paid just what it would have been if nothing were late, unless
+  // a correction has made that less than it was paid already.
+  claim @total.units == old @total.units + max(cents_added(settings, paid, week.work), 0)
+  claim if week.work.piecework >= 0 { cents_added(settings, paid, week.work) >= 0 }
 
   claim minutes_in(@adjustments) == old minutes_in(@adjustments) + week.work.minutes
   claim adds_only(week, old @adjustments, @adjustments)
   claim @lines == old @lines and @settings == old @settings
 
-  proof pay.more_work_never_pays_less(
-    settings,
-    paid.piecework.units,
-    paid.minutes,
-    paid.piecework.units + week.work.piecework.units,
-    paid.minutes + week.work.minutes,
-  )
+  prove if week.work.piecework >= 0 { cents_added(settings, paid, week.work) >= 0 } by {
+    pay.more_work_never_pays_less(
+      settings,
+      paid.piecework.units,
+      paid.minutes,
+      paid.piecework.units + week.work.piecework.units,
+      paid.minutes + week.work.minutes,
+    )
+  }
+
   lines = week.itemize(settings, paid)
   @total += lines.sum(line => line.amount)
   @adjustments.append(lines)
@@ -202,7 +262,11 @@ fn Line.description(self) -> Text {
     :attended(minutes) => "attended {@date} {hours_text(minutes)}"
     :top_up => "top-up {@date}"
     :overtime(minutes) => "overtime {@date} {hours_text(minutes)}"
+    :correction(job, paid_earlier) => "correction {@date} {job.description(paid_earlier)}"
+    :overpaid => "overpaid {@date}"
   }
 }
 
-fn Job.description(self) -> Text { "{@ticket} {@bundle} {@operation} {@pieces} {@rate}" }
+fn Job.description(self, paid_earlier: PieceCount = 0) -> Text {
+  "{@ticket} {@bundle} {@operation} {@pieces - paid_earlier} {@rate}"
+}

@@ -50,3 +50,38 @@ test "a good week doesn't make up for a slow one, or share its overtime" {
 
     """
 }
+
+// T1 is for the 5th.
+fn corrected_week(from: values.PieceCount, to: values.PieceCount, rate: Rate) -> Week {
+  ticket = Ticket { id: "T1", worker: "ann", date: january(5), pieces: 100 }
+  correction = Correction { period: 2, paid_earlier: from, rate }
+  var week = Week(january(4))
+  week.add_correction(
+    "B1",
+    "body",
+    Share { ticket, period: 1, allowed: to, correction },
+    correction,
+  )
+  week
+}
+
+test "a correction is listed among its week's tickets, and what they don't cover is overpaid" {
+  var week = corrected_week(8, 0, 25), slip = Slip(usual)
+  week.add_bodies("T2", 6, 1)
+  week.add_bodies("T3", 4, 1)
+  slip.add_late_week(week, usual, Work { piecework: 200, minutes: 8 * 60 })
+  expect slip.text() == """
+    late-ticket 2027-01-04 T3 B1 body 1 25.0000 25.00
+    late-correction 2027-01-05 T1 B1 body -8 25.0000 -200.00
+    late-ticket 2027-01-06 T2 B1 body 1 25.0000 25.00
+    late-top-up 2027-01-04 30.00
+    late-overpaid 2027-01-04 120.00
+    total 0.00
+
+    """
+}
+
+test "a correction pays the difference between two rounded earnings" {
+  expect corrected_week(1, 2, 0.004).work.piecework == 0.01
+  expect corrected_week(2, 1, 0.005).work.piecework == 0
+}
