@@ -30,7 +30,7 @@ fn check_period(before: State, after: State) fails Fault {
     for start, work in work_by_week(before, worker, slip) { weeks[(worker, start)] = work }
   }
 
-  // This count was kept as they were loaded, and doesn't depend on the index that drafts use.
+  // This count was kept as they were loaded or corrected, and doesn't depend on the drafts' index.
   if tickets != (after.tickets_per_period.get(period) else 0) { fail Fault.tickets }
 
   // The days have no such count, so this wouldn't notice one that the index itself had left out.

@@ -74,6 +74,12 @@ pub fn close_period(period: Int) {
   expect send("sue", "CLOSE {period} {snapshot_of(period)}") == "OK"
 }
 
+// Has the supervisor look at an operation, as in "B1 body", and correct it. Returns the reply.
+pub fn send_correction(operation: Str, awards: Str) -> Text {
+  version = send("sue", "OPERATION {operation}").words().list().map(it => copy it)[4]
+  send("sue", "CORRECT {operation} {version} {awards}")
+}
+
 // Signs the clerk and the supervisor in again, as they have to after a restart.
 pub fn reconnect() {
   close("carl")

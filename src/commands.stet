@@ -1,6 +1,7 @@
 // Carries out a supervisor's command. It edits a draft of the State, which is discarded if the
 // command is refused.
 import ./closing
+import ./corrections
 import ./disputes
 import ./protocol { Command }
 import ./setup
@@ -18,6 +19,7 @@ pub fn run(edit state: State, user: User, command: Command, now: Moment) -> Text
     :set_rate(style, operation, from, rate) =>
       setup.set_rate(edit state, by, style, operation, from, rate)
     :settle(key, version, awards) => disputes.settle(edit state, by, key, version, awards)
+    :correct(key, version, awards) => corrections.correct(edit state, by, key, version, awards)
     :resize(bundle, size) => disputes.resize(edit state, by, bundle, size)
     :close(period, snapshot) => closing.close(edit state, by, period, snapshot, now)
   }

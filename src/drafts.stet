@@ -78,7 +78,7 @@ fn for_days(state: State, period: Period, worker: Name, days: [Day]) -> Draft {
   draft
 }
 
-// Returns the worker's attendance and tickets for this period's slip, earliest week first.
+// Returns the worker's attendance, tickets and corrections for this period, earliest week first.
 fn weeks_due(
   state: State,
   dates: Calendar,
@@ -111,11 +111,15 @@ fn weeks_due(
       invariant every _, week in weeks { lists_due_work(state, period, worker, week.lines) }
       invariant have_time_of(weeks.values(), days, dates, period)
 
-      if share.period != period or share.ticket.worker != worker { continue }
-      rate = state.rate_on(tally.style, operation, share.ticket.date)
-        else panic("a ticket is loaded only if it has a rate, and rates aren't removed")
+      if share.ticket.worker != worker { continue }
       start = dates.week_of(share.ticket.date)
-      weeks.get_or_insert(start, Week(start)).add_ticket(bundle, operation, share, rate)
+      if share.period == period {
+        rate = state.rate_on(tally.style, operation, share.ticket.date)
+          else panic("a ticket is loaded only if it has a rate, and rates aren't removed")
+        weeks.get_or_insert(start, Week(start)).add_ticket(bundle, operation, share, rate)
+      } else if share.correction_in(period) is some(it) {
+        weeks.get_or_insert(start, Week(start)).add_correction(bundle, operation, share, it)
+      }
     }
   }
 

@@ -36,6 +36,7 @@ pub fn apply(edit state: State, rows: [Row], today: time.Date) -> Counts fails R
   claim identical(state.rates, old state.rates) and identical(state.settings, old state.settings)
   claim state.calendar == old state.calendar and state.open_period == old state.open_period
   claim never uses Tally.settle
+  claim never uses Tally.correct
   claim never uses Tally.resize
 
   corrected_at = saved_corrections(state, rows)
@@ -142,12 +143,20 @@ fn add_ticket(edit state: State, key: TallyKey, ticket: Ticket, today: time.Date
   :added
 }
 
-fn count_ticket(edit state: State, period: Period, worker: Name) {
+// A correction counts as a ticket too.
+pub fn count_ticket(edit state: State, period: Period, worker: Name) {
   in_period = state.tickets_per_period.get(period) else 0
   on_slip = state.tickets_per_slip.get((period, worker)) else 0
   if in_period >= max_tickets_per_period or on_slip >= max_tickets_per_slip { fail Rejection.quota }
   state.tickets_per_period.put(period, in_period + 1)
   state.tickets_per_slip.put((period, worker), on_slip + 1)
+}
+
+pub fn uncount_ticket(edit state: State, period: Period, worker: Name) {
+  in_period = state.tickets_per_period.get(period) else panic("it was counted")
+  on_slip = state.tickets_per_slip.get((period, worker)) else panic("it was counted")
+  state.tickets_per_period.put(period, in_period - 1)
+  state.tickets_per_slip.put((period, worker), on_slip - 1)
 }
 
 // A second row for a day doesn't replace the first, or half of a split shift would go unpaid.

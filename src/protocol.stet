@@ -22,6 +22,7 @@ pub type Command =
   | set_settings(from: Period, settings: Settings)
   | set_rate(style: Name, operation: Name, from: time.Date, rate: Rate)
   | settle(key: TallyKey, version: Int, awards: List<Award>)
+  | correct(key: TallyKey, version: Int, awards: List<Award>)
   | resize(bundle: Name, size: Pieces)
   | close(period: Period, snapshot: Text)
 
@@ -64,11 +65,10 @@ pub fn parse(line: [u8]) -> Request {
       :set_rate(parse_name(style), parse_name(operation), parse_date(from), parse_rate(rate))
     )
     ["SETTLE", bundle, operation, version, _, ..] => :command(
-      :settle(
-        parse_key(bundle, operation),
-        parse_number(version, :bad_version),
-        parse_awards(words[4..]),
-      )
+      :settle(parse_key(bundle, operation), parse_version(version), parse_awards(words[4..]))
+    )
+    ["CORRECT", bundle, operation, version, _, ..] => :command(
+      :correct(parse_key(bundle, operation), parse_version(version), parse_awards(words[4..]))
     )
     ["RESIZE", bundle, size] => :command(:resize(parse_name(bundle), parse_pieces(size)))
     ["CLOSE", period, snapshot] => :command(:close(parse_period(period), snapshot))
@@ -114,7 +114,7 @@ fn parse_row(words: [Str]) -> Row {
 
 fn is_command(word: Str) -> Bool {
   word is "BEGIN" | "PERIOD" | "OPERATION" | "DISPUTES" | "SLIP" | "REVIEW" | "CALENDAR"
-    | "SETTINGS" | "RATE" | "SETTLE" | "RESIZE" | "CLOSE"
+    | "SETTINGS" | "RATE" | "SETTLE" | "CORRECT" | "RESIZE" | "CLOSE"
 }
 
 fn is_row(word: Str) -> Bool { word is "WORKER" | "BUNDLE" | "TICKET" | "ATTEND" | "AMEND" }
@@ -143,6 +143,8 @@ fn parse_pieces(word: Str) -> Pieces {
 fn parse_period(word: Str) -> Period {
   Period.of(parse_number(word, :bad_period)) else fail Rejection.bad_period
 }
+
+fn parse_version(word: Str) -> Int { parse_number(word, :bad_version) }
 
 fn parse_calendar(start: Str, weeks: Str) -> Calendar {
   Calendar {

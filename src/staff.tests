@@ -27,6 +27,7 @@ test "a clerk can't run a supervisor's commands" {
       "SETTINGS 1 15 40:00 50",
       "RATE polo collar 2027-01-04 0.35",
       "SETTLE B1 collar 2 T1=0",
+      "CORRECT B1 collar 2 T1=0",
       "RESIZE B1 30",
       "CLOSE 1 0123",
     ] {

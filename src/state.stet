@@ -8,8 +8,8 @@ import ./calendar { Calendar, Period }
 import ./pay { Settings, Work }
 import ./rejection { Rejection }
 import ./slip { Slip }
-import ./tally { Share, Tally }
-import ./values { Name, Pieces, Rate }
+import ./tally { Share, Tally, Ticket }
+import ./values { Name, PieceCount, Pieces, Rate }
 
 // Workers are listed so that a mistyped name is refused, and not paid.
 pub data Worker {}
@@ -23,7 +23,7 @@ pub type TallyKey = (Name, Name)
 
 pub data TallyIndexes {
   ticket: store.Index<Name>,
-  slip: store.Index<(Period, Name)>,  // each period and worker that it has a ticket for
+  slip: store.Index<(Period, Name)>,  // each period and worker that it has a line for
   disputed: store.Index<Period>,      // each period that it has a held ticket for
 }
 
@@ -32,6 +32,7 @@ pub TallyIndexes is store.Indexes<TallyKey, Tally> {
     for share in tally.shares {
       @ticket.add_unique(share.ticket.id)
       @slip.add((share.period, share.ticket.worker))
+      if share.correction is some(it) { @slip.add((it.period, share.ticket.worker)) }
       if share.is_held { @disputed.add(share.period) }
     }
   }
@@ -66,7 +67,7 @@ pub type State {
   pub tallies: store.Table<TallyKey, Tally, store.OnDisk, TallyIndexes> = store.Table(),
   pub attendance: store.Table<DayKey, Attendance, store.OnDisk, AttendanceIndexes> = store.Table(),
 
-  // For the quotas on tickets.
+  // For the quotas on tickets, which count corrections too.
   pub tickets_per_period: store.Table<Period, Int> = store.Table(),
   pub tickets_per_slip: store.Table<(Period, Name), Int, store.OnDisk> = store.Table(),
 
@@ -139,9 +140,9 @@ pub State is saved_state.Stored {
 
     tickets_are_fixed = after.tallies.all_changes(
       before.tallies,
-      (_, earlier, later) => shares_before(open, earlier) == shares_before(open, later),
+      (_, earlier, later) => tickets_paid(open, earlier) == tickets_paid(open, later),
     )
-    tx.guard_rule("a closed period's tickets never change", tickets_are_fixed)
+    tx.guard_rule("a closed period's tickets change only by a correction", tickets_are_fixed)
 
     sizes_match = after.tallies.all_changes(before.tallies, (key, _, _) => after.sizes_match(key))
       and after.bundles.all_changes(before.bundles, (name, _, _) => {
@@ -169,8 +170,15 @@ pub State is saved_state.Stored {
   }
 }
 
-fn shares_before(period: Period, tally: Tally?) -> List<Share> {
-  if tally is some(it) { it.shares.filter(share => share.period < period) } else { [] }
+data PaidTicket { ticket: Ticket, period: Period, is_held: Bool, pieces: PieceCount }
+
+// The tickets on the slips before this period, with the pieces that those slips paid for.
+fn tickets_paid(open: Period, tally: Tally?) -> List<PaidTicket> {
+  it = tally else return []
+  it.shares.filter(share => share.period < open).map(share => {
+    Share { ticket, period, is_held, .. } = share
+    PaidTicket { ticket, period, is_held, pieces: share.pieces_paid(open) }
+  })
 }
 
 // A ticket that has been loaded is never removed, rewritten or moved to another period's slip.

@@ -1,5 +1,5 @@
 // These tests break each rule in `State.rules` on purpose, which the commands never do.
-import ./tally { Ticket }
+import ./tally { Award }
 
 const usual: Settings = Settings { minimum: 10, overtime_after: 40 * 60, premium: 50 }
 
@@ -113,6 +113,20 @@ test "a closed period's settings and tickets can't change" {
   expect broken_rule(state => state.add_ticket("T2", 1, 2)) == ""
   expect broken_rule(state => state.add_ticket("T2", 1, 1)).contains("tickets")
   expect broken_rule(state => state.tallies.remove(("B1", "collar"))).contains("tickets")
+}
+
+// The correction goes on this period's slip.
+fn State.correct_ticket(edit self, pieces: PieceCount, period: Period) {
+  var tally = @tally(("B1", "collar"))
+  tally.correct([Award { ticket: "T1", pieces }], Map.of_pairs([("T1", 0.5)]), "sue", period)
+  @tallies.put(("B1", "collar"), tally)
+}
+
+test "a paid ticket's pieces change only by a correction in the open period" {
+  expect broken_rule(state => state.correct_ticket(4, 2)) == ""
+  for period in [1, 3] {
+    expect broken_rule(state => state.correct_ticket(4, period)).contains("tickets")
+  }
 }
 
 test "a tally's size can't differ from its bundle's" {
