@@ -7,9 +7,9 @@ import ./pay { Work }
 import ./slip { Job, Line, Slip }
 import ./state { DayKey, State }
 import ./tally { Share, Tally }
-import ./values { Name }
+import ./values { Money, Name }
 
-pub type Fault = tickets | days | weeks
+pub type Fault = tickets | days | weeks | debts
 
 // `after` is what a change that closes `before`'s open period would save.
 pub fn find_fault(before: State, after: State) -> Fault? {
@@ -28,6 +28,9 @@ fn check_period(before: State, after: State) fails Fault {
     tickets += listed.tickets.size
     days += listed.days.size
     for start, work in work_by_week(before, worker, slip) { weeks[(worker, start)] = work }
+
+    owing = before.owed_before(period, worker) + debt_added(slip)
+    if slip.owing != owing or after.owed_before(period + 1, worker) != owing { fail Fault.debts }
   }
 
   // This count was kept as they were loaded or corrected, and doesn't depend on the drafts' index.
@@ -39,6 +42,13 @@ fn check_period(before: State, after: State) fails Fault {
   has_all = weeks.all((key, work) => after.paid_weeks.get(key) == work)
   has_no_others = after.paid_weeks.all_changes(before.paid_weeks, (key, _, _) => weeks.has(key))
   if not has_all or not has_no_others { fail Fault.weeks }
+
+  has_slips = after.debts.all_changes(before.debts, (key, _, _) => after.slips.has((period, key.0)))
+  if not has_slips { fail Fault.debts }
+}
+
+fn debt_added(slip: Slip) -> Money {
+  slip.adjustments.sum(line => if line.item is :overpaid { line.amount } else { 0 })
 }
 
 data Listed { tickets: Set<Name> = Set(), days: Set<time.Date> = Set() }

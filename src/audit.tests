@@ -126,3 +126,21 @@ test "a close adds to a week's earlier totals, and doesn't replace them" {
   after.paid_weeks.put(("ann", january(4)), Work { piecework: 107, minutes: 17 * 60 })
   expect find_fault(before, after) is none
 }
+
+test "a close can't change a debt unless a slip's lines do" {
+  for worker in ["ann", "bo"] {
+    made_up = broken_rule(state => {
+      state.close_with(week_with(["T1", "T2"], [4, 5]))
+      state.debts.put((worker, 1), 5)
+    })
+
+    expect made_up.contains("each debt")
+  }
+
+  only_on_slip = broken_rule(state => {
+    state.close_with(week_with(["T1", "T2"], [4, 5]))
+    _ = state.slips.update((1, "ann"), slip => slip.set_debt(5))
+  })
+
+  expect only_on_slip.contains("each debt")
+}

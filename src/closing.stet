@@ -88,8 +88,12 @@ fn save(edit state: State, period: Period, take finals: List<(Name, Draft)>) {
     invariant has_added(old state, state, period, (old finals)[..done])
 
     Draft { slip, weeks } = take draft
+    if slip.owing != state.owed_before(period, worker) {
+      state.debts.put((worker, period), slip.owing)
+    }
+
     state.slips.insert((period, worker), slip)
-    for (start, work) in weeks { state.paid_weeks.put((worker, start), work) }
+    for week in weeks { state.paid_weeks.put((worker, week.start), week.work) }
   }
 }
 

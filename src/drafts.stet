@@ -4,13 +4,14 @@ import ./attendance { Attendance }
 import ./audit { is_backed, lists_due_work }
 import ./calendar { Calendar, Period }
 import ./pay { Work }
+import ./recovery { Reckoning }
 import ./rejection { Rejection }
 import ./slip { Slip, Week, minutes_in }
 import ./state { DayKey, State }
 import ./values { Name }
 
-// `weeks` has the first day of each week on the slip, and that week's totals once it's paid.
-pub data Draft { slip: Slip, weeks: List<(time.Date, Work)> = [] }
+// `weeks` has the totals of each week on the slip, before and after it's paid.
+pub data Draft { slip: Slip, weeks: List<Reckoning> }
 
 type Day = (DayKey, Attendance)
 
@@ -54,28 +55,34 @@ fn for_days(state: State, period: Period, worker: Name, days: [Day]) -> Draft {
       }
   }
 
-  var draft = Draft { slip: Slip(state.settings_for(period) else fail Rejection.no_settings) }
+  var slip = Slip(state.settings_for(period) else fail Rejection.no_settings)
   dates = state.known_calendar()
   weeks = weeks_due(state, dates, period, worker, days)
+  reckonings = weeks.map(week => reckon(state, dates, period, worker, week))
   for done, week in weeks {
-    invariant is_backed(state, period, worker, draft.slip)
-    invariant minutes_in(draft.slip.lines) == week_minutes_within(dates, period, weeks[..done])
-    invariant minutes_in(draft.slip.lines) + minutes_in(draft.slip.adjustments)
-      == week_minutes(weeks[..done])
+    invariant is_backed(state, period, worker, slip)
+    invariant minutes_in(slip.lines) == week_minutes_within(dates, period, weeks[..done])
+    invariant minutes_in(slip.lines) + minutes_in(slip.adjustments) == week_minutes(weeks[..done])
 
-    own_period = dates.period_of(week.start) else panic("work from before the calendar is refused")
-    if own_period == period {
-      draft.slip.add_week(week)
-      draft.weeks.push((week.start, week.work_after(Work {})))
+    Reckoning { settings, paid, .. } = reckonings[done]
+    if dates.period_of(week.start) == period {
+      slip.add_week(week)
     } else {
-      settings = state.settings_for(own_period) else panic("a period can't close without settings")
-      paid = state.paid_weeks.get((worker, week.start)) else Work {}
-      draft.slip.add_late_week(week, settings, paid)
-      draft.weeks.push((week.start, week.work_after(paid)))
+      slip.add_late_week(week, settings, paid)
     }
   }
 
-  draft
+  // Drafts for later periods ignore debts.
+  owed = if period == state.open_period { state.owed_before(period, worker) } else { 0 }
+  slip.set_debt(owed + reckonings.sum(it => it.overpaid()))
+  Draft { slip, weeks: reckonings }
+}
+
+fn reckon(state: State, dates: Calendar, period: Period, worker: Name, week: Week) -> Reckoning {
+  own = dates.period_of(week.start) else panic("work from before the calendar is refused")
+  settings = state.settings_for(own) else panic("a period can't close without settings")
+  paid = if own == period { none } else { state.paid_weeks.get((worker, week.start)) }
+  week.reckon(settings, paid else Work {})
 }
 
 // Returns the worker's attendance, tickets and corrections for this period, earliest week first.

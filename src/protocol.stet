@@ -16,6 +16,7 @@ pub type Query =
   | disputes(period: Period, after: TallyKey?)
   | slip(period: Period, worker: Name)
   | review(Period)
+  | owed(Period)
 
 pub type Command =
   | set_calendar(Calendar)
@@ -58,6 +59,7 @@ pub fn parse(line: [u8]) -> Request {
       :query(:disputes(parse_period(period), parse_key(bundle, operation)))
     ["SLIP", period, worker] => :query(:slip(parse_period(period), parse_name(worker)))
     ["REVIEW", period] => :query(:review(parse_period(period)))
+    ["OWED", period] => :query(:owed(parse_period(period)))
     ["CALENDAR", start, weeks] => :command(:set_calendar(parse_calendar(start, weeks)))
     ["SETTINGS", from, minimum, overtime_after, premium] =>
       :command(:set_settings(parse_period(from), parse_settings(minimum, overtime_after, premium)))
@@ -113,7 +115,7 @@ fn parse_row(words: [Str]) -> Row {
 }
 
 fn is_command(word: Str) -> Bool {
-  word is "BEGIN" | "PERIOD" | "OPERATION" | "DISPUTES" | "SLIP" | "REVIEW" | "CALENDAR"
+  word is "BEGIN" | "PERIOD" | "OPERATION" | "DISPUTES" | "SLIP" | "REVIEW" | "OWED" | "CALENDAR"
     | "SETTINGS" | "RATE" | "SETTLE" | "CORRECT" | "RESIZE" | "CLOSE"
 }
 

@@ -2,6 +2,7 @@
 // reply.
 import ./calendar { Period }
 import ./closing
+import ./debts
 import ./disputes
 import ./drafts
 import ./protocol { Query }
@@ -18,6 +19,7 @@ pub fn run(state: State, query: Query) -> Text {
       describe_page(disputes.page(state, period, after), state.open_period)
     :slip(period, worker) => describe_slip(state, period, worker)
     :review(period) => describe_register(state, period)
+    :owed(period) => describe_debts(state, period)
   }
 }
 
@@ -76,4 +78,10 @@ fn describe_register(state: State, period: Period) -> Text {
 
   reply.add("OK slips {register.entries.size} pay {register.total()}")
   reply + " disputes {state.count_disputes(period)} snapshot {register.snapshot()}\n"
+}
+
+fn describe_debts(state: State, period: Period) -> Text {
+  owed = debts.owed_after(state, period)
+  listing = owed.map(((worker, amount)) => "worker {worker} owes {amount}\n").join("")
+  listing + "OK owed {owed.sum(((_, amount)) => amount)}\n"
 }

@@ -1,7 +1,7 @@
 // One worker's pay slip for one period. Other modules can't write its fields.
 import time
 import server/store
-import ./pay { Settings, Work }
+import ./pay { Earnings, Settings, Work }
 import ./recovery { Reckoning }
 import ./tally { Correction, Share }
 import ./values { DayMinutes, Money, Name, PieceCount, Rate, WeekMinutes, hours_text }
@@ -181,6 +181,7 @@ pub type Slip {
   pub readonly lines: List<Line> = [],        // for the period's own weeks
   pub readonly adjustments: List<Line> = [],  // for late work in weeks that had closed
   pub readonly total: Money = 0,
+  pub readonly owing: Earnings = 0,  // the debt that carries forward
 }
   // **Exact sum.**
   claim @total == @lines.sum(line => line.amount) + @adjustments.sum(line => line.amount)
@@ -196,6 +197,7 @@ pub Slip is store.Row
 
 pub fn Slip.new(settings: Settings) -> Slip { Slip { settings } }
 
+// A debt alone doesn't make a slip.
 pub fn Slip.is_empty(self) -> Bool { @lines.is_empty() and @adjustments.is_empty() }
 
 pub fn Slip.add_week(edit self, week: Week) {
@@ -238,6 +240,8 @@ pub fn Slip.add_late_week(edit self, week: Week, settings: Settings, paid: Work)
   @adjustments.append(lines)
 }
 
+pub fn Slip.set_debt(edit self, owing: Earnings) { @owing = owing }
+
 pub spec fn minutes_in(lines: [Line]) -> Int { lines.sum(line => line.minutes_attended()) }
 
 spec fn adds_only(week: Week, before: [Line], after: [Line]) -> Bool {
@@ -252,6 +256,7 @@ pub fn Slip.text(self) -> Text {
   for line in @lines { text.add("{line.description()} {line.amount}\n") }
   for line in @adjustments { text.add("late-{line.description()} {line.amount}\n") }
 
+  if @owing != 0 and not @is_empty() { text.add("owing {@owing} 0.00\n") }
   text + "total {@total}\n"
 }
 

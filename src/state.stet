@@ -5,7 +5,7 @@ import server/store
 import ./attendance { Attendance }
 import ./audit
 import ./calendar { Calendar, Period }
-import ./pay { Settings, Work }
+import ./pay { Earnings, Settings, Work }
 import ./rejection { Rejection }
 import ./slip { Slip }
 import ./tally { Share, Tally, Ticket }
@@ -58,6 +58,9 @@ pub type State {
 
   // The work that closed slips have paid for, by worker and the first day of its week.
   pub paid_weeks: store.Table<DayKey, Work, store.OnDisk> = store.Table(),
+
+  // What a worker owed after each period that changed it.
+  pub debts: store.Table<(Name, Period), Earnings, store.OnDisk> = store.Table(),
 
   // By the first period that they apply to.
   pub settings: store.Table<Period, Settings> = store.Table(),
@@ -122,6 +125,10 @@ pub State is saved_state.Stored {
       tx.keeps_rule("what a week has been paid for changes only at a close", weeks_are_fixed)
     proved require kept_weeks
 
+    debts_are_fixed = after.debts.all_changes(before.debts, (key, _, _) => closes and key.1 == open)
+    kept_debts = tx.keeps_rule("a debt is recorded only as its period closes", debts_are_fixed)
+    proved require kept_debts
+
     time_is_fixed = after.attendance.all_changes(
       before.attendance,
       (_, earlier, later) => minutes_paid(open, earlier) == minutes_paid(open, later),
@@ -167,6 +174,7 @@ pub State is saved_state.Stored {
     tx.guard_rule("a period closes with each of its tickets paid once", fault != some(:tickets))
     tx.guard_rule("a period closes with each of its days listed once", fault != some(:days))
     tx.guard_rule("a close adds just its slips' work to the paid weeks", fault != some(:weeks))
+    tx.guard_rule("a close changes each debt by just what its slip lists", fault != some(:debts))
   }
 }
 
@@ -230,6 +238,12 @@ pub spec fn State.has_settings(self, period: Period, settings: Settings) -> Bool
 pub fn State.rate_on(self, style: Name, operation: Name, date: time.Date) -> Rate? {
   var earlier = @rates.all().under((style, operation)).through((style, operation, date)).reversed()
   earlier.next()?.value()
+}
+
+// What the worker owes on the slips before this period.
+pub fn State.owed_before(self, period: Period, worker: Name) -> Earnings {
+  var earlier = @debts.all().under(worker).before((worker, period)).reversed()
+  earlier.next()?.value() else 0
 }
 
 // Returns an empty Tally for an operation that has no tickets yet.

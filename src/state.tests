@@ -80,6 +80,17 @@ test "a week's paid totals can't change between closes" {
   }
 }
 
+test "a debt is recorded only by the close of its own period" {
+  expect broken_rule(state => state.debts.put(("ann", each(1, 2)), 5)).contains("a debt")
+
+  during_a_close = broken_rule(state => {
+    state.close()
+    state.debts.put(("ann", each(1, 3)), 5)
+  })
+
+  expect during_a_close.contains("a debt")
+}
+
 fn rule_broken_by_day(worker: Name, day: Attendance) -> Text {
   broken_rule(state => state.attendance.put((worker, monday), day))
 }

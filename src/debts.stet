@@ -1,0 +1,25 @@
+// What workers owe for overpayments.
+import ./calendar { Period }
+import ./drafts
+import ./pay { Earnings }
+import ./rejection { Rejection }
+import ./state { State }
+import ./values { Name }
+
+// Lists everyone who owes something after the period, by name.
+pub fn owed_after(state: State, period: Period) -> List<(Name, Earnings)> {
+  if period > state.open_period { fail Rejection.out_of_order }
+
+  // Nobody can have been overpaid yet, and there may be no settings to make drafts with.
+  if state.open_period == 1 { return [] }
+
+  state.workers.all().keys().filter_map(worker => {
+    owed = if period < state.open_period {
+      state.owed_before(period + 1, worker)
+    } else {
+      drafts.for_worker(state, period, worker).slip.owing
+    }
+
+    if owed == 0 { none } else { some((copy worker, owed)) }
+  })
+}

@@ -1,0 +1,52 @@
+import server/scenarios
+import ./client { close_period, load_new, send, send_correction, with_factory, with_server }
+
+with scenarios
+
+// Ann is paid 200.00 in period 1, for a ticket that's then canceled.
+fn overpay_ann() {
+  load_new(["TICKET T1 ann 2027-01-04 B1 body 8"])
+  close_period(1)
+  expect send_correction("B1 body", "T1=0") == "OK"
+}
+
+test "OWED needs a period that isn't after the open one, and nothing else" {
+  with_server(() => {
+    load_new(["WORKER ann"])
+    expect send("carl", "OWED 1") == "OK owed 0.00"
+    expect send("carl", "OWED 2") == "ERR out_of_order"
+    expect send("carl", "OWED 0") == "ERR bad_period"
+    expect send("carl", "OWED") == "ERR usage"
+  })
+}
+
+test "a debt is carried through periods with no slip, and earlier answers stand" {
+  with_factory(() => {
+    load_new(["WORKER an", "TICKET T2 an 2027-01-04 B1 body 2"])
+    overpay_ann()
+    first = "worker ann owes 200.00\nOK owed 200.00"
+    for period in 2..=3 {
+      expect send("carl", "OWED {period}") == first
+      close_period(period)
+    }
+
+    expect send("carl", "SLIP 3 ann") == "ERR no_slip"
+    expect send("carl", "SLIP 4 ann") == "slip ann period 4 draft\ntotal 0.00\nOK"
+
+    expect send_correction("B1 body", "T2=1") == "OK"
+    close_period(4)
+    expect send("carl", "OWED 4") == "worker an owes 25.00\nworker ann owes 200.00\nOK owed 225.00"
+    expect send("carl", "OWED 1") == "OK owed 0.00"
+    for period in 2..=3 { expect send("carl", "OWED {period}") == first }
+  })
+}
+
+test "a debt is on the open period's slip, and not on later drafts" {
+  with_factory(() => {
+    overpay_ann()
+    close_period(2)
+    load_new(["ATTEND ann 2027-01-18 1:00", "TICKET T2 ann 2027-01-25 B2 body 1"])
+    expect send("carl", "SLIP 3 ann").ends_with(" 10.00\nowing 200.00 0.00\ntotal 10.00\nOK")
+    expect send("carl", "SLIP 4 ann").ends_with(" 25.0000 25.00\ntotal 25.00\nOK")
+  })
+}
