@@ -48,7 +48,9 @@ fn check_period(before: State, after: State) fails Fault {
 }
 
 fn debt_added(slip: Slip) -> Money {
-  slip.adjustments.sum(line => if line.item is :overpaid { line.amount } else { 0 })
+  [slip.lines[..], slip.adjustments[..]].sum(lines => {
+    lines.sum(line => if line.item is :overpaid | :recovered { line.amount } else { 0 })
+  })
 }
 
 data Listed { tickets: Set<Name> = Set(), days: Set<time.Date> = Set() }
@@ -62,7 +64,7 @@ fn list_work(slip: Slip) -> Listed {
       }
       :held(_) => fail Fault.tickets
       :attended(_) => if not listed.days.add(line.date) { fail Fault.days }
-      :top_up | :overtime(_) | :overpaid => {}
+      :top_up | :overtime(_) | :overpaid | :recovered => {}
     }
   }
 
@@ -80,6 +82,7 @@ fn work_by_week(before: State, worker: Name, slip: Slip) -> Map<time.Date, Work>
     match line.item {
       :ticket(_) | :correction(_, _) => work.piecework += line.amount
       :attended(minutes) => work.minutes += minutes
+      :recovered => work.recovered -= line.amount
       :held(_) | :top_up | :overtime(_) | :overpaid => {}
     }
   }
@@ -120,7 +123,7 @@ pub spec fn is_due(state: State, period: Period, worker: Name, line: Line) -> Bo
           and share.ticket.worker == worker
           and line.corrects(job.bundle, job.operation, share, correction)
       }
-    :top_up | :overtime(_) | :overpaid => true
+    :top_up | :overtime(_) | :overpaid | :recovered => true
   }
 }
 

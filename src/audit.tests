@@ -105,10 +105,11 @@ test "a close records what each week on its slips was paid for, and touches no o
   key = ("ann", january(4))
   wrong_totals = broken_rule(state => {
     state.close_with(week_with(["T1", "T2"], [4, 5]))
-    match each(0..4) {
+    match each(0..5) {
       0 => state.paid_weeks.remove(key)
       1 => state.paid_weeks.put(key, Work { piecework: 100, minutes: 16 * 60 + 1 })
       2 => state.paid_weeks.put(key, Work { piecework: 160, minutes: 16 * 60 })  // with the top-up
+      3 => state.paid_weeks.put(key, Work { piecework: 100, minutes: 16 * 60, recovered: 1 })
       else => state.paid_weeks.put(("bo", january(4)), Work { piecework: 1 })
     }
   })

@@ -50,3 +50,63 @@ test "a debt is on the open period's slip, and not on later drafts" {
     expect send("carl", "SLIP 4 ann").ends_with(" 25.0000 25.00\ntotal 25.00\nOK")
   })
 }
+
+test "a debt is recovered from the earliest week first, and leaves each its minimum and overtime" {
+  with_factory(() => {
+    load_new(["ATTEND ann 2027-01-11 1:00", "TICKET T2 ann 2027-01-11 B2 body 2"])
+    overpay_ann()
+    expect send("carl", "SLIP 2 ann").contains("\nrecovered 2027-01-11 -40.00\n")
+    close_period(2)
+
+    expect send("sue", "SETTINGS 3 10.00 1:00 50") == "OK"
+    load_new([
+      "TICKET T3 ann 2027-01-12 B2 body 3",
+      "ATTEND ann 2027-01-18 2:00",
+      "TICKET T4 ann 2027-01-18 B2 body 8",
+    ])
+    expect send("carl", "SLIP 3 ann") == """
+      slip ann period 3 draft
+      attended 2027-01-18 2:00 0.00
+      ticket 2027-01-18 T4 B2 body 8 25.0000 200.00
+      overtime 2027-01-18 1:00 50.00
+      recovered 2027-01-18 -85.00
+      late-ticket 2027-01-12 T3 B2 body 3 25.0000 75.00
+      late-recovered 2027-01-11 -75.00
+      total 165.00
+      OK
+      """
+  })
+}
+
+test "a week that loses its surplus returns what was recovered, before it counts as overpaid" {
+  with_factory(() => {
+    load_new(["ATTEND ann 2027-01-11 1:00", "TICKET T2 ann 2027-01-11 B2 body 12"])
+    overpay_ann()
+    close_period(2)
+    expect send("carl", "OWED 2") == "OK owed 0.00"
+
+    expect send_correction("B2 body", "T2=2") == "OK"
+    close_period(3)
+    expect send("carl", "SLIP 3 ann") == """
+      slip ann period 3 closed
+      late-correction 2027-01-11 T2 B2 body -10 25.0000 -250.00
+      late-recovered 2027-01-11 160.00
+      late-overpaid 2027-01-11 90.00
+      owing 250.00 0.00
+      total 0.00
+      OK
+      """
+
+    // Only 40.00 is left to return, and the rest of the minimum is a top-up.
+    load_new(["AMEND ann 2027-01-11 6:01"])
+    expect send("carl", "SLIP 4 ann") == """
+      slip ann period 4 draft
+      late-attended 2027-01-11 5:01 0.00
+      late-top-up 2027-01-11 10.17
+      late-recovered 2027-01-11 40.00
+      owing 290.00 0.00
+      total 50.17
+      OK
+      """
+  })
+}

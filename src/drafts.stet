@@ -47,7 +47,7 @@ fn for_days(state: State, period: Period, worker: Name, days: [Day]) -> Draft {
   }
 
   // **Late work** is added to what its week was paid for, under that week's own settings.
-  claim before Slip.add_late_week(_, week, settings, paid) {
+  claim before Slip.add_late_week(_, week, settings, paid, _) {
     paid == (state.paid_weeks.row((worker, week.start)) else Work {})
       and state.calendar is some(dates)
       and any own: Period {
@@ -58,23 +58,24 @@ fn for_days(state: State, period: Period, worker: Name, days: [Day]) -> Draft {
   var slip = Slip(state.settings_for(period) else fail Rejection.no_settings)
   dates = state.known_calendar()
   weeks = weeks_due(state, dates, period, worker, days)
-  reckonings = weeks.map(week => reckon(state, dates, period, worker, week))
+  var reckonings = weeks.map(week => reckon(state, dates, period, worker, week))
+
+  // Drafts for later periods ignore debts.
+  owed = if period == state.open_period { state.owed_before(period, worker) } else { 0 }
+  slip.set_debt(recovery.recover(edit reckonings, owed))
   for done, week in weeks {
     invariant is_backed(state, period, worker, slip)
     invariant minutes_in(slip.lines) == week_minutes_within(dates, period, weeks[..done])
     invariant minutes_in(slip.lines) + minutes_in(slip.adjustments) == week_minutes(weeks[..done])
 
-    Reckoning { settings, paid, .. } = reckonings[done]
+    Reckoning { settings, paid, recovered, .. } = reckonings[done]
     if dates.period_of(week.start) == period {
-      slip.add_week(week)
+      slip.add_week(week, recovered)
     } else {
-      slip.add_late_week(week, settings, paid)
+      slip.add_late_week(week, settings, paid, recovered)
     }
   }
 
-  // Drafts for later periods ignore debts.
-  owed = if period == state.open_period { state.owed_before(period, worker) } else { 0 }
-  slip.set_debt(owed + reckonings.sum(it => it.overpaid()))
   Draft { slip, weeks: reckonings }
 }
 

@@ -14,8 +14,8 @@ pub data Settings { minimum: HourlyPay, overtime_after: WeekMinutes, premium: Pe
 
 pub fn Settings.text(self) -> Text { "{@minimum} {hours_text(@overtime_after)} {@premium}" }
 
-// One worker's totals for one week.
-pub data Work { piecework: Earnings = 0, minutes: WeekMinutes = 0 }
+// One worker's totals for one week. `recovered` is what stands kept back from it, toward a debt.
+pub data Work { piecework: Earnings = 0, minutes: WeekMinutes = 0, recovered: Earnings = 0 }
 
 // What's paid on top of the piecework.
 pub data Extras { top_up: Earnings, overtime: Earnings }
@@ -37,8 +37,7 @@ pub fn extras(settings: Settings, work: Work) -> Extras {
   claim piecework + result.top_up.units == straight_cents(settings, piecework, work.minutes)
   claim result.overtime.units == overtime_cents(settings, piecework, work.minutes)
 
-  minimum = Money.units((settings.minimum.units * work.minutes).ceil_div(60))
-  top_up = max(minimum - work.piecework, 0)
+  top_up = max(minimum_pay(settings, work) - work.piecework, 0)
   over = overtime_minutes(settings, work)
   if over == 0 { return Extras { top_up, overtime: 0 } }
 
@@ -55,6 +54,17 @@ pub fn week_pay(settings: Settings, work: Work) -> Money {
   work.piecework + added.top_up + added.overtime
 }
 
+// What the week's tickets earn above the minimum. Only this can go toward a debt.
+pub fn surplus(settings: Settings, work: Work) -> Earnings {
+  claim result.units == surplus_cents(settings, work)
+
+  max(work.piecework - minimum_pay(settings, work), 0)
+}
+
+fn minimum_pay(settings: Settings, work: Work) -> Money {
+  Money.units((settings.minimum.units * work.minutes).ceil_div(60))
+}
+
 // ## The rules, in cents
 
 pub spec fn week_cents(settings: Settings, piecework: Int, minutes: Int) -> Int {
@@ -67,6 +77,10 @@ pub spec fn straight_cents(settings: Settings, piecework: Int, minutes: Int) -> 
   claim 60 * result >= settings.minimum.units * minutes
 
   max(piecework, (settings.minimum.units * minutes).ceil_div(60))
+}
+
+pub spec fn surplus_cents(settings: Settings, work: Work) -> Int {
+  max(work.piecework.units - (settings.minimum.units * work.minutes).ceil_div(60), 0)
 }
 
 // Each minute of overtime earns the premium on the week's average pay for a minute.

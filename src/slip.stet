@@ -16,6 +16,7 @@ pub type Item =
   | overtime(WeekMinutes)
   | correction(job: Job, paid_earlier: PieceCount)  // The job has a paid ticket's new pieces.
   | overpaid
+  | recovered  // It's negative, unless it returns what was recovered before.
 
 // The date of a line that isn't for a ticket or a day is the first day of its week.
 pub data Line { date: time.Date, item: Item, amount: Money }
@@ -25,14 +26,14 @@ pub fn Line.minutes_attended(self) -> DayMinutes {
 }
 
 // Whether it's worked out from the week's other lines.
-pub spec fn Line.is_extra(self) -> Bool { @item is :top_up | :overtime(_) | :overpaid }
+pub spec fn Line.is_extra(self) -> Bool { @item is :top_up | :overtime(_) | :overpaid | :recovered }
 
 // Whether it lists this share as its tally has it.
 pub spec fn Line.lists(self, bundle: Name, operation: Name, share: Share) -> Bool {
   @date == share.ticket.date and match @item {
     :ticket(job) => not share.is_held and job.is_for(bundle, operation, share)
     :held(job) => share.is_held and job.is_for(bundle, operation, share)
-    :attended(_) | :top_up | :overtime(_) | :correction(_, _) | :overpaid => false
+    :attended(_) | :top_up | :overtime(_) | :correction(_, _) | :overpaid | :recovered => false
   }
 }
 
@@ -129,21 +130,25 @@ pub fn Week.work_after(self, paid: Work) -> Work {
   claim result.piecework == paid.piecework + @work.piecework
   claim result.minutes == paid.minutes + @work.minutes
 
-  Work { piecework: paid.piecework + @work.piecework, minutes: paid.minutes + @work.minutes }
+  Work {
+    ..paid,
+    piecework: paid.piecework + @work.piecework,
+    minutes: paid.minutes + @work.minutes,
+  }
 }
 
-pub fn Week.reckon(self, settings: Settings, paid: Work) -> Reckoning {
-  Reckoning { start: @start, settings, paid, work: @work_after(paid) }
+pub fn Week.reckon(self, settings: Settings, paid: Work, recovered: Earnings = 0) -> Reckoning {
+  Reckoning { start: @start, settings, paid, work: @work_after(paid), recovered }
 }
 
 // Lists the week's work by day, the difference that it makes to the top-up and overtime, and then
-// any overpayment.
-fn Week.itemize(self, settings: Settings, paid: Work) -> List<Line> {
-  claim result.sum(line => line.amount).units == max(cents_added(settings, paid, @work), 0)
+// the difference that it makes to the worker's debt.
+fn Week.itemize(self, settings: Settings, paid: Work, recovered: Earnings) -> List<Line> {
+  claim result.sum(line => line.amount).units == @reckon(settings, paid, recovered).cents_paid()
   claim result.sum(line => line.minutes_attended()) == @work.minutes
   claim every line in result { line.is_extra() or @lines.has(line) }
 
-  reckoning = @reckon(settings, paid)
+  reckoning = @reckon(settings, paid, recovered)
   work = reckoning.work
   before = pay.extras(settings, paid)
   after = pay.extras(settings, work)
@@ -152,26 +157,19 @@ fn Week.itemize(self, settings: Settings, paid: Work) -> List<Line> {
   minutes = pay.overtime_minutes(settings, work) - pay.overtime_minutes(settings, paid)
 
   var lines = @lines.sorted_by(line => line.date)
-  if top_up != 0 {
-    lines.push(Line { date: @start, item: :top_up, amount: top_up })
-  }
-
+  @add_unless_zero(edit lines, :top_up, top_up)
   if overtime != 0 or minutes != 0 {
     lines.push(Line { date: @start, item: :overtime(minutes), amount: overtime })
   }
 
-  overpaid = reckoning.overpaid()
-  if overpaid != 0 {
-    lines.push(Line { date: @start, item: :overpaid, amount: overpaid })
-  }
-
+  @add_unless_zero(edit lines, :recovered, reckoning.returned())
+  @add_unless_zero(edit lines, :overpaid, reckoning.overpaid())
+  @add_unless_zero(edit lines, :recovered, -recovered)
   lines
 }
 
-// How much more a week is worth with this work than without it.
-spec fn cents_added(settings: Settings, paid: Work, more: Added) -> Int {
-  pay.week_cents(settings, paid.piecework.units + more.piecework.units, paid.minutes + more.minutes)
-    - pay.week_cents(settings, paid.piecework.units, paid.minutes)
+fn Week.add_unless_zero(self, edit lines: List<Line>, take item: Item, amount: Money) {
+  if amount != 0 { lines.push(Line { date: @start, item, amount }) }
 }
 
 // ## The slip
@@ -200,8 +198,9 @@ pub fn Slip.new(settings: Settings) -> Slip { Slip { settings } }
 // A debt alone doesn't make a slip.
 pub fn Slip.is_empty(self) -> Bool { @lines.is_empty() and @adjustments.is_empty() }
 
-pub fn Slip.add_week(edit self, week: Week) {
-  claim @total.units
+pub fn Slip.add_week(edit self, week: Week, recovered: Earnings = 0) {
+  proved require recovered.units <= week.reckon(@settings, Work {}).cents_recoverable()
+  claim (@total + recovered).units
     == old @total.units + pay.week_cents(@settings, week.work.piecework.units, week.work.minutes)
 
   // It lists all of the week's time, and no work but the week's.
@@ -209,33 +208,31 @@ pub fn Slip.add_week(edit self, week: Week) {
   claim adds_only(week, old @lines, @lines)
   claim @adjustments == old @adjustments and @settings == old @settings
 
-  lines = week.itemize(@settings, Work {})
+  lines = week.itemize(@settings, Work {}, recovered)
   @total += lines.sum(line => line.amount)
   @lines.append(lines)
 }
 
 // `settings` are those that the week closed with, and `paid` is its work on all the earlier slips.
-pub fn Slip.add_late_week(edit self, week: Week, settings: Settings, paid: Work) {
-  // **Late work.** The week ends up paid just what it would have been if nothing were late, unless
-  // a correction has made that less than it was paid already.
-  claim @total.units == old @total.units + max(cents_added(settings, paid, week.work), 0)
-  claim if week.work.piecework >= 0 { cents_added(settings, paid, week.work) >= 0 }
+pub fn Slip.add_late_week(
+  edit self,
+  week: Week,
+  settings: Settings,
+  paid: Work,
+  recovered: Earnings = 0,
+) {
+  proved require recovered.units <= week.reckon(settings, paid).cents_recoverable()
+
+  // **Late work.** The week ends up paid just what it would have been if nothing were late, but for
+  // what it adds to the worker's debt or takes from it.
+  claim @total.units == old @total.units + week.reckon(settings, paid, recovered).cents_paid()
+  claim if week.work.piecework >= 0 { week.reckon(settings, paid).cents_added() >= 0 }
 
   claim minutes_in(@adjustments) == old minutes_in(@adjustments) + week.work.minutes
   claim adds_only(week, old @adjustments, @adjustments)
   claim @lines == old @lines and @settings == old @settings
 
-  prove if week.work.piecework >= 0 { cents_added(settings, paid, week.work) >= 0 } by {
-    pay.more_work_never_pays_less(
-      settings,
-      paid.piecework.units,
-      paid.minutes,
-      paid.piecework.units + week.work.piecework.units,
-      paid.minutes + week.work.minutes,
-    )
-  }
-
-  lines = week.itemize(settings, paid)
+  lines = week.itemize(settings, paid, recovered)
   @total += lines.sum(line => line.amount)
   @adjustments.append(lines)
 }
@@ -269,6 +266,7 @@ fn Line.description(self) -> Text {
     :overtime(minutes) => "overtime {@date} {hours_text(minutes)}"
     :correction(job, paid_earlier) => "correction {@date} {job.description(paid_earlier)}"
     :overpaid => "overpaid {@date}"
+    :recovered => "recovered {@date}"
   }
 }
 
