@@ -29,7 +29,7 @@ fn check_period(before: State, after: State) fails Fault {
     days += listed.days.size
     for start, work in work_by_week(before, worker, slip) { weeks[(worker, start)] = work }
 
-    owing = before.owed_before(period, worker) + debt_added(slip)
+    owing = before.owed_before(period, worker) + debt_added(slip) - slip.forgiven
     if slip.owing != owing or after.owed_before(period + 1, worker) != owing { fail Fault.debts }
   }
 

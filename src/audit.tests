@@ -4,6 +4,7 @@ import ./calendar { Calendar }
 import ./loading
 import ./pay { Settings }
 import ./protocol
+import ./recovery { Outcome }
 import ./slip { Week }
 import ./state { Closing }
 import ./tally { Share }
@@ -138,9 +139,10 @@ test "a close can't change a debt unless a slip's lines do" {
     expect made_up.contains("each debt")
   }
 
+  outcome = each(Outcome { forgiven: 5, owing: 0 }, Outcome { forgiven: 0, owing: 5 })
   only_on_slip = broken_rule(state => {
     state.close_with(week_with(["T1", "T2"], [4, 5]))
-    _ = state.slips.update((1, "ann"), slip => slip.set_debt(5))
+    _ = state.slips.update((1, "ann"), slip => slip.set_debt(outcome))
   })
 
   expect only_on_slip.contains("each debt")

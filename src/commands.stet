@@ -2,6 +2,7 @@
 // command is refused.
 import ./closing
 import ./corrections
+import ./debts
 import ./disputes
 import ./protocol { Command }
 import ./setup
@@ -21,6 +22,7 @@ pub fn run(edit state: State, user: User, command: Command, now: Moment) -> Text
     :settle(key, version, awards) => disputes.settle(edit state, by, key, version, awards)
     :correct(key, version, awards) => corrections.correct(edit state, by, key, version, awards)
     :resize(bundle, size) => disputes.resize(edit state, by, bundle, size)
+    :forgive(period, worker, amount) => debts.forgive(edit state, by, period, worker, amount)
     :close(period, snapshot) => closing.close(edit state, by, period, snapshot, now)
   }
 

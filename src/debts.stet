@@ -1,8 +1,10 @@
-// What workers owe for overpayments.
+// Lists and writes off what workers owe for overpayments.
 import ./calendar { Period }
 import ./drafts
 import ./pay { Earnings }
+import ./recovery { WriteOff }
 import ./rejection { Rejection }
+import ./staff { Supervisor }
 import ./state { State }
 import ./values { Name }
 
@@ -22,4 +24,14 @@ pub fn owed_after(state: State, period: Period) -> List<(Name, Earnings)> {
 
     if owed == 0 { none } else { some((copy worker, owed)) }
   })
+}
+
+pub fn forgive(edit state: State, _by: Supervisor, period: Period, worker: Name, amount: WriteOff) {
+  claim succeeds == (period == state.open_period and state.workers.row(worker) is not none)
+  claim if succeeds { state.write_offs.row((period, worker)) == amount }
+
+  if period < state.open_period { fail Rejection.closed }
+  if period > state.open_period { fail Rejection.out_of_order }
+  if not state.workers.has(worker) { fail Rejection.no_worker }
+  state.write_offs.put((period, worker), amount)
 }

@@ -1,5 +1,7 @@
 import server/scenarios
-import ./client { close_period, load_new, send, send_correction, with_factory, with_server }
+import ./client {
+  close_period, load_new, send, send_correction, snapshot_of, with_factory, with_server,
+}
 
 with scenarios
 
@@ -108,5 +110,54 @@ test "a week that loses its surplus returns what was recovered, before it counts
       total 50.17
       OK
       """
+  })
+}
+
+test "a write-off needs an amount, the open period and a known worker" {
+  with_factory(() => {
+    close_period(1)
+    for amount in ["-0.01", "1000000.01", "0.001", "1.000", "all"] {
+      expect send("sue", "FORGIVE 2 ann {amount}") == "ERR bad_amount"
+    }
+
+    expect send("sue", "FORGIVE 2 ann") == "ERR usage"
+    expect send("sue", "FORGIVE 1 cy 1") == "ERR closed"
+    expect send("sue", "FORGIVE 3 cy 1") == "ERR out_of_order"
+    expect send("sue", "FORGIVE 2 cy 1") == "ERR no_worker"
+    for amount in ["0", "0.5", "1000000"] { expect send("sue", "FORGIVE 2 ann {amount}") == "OK" }
+  })
+}
+
+test "a write-off replaces the one before it, and makes a review stale" {
+  with_factory(() => {
+    overpay_ann()
+    close_period(2)
+    without = snapshot_of(3)
+    expect send("sue", "FORGIVE 3 ann 50") == "OK"
+    expect send("sue", "CLOSE 3 {without}") == "ERR stale"
+    expect send("sue", "FORGIVE 3 ann 0.00") == "OK"
+    expect snapshot_of(3) == without
+
+    for amount in ["50", "20"] { expect send("sue", "FORGIVE 3 ann {amount}") == "OK" }
+
+    close_period(3)
+    expect send("carl", "SLIP 3 ann")
+      == "slip ann period 3 closed\nforgiven 20.00 0.00\nowing 180.00 0.00\ntotal 0.00\nOK"
+  })
+}
+
+test "a write-off covers a debt that its own slip adds, and the rest of it lapses" {
+  with_factory(() => {
+    load_new(["TICKET T1 ann 2027-01-04 B1 body 8", "TICKET T2 bo 2027-01-04 B1 body 8"])
+    close_period(1)
+    for worker in ["ann", "bo"] { expect send("sue", "FORGIVE 2 {worker} 999") == "OK" }
+
+    expect send_correction("B1 body", "T1=6") == "OK"
+    close_period(2)
+    expect send("carl", "SLIP 2 ann").ends_with(" 50.00\nforgiven 50.00 0.00\ntotal 0.00\nOK")
+    expect send("carl", "SLIP 2 bo") == "ERR no_slip"
+
+    expect send_correction("B1 body", "T1=5 T2=6") == "OK"
+    expect send("carl", "OWED 3") == "worker ann owes 25.00\nworker bo owes 50.00\nOK owed 75.00"
   })
 }

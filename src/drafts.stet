@@ -4,7 +4,7 @@ import ./attendance { Attendance }
 import ./audit { is_backed, lists_due_work }
 import ./calendar { Calendar, Period }
 import ./pay { Work }
-import ./recovery { Reckoning }
+import ./recovery { Debt, Reckoning }
 import ./rejection { Rejection }
 import ./slip { Slip, Week, minutes_in }
 import ./state { DayKey, State }
@@ -59,10 +59,7 @@ fn for_days(state: State, period: Period, worker: Name, days: [Day]) -> Draft {
   dates = state.known_calendar()
   weeks = weeks_due(state, dates, period, worker, days)
   var reckonings = weeks.map(week => reckon(state, dates, period, worker, week))
-
-  // Drafts for later periods ignore debts.
-  owed = if period == state.open_period { state.owed_before(period, worker) } else { 0 }
-  slip.set_debt(recovery.recover(edit reckonings, owed))
+  slip.set_debt(recovery.recover(edit reckonings, debt_of(state, period, worker)))
   for done, week in weeks {
     invariant is_backed(state, period, worker, slip)
     invariant minutes_in(slip.lines) == week_minutes_within(dates, period, weeks[..done])
@@ -77,6 +74,15 @@ fn for_days(state: State, period: Period, worker: Name, days: [Day]) -> Draft {
   }
 
   Draft { slip, weeks: reckonings }
+}
+
+// Drafts for later periods ignore debts.
+fn debt_of(state: State, period: Period, worker: Name) -> Debt {
+  if period != state.open_period { return Debt {} }
+  Debt {
+    owed: state.owed_before(period, worker),
+    write_off: state.write_offs.get((period, worker)) else 0,
+  }
 }
 
 fn reckon(state: State, dates: Calendar, period: Period, worker: Name, week: Week) -> Reckoning {

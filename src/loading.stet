@@ -32,9 +32,10 @@ type Effect = added | repeated
 
 // If this fails, discard the State, which has the rows that weren't refused.
 pub fn apply(edit state: State, rows: [Row], today: time.Date) -> Counts fails Refused {
-  // Clerks may load, so a load can't set pay, settle a dispute or close a period.
+  // Clerks may load, so a load can't set pay, decide on pieces, forgive a debt or close a period.
   claim identical(state.rates, old state.rates) and identical(state.settings, old state.settings)
   claim state.calendar == old state.calendar and state.open_period == old state.open_period
+  claim identical(state.write_offs, old state.write_offs)
   claim never uses Tally.settle
   claim never uses Tally.correct
   claim never uses Tally.resize

@@ -2,6 +2,7 @@
 import time
 import ./calendar { Calendar, Period, Weeks }
 import ./pay { HourlyPay, Percent, Settings }
+import ./recovery { WriteOff }
 import ./rejection { Rejection }
 import ./staff { Role }
 import ./state { DayKey, TallyKey }
@@ -25,6 +26,7 @@ pub type Command =
   | settle(key: TallyKey, version: Int, awards: List<Award>)
   | correct(key: TallyKey, version: Int, awards: List<Award>)
   | resize(bundle: Name, size: Pieces)
+  | forgive(period: Period, worker: Name, amount: WriteOff)
   | close(period: Period, snapshot: Text)
 
 // What can come after BEGIN.
@@ -73,6 +75,8 @@ pub fn parse(line: [u8]) -> Request {
       :correct(parse_key(bundle, operation), parse_version(version), parse_awards(words[4..]))
     )
     ["RESIZE", bundle, size] => :command(:resize(parse_name(bundle), parse_pieces(size)))
+    ["FORGIVE", period, worker, amount] =>
+      :command(:forgive(parse_period(period), parse_name(worker), parse_write_off(amount)))
     ["CLOSE", period, snapshot] => :command(:close(parse_period(period), snapshot))
     [word, ..] if is_command(word) => fail Rejection.usage
     [word, ..] if is_row(word) or word is "COMMIT" | "ROLLBACK" => fail Rejection.no_load
@@ -116,7 +120,7 @@ fn parse_row(words: [Str]) -> Row {
 
 fn is_command(word: Str) -> Bool {
   word is "BEGIN" | "PERIOD" | "OPERATION" | "DISPUTES" | "SLIP" | "REVIEW" | "OWED" | "CALENDAR"
-    | "SETTINGS" | "RATE" | "SETTLE" | "CORRECT" | "RESIZE" | "CLOSE"
+    | "SETTINGS" | "RATE" | "SETTLE" | "CORRECT" | "RESIZE" | "FORGIVE" | "CLOSE"
 }
 
 fn is_row(word: Str) -> Bool { word is "WORKER" | "BUNDLE" | "TICKET" | "ATTEND" | "AMEND" }
@@ -136,6 +140,13 @@ fn parse_date(word: Str) -> time.Date {
 fn parse_rate(word: Str) -> Rate {
   rate = FineMoney.read(word) else fail Rejection.bad_rate
   Rate.of(rate) else fail Rejection.bad_rate
+}
+
+fn parse_write_off(word: Str) -> WriteOff {
+  // `Money.read` allows extra zeros, and would take 1.000 for 1 where a thousand may be meant.
+  if word.cut('.').1 is some(places) and places.size > 2 { fail Rejection.bad_amount }
+  amount = Money.read(word) else fail Rejection.bad_amount
+  WriteOff.of(amount) else fail Rejection.bad_amount
 }
 
 fn parse_pieces(word: Str) -> Pieces {

@@ -2,6 +2,15 @@
 // recovered from later earnings.
 import time
 import ./pay { Earnings, Settings, Work, surplus_cents }
+import ./values { Money }
+
+pub type WriteOff = Money where 0 <= it <= 1_000_000
+
+// What a slip starts from: the debt on the earlier ones, and the most that it may forgive.
+pub data Debt { owed: Earnings = 0, write_off: WriteOff = 0 }
+
+// What it ends with. `owing` carries forward.
+pub data Outcome { forgiven: Earnings, owing: Earnings }
 
 // What one slip does to one week.
 pub data Reckoning {
@@ -45,16 +54,17 @@ pub fn Reckoning.totals(self) -> Work {
   Work { ..@work, recovered: @paid.recovered - @returned() + @recovered }
 }
 
-// Sets what's recovered from each of a slip's weeks, which are in order, and returns what the
-// worker still owes.
-pub fn recover(edit weeks: List<Reckoning>, owed_before: Earnings) -> Earnings {
-  var owing = owed_before + weeks.sum(week => week.returned() + week.overpaid())
+// Sets what's recovered from each of a slip's weeks, which are in order.
+pub fn recover(edit weeks: List<Reckoning>, debt: Debt) -> Outcome {
+  owed = debt.owed + weeks.sum(week => week.returned() + week.overpaid())
+  forgiven = min(owed, debt.write_off)
+  var owing = owed - forgiven
   for edit week in weeks {
     week.recovered = min(owing, week.added_surplus())
     owing -= week.recovered
   }
 
-  owing
+  Outcome { forgiven, owing }
 }
 
 // ## The rules, in cents

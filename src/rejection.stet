@@ -15,6 +15,7 @@ pub table Rejection | explanation: Str {
   bad_weeks         | "a period is 1 to 6 weeks long"
   bad_minimum       | "a minimum is from 0 to 1000000, with at most two places"
   bad_premium       | "a premium is a whole percentage from 0 to 300"
+  bad_amount        | "an amount is from 0 to 1000000, with at most two places"
   no_calendar       | "a supervisor has to send CALENDAR first"
   bad_version       | "a version is the number that DISPUTES or OPERATION gave"
   bad_award         | "an award is written as TICKET=PIECES, and names its ticket only once"

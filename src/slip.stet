@@ -2,7 +2,7 @@
 import time
 import server/store
 import ./pay { Earnings, Settings, Work }
-import ./recovery { Reckoning }
+import ./recovery { Outcome, Reckoning }
 import ./tally { Correction, Share }
 import ./values { DayMinutes, Money, Name, PieceCount, Rate, WeekMinutes, hours_text }
 
@@ -179,6 +179,7 @@ pub type Slip {
   pub readonly lines: List<Line> = [],        // for the period's own weeks
   pub readonly adjustments: List<Line> = [],  // for late work in weeks that had closed
   pub readonly total: Money = 0,
+  pub readonly forgiven: Earnings = 0,
   pub readonly owing: Earnings = 0,  // the debt that carries forward
 }
   // **Exact sum.**
@@ -196,7 +197,9 @@ pub Slip is store.Row
 pub fn Slip.new(settings: Settings) -> Slip { Slip { settings } }
 
 // A debt alone doesn't make a slip.
-pub fn Slip.is_empty(self) -> Bool { @lines.is_empty() and @adjustments.is_empty() }
+pub fn Slip.is_empty(self) -> Bool {
+  @lines.is_empty() and @adjustments.is_empty() and @forgiven == 0
+}
 
 pub fn Slip.add_week(edit self, week: Week, recovered: Earnings = 0) {
   proved require recovered.units <= week.reckon(@settings, Work {}).cents_recoverable()
@@ -237,7 +240,10 @@ pub fn Slip.add_late_week(
   @adjustments.append(lines)
 }
 
-pub fn Slip.set_debt(edit self, owing: Earnings) { @owing = owing }
+pub fn Slip.set_debt(edit self, outcome: Outcome) {
+  @forgiven = outcome.forgiven
+  @owing = outcome.owing
+}
 
 pub spec fn minutes_in(lines: [Line]) -> Int { lines.sum(line => line.minutes_attended()) }
 
@@ -253,6 +259,7 @@ pub fn Slip.text(self) -> Text {
   for line in @lines { text.add("{line.description()} {line.amount}\n") }
   for line in @adjustments { text.add("late-{line.description()} {line.amount}\n") }
 
+  if @forgiven != 0 { text.add("forgiven {@forgiven} 0.00\n") }
   if @owing != 0 and not @is_empty() { text.add("owing {@owing} 0.00\n") }
   text + "total {@total}\n"
 }

@@ -6,6 +6,7 @@ import ./attendance { Attendance }
 import ./audit
 import ./calendar { Calendar, Period }
 import ./pay { Earnings, Settings, Work }
+import ./recovery { WriteOff }
 import ./rejection { Rejection }
 import ./slip { Slip }
 import ./tally { Share, Tally, Ticket }
@@ -61,6 +62,9 @@ pub type State {
 
   // What a worker owed after each period that changed it.
   pub debts: store.Table<(Name, Period), Earnings, store.OnDisk> = store.Table(),
+
+  // The most that a worker's slip for a period may forgive.
+  pub write_offs: store.Table<(Period, Name), WriteOff, store.OnDisk> = store.Table(),
 
   // By the first period that they apply to.
   pub settings: store.Table<Period, Settings> = store.Table(),
