@@ -1,7 +1,9 @@
 // Tests of connections, and of what happens when the machine fails.
 import tasks
 import server/scenarios { checkpoint, send_sigterm, set_disk_fault, write_bytes }
-import ./client { load, load_new, reconnect, send, snapshot_of, with_factory, with_server }
+import ./client {
+  close_period, load, load_new, reconnect, send, snapshot_of, with_factory, with_server,
+}
 
 with scenarios
 
@@ -96,5 +98,27 @@ test "whatever fails, a period closes whole or not at all, and can be closed by 
     // The week's totals were saved once, so a late ticket replaces just its 80.00 of top-up.
     load_new(["TICKET T2 bo 2027-01-04 B2 body 4"])
     expect send("sue", "SLIP 2 bo").ends_with("late-top-up 2027-01-04 -80.00\ntotal 20.00\nOK")
+  })
+}
+
+test "whatever fails, a debt is saved with the slip that lists it, and only once" {
+  with_factory(() => {
+    load_new(["TICKET T1 ann 2027-01-04 B1 body 8"])
+    close_period(1)
+    load_new(["TICKET T2 ann 2027-01-11 B2 body 2"])
+    expect send("sue", "CORRECT B1 body 1 T1=0") == "OK"
+    expect send("sue", "FORGIVE 2 ann 30") == "OK"
+    request = "CLOSE 2 {snapshot_of(2)}"
+    _ = simulate(() => send("sue", request))
+
+    reconnect()
+    expect send("sue", request) == "OK"
+    for period in 2..=3 {
+      expect send("sue", "OWED {period}") == "worker ann owes 120.00\nOK owed 120.00"
+    }
+
+    // The 50.00 that was recovered is returned once the week's hours need it.
+    load_new(["ATTEND ann 2027-01-11 8:00"])
+    expect send("sue", "SLIP 3 ann").ends_with(" 50.00\nowing 170.00 0.00\ntotal 80.00\nOK")
   })
 }
