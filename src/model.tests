@@ -1,10 +1,10 @@
 // Runs random histories on the real server and on a plain model, which calls none of its code. The
 // model works out each week from all the work that was ever loaded, and a slip pays that, less what
-// its worker has had.
+// its worker has had, and then deals with their debt.
 import random
 import time
 import server/scenarios { power_loss, start }
-import ./client { load, reconnect, send, snapshot_of, with_server }
+import ./client { load, reconnect, send, send_correction, snapshot_of, with_server }
 
 const periods = 4
 const workers: [Str] = ["ann", "bo"]
@@ -17,7 +17,18 @@ const bundles = 4
 data Terms { minimum: Int, limit: Int, premium: Int }
 data Job { bundle: Int, operation: Int }
 data Day { minutes: Int, paid: Int = 0, is_due: Bool = true }
-data WeekPay { piecework: Int = 0, top_up: Int = 0, overtime: Int = 0, overtime_minutes: Int = 0 }
+data Paid { pieces: Int, rate: Int }
+
+data WeekPay {
+  piecework: Int = 0,
+  top_up: Int = 0,
+  overtime: Int = 0,
+  overtime_minutes: Int = 0,
+  minimum: Int = 0,
+}
+
+// `recovered` is what then stands recovered from each week.
+data Slip { lines: List<Text>, total: Int, owing: Int, recovered: Map<Int, Int> }
 
 data Ticket {
   id: Int,
@@ -26,7 +37,7 @@ data Ticket {
   job: Job,
   pieces: Int,
   allowed: Int,
-  paid: Int? = none,  // what it earned, once it's on a closed slip
+  paid: Paid? = none,  // so far, once it's on a closed slip
 }
 
 type Model {
@@ -36,9 +47,12 @@ type Model {
   rates: Map<(Int, Int, Int), Int> = Map(),  // by style, operation and the first day
   sizes: List<Int> = List.filled(bundles, 20),
   tickets: List<Ticket> = [],
-  days: Map<(Int, Int), Day> = Map(),     // by worker and day
-  had: Map<(Int, Int), WeekPay> = Map(),  // by worker and week
-  closed: Map<Text, Text> = Map(),        // the replies about closed periods, by their requests
+  days: Map<(Int, Int), Day> = Map(),       // by worker and day
+  had: Map<(Int, Int), WeekPay> = Map(),    // by worker and week
+  recovered: Map<(Int, Int), Int> = Map(),  // by worker and week
+  debts: List<Int> = [0, 0],                // by worker, on the closed slips
+  write_offs: List<Int> = [0, 0],           // by worker, for the open period
+  closed: Map<Text, Text> = Map(),          // the replies about closed periods, by their requests
 }
 
 // The calendar starts on a Wednesday, which leaves 24 weeks before the test's own date.
@@ -78,14 +92,27 @@ fn Model.is_disputed(self, job: Job) -> Bool {
 }
 
 fn Model.paid_pieces(self, job: Job) -> Int {
+  @tickets.filter(it => it.job == job).sum(it => it.paid?.pieces else 0)
+}
+
+fn Model.corrected_pieces(self, job: Job) -> Int {
   @tickets.filter(it => it.job == job and it.paid is not none).sum(it => it.allowed)
 }
 
-fn Model.ticket_pay(self, ticket: Ticket) -> Int {
-  if ticket.paid is some(cents) { return cents }
-  if @is_disputed(ticket.job) { return 0 }
-  (ticket.allowed * @rate_on(ticket.job, ticket.day) + 50) / 100
+fn earnings(pieces: Int, rate: Int) -> Int { (pieces * rate + 50) / 100 }
+
+fn Model.rate_of(self, ticket: Ticket) -> Int {
+  ticket.paid?.rate else @rate_on(ticket.job, ticket.day)
 }
+
+fn Model.ticket_pay(self, ticket: Ticket) -> Int {
+  if ticket.paid is none and @is_disputed(ticket.job) { return 0 }
+  earnings(ticket.allowed, @rate_of(ticket))
+}
+
+fn WeekPay.total(self) -> Int { @piecework + @top_up + @overtime }
+
+fn WeekPay.surplus(self) -> Int { max(@piecework - @minimum, 0) }
 
 fn Model.week_pay(self, worker: Int, week: Int) -> WeekPay {
   Terms { minimum, limit, premium } = @terms_for(@period_of(7 * week))
@@ -98,7 +125,8 @@ fn Model.week_pay(self, worker: Int, week: Int) -> WeekPay {
     if who == worker and day / 7 == week { minutes += it.minutes }
   }
 
-  straight = max(piecework, (minimum * minutes + 59) / 60)
+  least = (minimum * minutes + 59) / 60
+  straight = max(piecework, least)
   over = max(minutes - limit, 0)
   overtime = if over == 0 {
     0
@@ -106,7 +134,13 @@ fn Model.week_pay(self, worker: Int, week: Int) -> WeekPay {
     (straight * over * premium + minutes * 100 - 1) / (minutes * 100)
   }
 
-  WeekPay { piecework, top_up: straight - piecework, overtime, overtime_minutes: over }
+  WeekPay {
+    piecework,
+    top_up: straight - piecework,
+    overtime,
+    overtime_minutes: over,
+    minimum: least,
+  }
 }
 
 // ## What the server should say
@@ -126,22 +160,24 @@ fn Model.weeks_on_slip(self, period: Int) -> List<Int> {
   List.filled_by(periods * @weeks, week => week).filter(week => @is_on_slip(period, 7 * week))
 }
 
-fn Model.owed(self, period: Int, worker: Int) -> Int {
-  @weeks_on_slip(period).sum(week => {
-    earned = @week_pay(worker, week)
-    had = @had.get((worker, week)) else WeekPay {}
-    earned.piecework + earned.top_up + earned.overtime - had.piecework - had.top_up - had.overtime
-  })
-}
-
 fn Model.day_lines(self, worker: Int, day: Int) -> List<Text> {
   var lines = List<Text>()
   if @days.get((worker, day)) is some(it) and it.is_due {
     lines.push("attended {date(day)} {hours(it.minutes - it.paid)} 0.00")
   }
 
-  due = @tickets.filter(it => it.worker == worker and it.day == day and it.paid is none)
-  for it in due.sorted_by(it => (it.job.bundle, it.job.operation)) {
+  tickets = @tickets.filter(it => it.worker == worker and it.day == day)
+  for it in tickets.sorted_by(it => (it.job.bundle, it.job.operation)) {
+    if it.paid is some(paid) {
+      amount = money(@ticket_pay(it) - earnings(paid.pieces, paid.rate))
+      price = "{it.allowed - paid.pieces} {fine_money(paid.rate)} {amount}"
+      if it.allowed != paid.pieces {
+        lines.push("correction {date(day)} {it.id} {it.job.text()} {price}")
+      }
+
+      continue
+    }
+
     kind = if @is_disputed(it.job) { "held" } else { "ticket" }
     price = "{it.allowed} {fine_money(@rate_on(it.job, day))} {money(@ticket_pay(it))}"
     lines.push("{kind} {date(day)} {it.id} {it.job.text()} {price}")
@@ -168,36 +204,89 @@ fn Model.week_lines(self, worker: Int, week: Int) -> List<Text> {
   lines
 }
 
-fn Model.slip_lines(self, period: Int, worker: Int) -> List<Text> {
-  var own = List<Text>(), late = List<Text>()
-  for week in @weeks_on_slip(period) {
-    for line in @week_lines(worker, week) {
+// Takes the four steps of recovery one after another.
+fn Model.draft(self, period: Int, worker: Int) -> Slip {
+  weeks = @weeks_on_slip(period)
+  earned = weeks.map(week => @week_pay(worker, week))
+  had = weeks.map(week => @had.get((worker, week)) else WeekPay {})
+  var lines = weeks.map(week => @week_lines(worker, week))
+  var sums = List.filled_by(weeks.size, i => earned[i].total() - had[i].total())
+  var recovered = weeks.map(week => @recovered.get((worker, week)) else 0)
+  var owing = if period == @open { @debts[worker] } else { 0 }
+
+  for i, week in weeks {
+    returned = recovered[i] - earned[i].surplus()
+    if returned <= 0 { continue }
+    lines[i].push("recovered {date(7 * week)} {money(returned)}")
+    recovered[i] -= returned
+    sums[i] += returned
+    owing += returned
+  }
+
+  for i, week in weeks {
+    if sums[i] >= 0 { continue }
+    lines[i].push("overpaid {date(7 * week)} {money(-sums[i])}")
+    owing -= sums[i]
+    sums[i] = 0
+  }
+
+  forgiven = if period == @open { min(@write_offs[worker], owing) } else { 0 }
+  owing -= forgiven
+
+  for i, week in weeks {
+    taken = min(earned[i].surplus() - had[i].surplus(), owing)
+    if taken <= 0 { continue }
+    lines[i].push("recovered {date(7 * week)} {money(-taken)}")
+    recovered[i] += taken
+    sums[i] -= taken
+    owing -= taken
+  }
+
+  var own = List<Text>(), late = List<Text>(), by_week = Map<Int, Int>()
+  for i, week in weeks {
+    by_week[week] = recovered[i]
+    for line in lines[i] {
       if @period_of(7 * week) == period { own.push(line) } else { late.push("late-{line}") }
     }
   }
 
-  own + late
+  var all = own + late
+  if forgiven > 0 { all.push("forgiven {money(forgiven)} 0.00") }
+  if owing > 0 and not all.is_empty() { all.push("owing {money(owing)} 0.00") }
+  Slip { lines: all, total: sums.sum(), owing, recovered: by_week }
 }
 
-fn Model.slip(self, period: Int, worker: Int, status: Str) -> Text {
-  lines = @slip_lines(period, worker).map(line => "{line}\n").join("")
-  total = money(@owed(period, worker))
-  "slip {workers[worker]} period {period} {status}\n{lines}total {total}\nOK"
+fn Slip.reply(self, period: Int, worker: Int, status: Str) -> Text {
+  lines = @lines.map(line => "{line}\n").join("")
+  "slip {workers[worker]} period {period} {status}\n{lines}total {money(@total)}\nOK"
+}
+
+// The reply to OWED for the open period.
+fn Model.debtors(self) -> Text {
+  var text = "", total = 0
+  for worker, name in workers {
+    owing = @draft(@open, worker).owing
+    if owing > 0 { text.add("worker {name} owes {money(owing)}\n") }
+    total += owing
+  }
+
+  text + "OK owed {money(total)}"
 }
 
 // The reply to REVIEW, up to its snapshot.
 fn Model.register(self, period: Int) -> Text {
   var text = "", slips = 0, total = 0
   for worker, name in workers {
-    if @slip_lines(period, worker).is_empty() { continue }
+    slip = @draft(period, worker)
+    if slip.lines.is_empty() { continue }
     var minutes = 0
     for (who, day), it in @days {
       if who == worker and @period_of(day) == period { minutes += it.minutes }
     }
 
-    text.add("worker {name} hours {hours(minutes)} pay {money(@owed(period, worker))}\n")
+    text.add("worker {name} hours {hours(minutes)} pay {money(slip.total)}\n")
     slips += 1
-    total += @owed(period, worker)
+    total += slip.total
   }
 
   text + "OK slips {slips} pay {money(total)} disputes {@disputes(period).size}"
@@ -307,13 +396,16 @@ fn Model.load_rows(edit self, edit rng: random.Rng) {
 }
 
 fn Model.resize(edit self, bundle: Int, size: Int) {
-  fits = all_jobs().all(job => job.bundle != bundle or @paid_pieces(job) <= size)
+  fits = all_jobs().all(job => {
+    job.bundle != bundle or (@paid_pieces(job) <= size and @corrected_pieces(job) <= size)
+  })
+
   expect send("sue", "RESIZE B{bundle} {size}") == if fits { "OK" } else { "ERR paid" }
   if fits { @sizes[bundle] = size }
 }
 
 fn Model.settle(edit self, job: Job, edit rng: random.Rng) {
-  var left = @sizes[job.bundle] - @paid_pieces(job), awards = ""
+  var left = @sizes[job.bundle] - @corrected_pieces(job), awards = ""
   for edit it in @tickets {
     if it.job != job or it.paid is not none { continue }
     it.allowed = rng.below(min(it.pieces, left) + 1)
@@ -324,6 +416,32 @@ fn Model.settle(edit self, job: Job, edit rng: random.Rng) {
   if awards.is_empty() { return }
   version = send("sue", "OPERATION {job.text()}").words().list().map(it => copy it)[4]
   expect send("sue", "SETTLE {job.text()} {version}{awards}") == "OK"
+}
+
+// This names some of the job's tickets, paid or not, and may give them too many pieces.
+fn Model.correct(edit self, job: Job, edit rng: random.Rng) {
+  var draft = copy self, awards = ""
+  for edit it in draft.tickets {
+    if it.job != job or rng.below(4) == 0 { continue }
+    it.allowed = if rng.below(5) == 0 and it.paid is some(paid) {
+      paid.pieces
+    } else {
+      rng.below(it.pieces + 1)
+    }
+
+    awards.add(" {it.id}={it.allowed}")
+  }
+
+  if awards.is_empty() { return }
+  fits = not draft.is_disputed(job)
+  expect send_correction(job.text(), awards) == if fits { "OK" } else { "ERR over_bundle" }
+  if fits { self = draft }
+}
+
+fn Model.forgive(edit self, worker: Int, edit rng: random.Rng) {
+  cents = rng.below(3) * rng.below(3_000)
+  expect send("sue", "FORGIVE {@open} {workers[worker]} {money(cents)}") == "OK"
+  @write_offs[worker] = cents
 }
 
 fn Model.settle_disputes(edit self, edit rng: random.Rng) {
@@ -337,8 +455,8 @@ fn Model.settle_disputes(edit self, edit rng: random.Rng) {
 fn Model.under_review(self) -> List<(Text, Terms)> {
   List
     .filled_by(workers.size, worker => worker)
-    .filter(worker => not @slip_lines(@open, worker).is_empty())
-    .map(worker => (@slip(@open, worker, "draft"), @terms_for(@open)))
+    .filter(worker => not @draft(@open, worker).lines.is_empty())
+    .map(worker => (@draft(@open, worker).reply(@open, worker, "draft"), @terms_for(@open)))
 }
 
 // Something happens between the review and the close, which may or may not change a slip.
@@ -359,24 +477,34 @@ fn Model.close(edit self, edit rng: random.Rng) {
   expect send("sue", "CLOSE {@open} {snapshot}") == "OK"
   @pay(snapshot)
   for request, reply in @closed { expect send("sue", request) == reply }
+
+  @check_closed_slips()
 }
 
 fn Model.pay(edit self, snapshot: Str) {
   @closed["CLOSE {@open} {snapshot}"] = "OK"
   @closed["REVIEW {@open}"] = "{@register(@open)} snapshot {snapshot}"
+  @closed["OWED {@open}"] = @debtors()
   for worker, name in workers {
-    is_empty = @slip_lines(@open, worker).is_empty()
-    @closed["SLIP {@open} {name}"] = if is_empty {
+    slip = @draft(@open, worker)
+    @closed["SLIP {@open} {name}"] = if slip.lines.is_empty() {
       "ERR no_slip"
     } else {
-      @slip(@open, worker, "closed")
+      slip.reply(@open, worker, "closed")
     }
 
     for week in @weeks_on_slip(@open) { @had[(worker, week)] = @week_pay(worker, week) }
+
+    for week, cents in slip.recovered { @recovered[(worker, week)] = cents }
+
+    @debts[worker] = slip.owing
+    @write_offs[worker] = 0
   }
 
   for id in 0..@tickets.size {
-    if @is_on_slip(@open, @tickets[id].day) { @tickets[id].paid = @ticket_pay(@tickets[id]) }
+    if @is_on_slip(@open, @tickets[id].day) {
+      @tickets[id].paid = Paid { pieces: @tickets[id].allowed, rate: @rate_of(@tickets[id]) }
+    }
   }
 
   end = 7 * @weeks * @open
@@ -391,12 +519,14 @@ fn Model.pay(edit self, snapshot: Str) {
 
 fn Model.step(edit self, edit rng: random.Rng) {
   job = pick_job(edit rng)
-  match rng.below(20) {
+  match rng.below(26) {
     0..=11 => @load_rows(edit rng)
     12 => @settle(job, edit rng)
     13 | 14 => @resize(job.bundle, 1 + rng.below(60))
     15 | 16 => @set_rate(job, @pick_day(edit rng), edit rng)
     17 | 18 => @set_terms(1 + rng.below(periods), edit rng)
+    19..=23 => @correct(rng.choice(@tickets)?.job else job, edit rng)
+    24 => @forgive(rng.below(workers.size), edit rng)
     else => {
       power_loss()
       start([])
@@ -408,9 +538,13 @@ fn Model.step(edit self, edit rng: random.Rng) {
 fn Model.compare_drafts(self, period: Int) {
   for worker, name in workers {
     slip = send("carl", "SLIP {period} {name}")
-    expect slip == @slip(period, worker, "draft")
-    expect checked_total(slip) == @owed(period, worker)
+    draft = @draft(period, worker)
+    expect slip == draft.reply(period, worker, "draft")
+    expect checked_total(slip) == draft.total
   }
+
+  expect send("carl", "OWED {period}")
+    == if period == @open { @debtors() } else { "ERR out_of_order" }
 
   expect send("carl", "REVIEW {period}").cut_text(" snapshot ").0 == @register(period)
 
@@ -443,13 +577,48 @@ fn checked_total(slip: Str) -> Int {
   total
 }
 
-// The id and the pieces of each ticket for this job that the slip pays for.
-fn tickets_on(slip: Str, job: Job) -> List<(Int, Int)> {
+// The id and the pieces in each of the slip's lines of this kind, for this job.
+fn pieces_on(slip: Str, kind: Str, job: Job) -> List<(Int, Int)> {
   slip.lines().filter_map(line => match line.words().list()[..] {
-    ["ticket" | "late-ticket", _, id, bundle, operation, pieces, _, _]
-      if "{bundle} {operation}" == job.text() => some((number(id), number(pieces)))
+    [word, _, id, bundle, operation, pieces, _, _]
+      if word.trim_prefix("late-") == kind and "{bundle} {operation}" == job.text() =>
+        some((number(id), number(pieces)))
     else => none
   })
+}
+
+// Checks the rules that must always hold against the text of the closed slips. It's called just
+// after a close, and doesn't rely on the model's own steps of recovery.
+fn Model.check_closed_slips(self) {
+  for worker, name in workers {
+    var by_week = List.filled(@weeks * (@open - 1), 0), forgiven = 0
+    for period in 1..@open {
+      for line in send("carl", "SLIP {period} {name}").lines() {
+        words = line.words().list()
+        if words[..] is ["forgiven", figure, _] { forgiven += number(figure) }
+        if words.size > 1 and time.Date.read(words[1]) is some(day) {
+          by_week[time.days_between(date(0), day) / 7] += number(words[words.size - 1])
+        }
+      }
+    }
+
+    var worth = 0
+    for week, paid in by_week {
+      earned = @week_pay(worker, week)
+      expect paid >= earned.minimum + earned.overtime
+      worth += earned.total()
+    }
+
+    debtors = send("carl", "OWED {@open - 1}")
+    owed = debtors.lines().filter_map(line => line.strip_prefix("worker {name} owes "))
+    expect by_week.sum() == worth + owed.sum(figure => number(figure)) + forgiven
+  }
+
+  for job in all_jobs() {
+    kinds: [Str] = ["ticket", "correction"]
+    listed = kinds.flat_map(kind => @closed.values().flat_map(reply => pieces_on(reply, kind, job)))
+    expect listed.sum(it => it.1) <= @sizes[job.bundle]
+  }
 }
 
 fn run_history(seed: Int, weeks: Int) {
@@ -457,7 +626,7 @@ fn run_history(seed: Int, weeks: Int) {
   with_server(() => {
     model.set_up(edit rng)
     while model.open <= periods {
-      for _ in 0..24 {
+      for _ in 0..31 {
         model.step(edit rng)
         model.compare_drafts(model.open + rng.below(2))
       }
@@ -465,12 +634,11 @@ fn run_history(seed: Int, weeks: Int) {
       model.close(edit rng)
     }
 
-    // Every ticket has been paid once, and no bundle has been overpaid.
+    // Every ticket has been paid once.
     for job in all_jobs() {
-      paid = model.closed.values().flat_map(reply => tickets_on(reply, job))
+      paid = model.closed.values().flat_map(reply => pieces_on(reply, "ticket", job))
       expect paid.map(it => it.0).sorted()
         == model.tickets.filter(it => it.job == job).map(it => it.id)
-      expect paid.sum(it => it.1) <= model.sizes[job.bundle]
     }
   })
 }
