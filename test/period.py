@@ -7,7 +7,7 @@ import sys
 import time
 
 from support.server import MAX_LATE_DAYS, MAX_PER_PERIOD, MAX_PER_SLIP, MAX_ROWS, MAX_WORKERS
-from support.server import TOKEN, Server, name
+from support.server import MAX_PER_OPERATION, TOKEN, Server, name
 
 TICKETS = int(sys.argv[1]) if len(sys.argv) > 1 else 100_000
 SEWERS = TICKETS // MAX_PER_SLIP
@@ -68,6 +68,34 @@ def load_late_days(server):
     server.load([f"ATTEND {name('w', 0)} 2026-01-19 8:00"], "OK added 1")
 
 
+def correct_a_full_slip(server):
+    """Pays a worker for a slip full of tickets, and then cancels them all."""
+    worker = name("w", MAX_WORKERS - 1)
+    tickets = [name("u", number) for number in range(MAX_PER_SLIP + 1)]
+    bundles = [name("c", number // MAX_PER_OPERATION) for number in range(len(tickets))]
+    rows = [f"BUNDLE {bundle} {name('s', 0)} 10000" for bundle in sorted(set(bundles))]
+    for id, bundle in zip(tickets, bundles):
+        date = "2026-02-02" if id == tickets[-1] else "2026-01-19"
+        rows.append(f"TICKET {id} {worker} {date} {bundle} {name('o', 0)} 100")
+    server.load(rows, f"OK added {len(rows)} ")
+    for period in [2, 3]:
+        server.expect(f"CLOSE {period} {server.ask(f'REVIEW {period}')[-1].split()[-1]}", "OK")
+
+    for first in range(0, MAX_PER_SLIP, MAX_PER_OPERATION):
+        awards = " ".join(f"{id}=0" for id in tickets[first : first + MAX_PER_OPERATION])
+        server.expect(f"CORRECT {bundles[first]} {name('o', 0)} {MAX_PER_OPERATION} {awards}", "OK")
+    server.expect(f"CORRECT {bundles[-1]} {name('o', 0)} 1 {tickets[-1]}=0", "ERR quota")
+
+    server.expect(f"FORGIVE 4 {worker} 1000000", "OK")
+    owed = MAX_PER_SLIP * 10_000_000 - 1_000_000
+    debtors = [f"worker {worker} owes {owed}.00", f"OK owed {owed}.00"]
+    assert server.ask("OWED 4") == debtors
+    server.expect(f"CLOSE 4 {server.ask('REVIEW 4')[-1].split()[-1]}", "OK")
+    assert server.ask("OWED 4") == debtors
+    slip = server.ask(f"SLIP 4 {worker}")
+    assert sum(line.startswith("late-correction ") for line in slip) == MAX_PER_SLIP
+
+
 server = Server()
 try:
     server.expect(f"LOGIN supervisor {TOKEN}", "OK")
@@ -83,6 +111,7 @@ try:
     assert slip[0].endswith(" closed"), slip[0]
     assert sum(line.startswith("ticket ") for line in slip) == MAX_PER_SLIP
     load_late_days(server)
+    correct_a_full_slip(server)
 
     server.process.terminate()
     assert server.process.wait(60) == 0

@@ -5,7 +5,7 @@ import subprocess
 import sys
 
 MAX_ROWS, MAX_PER_SLIP, MAX_PER_PERIOD, MAX_WORKERS = 50_000, 10_000, 1_000_000, 50_000
-MAX_LATE_DAYS = 350_000
+MAX_LATE_DAYS, MAX_PER_OPERATION = 350_000, 100
 PORT = int(os.environ["PORT"])
 TOKEN = "token-of-sue-the-supervisor"
 
