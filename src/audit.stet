@@ -6,7 +6,7 @@ import ./calendar { Period }
 import ./pay { Work }
 import ./slip { Job, Line, Slip }
 import ./state { DayKey, State }
-import ./tally { Share, Tally }
+import ./tally { Share, Tally, net_paid }
 import ./values { Money, Name }
 
 pub type Fault = tickets | days | weeks | debts
@@ -127,33 +127,65 @@ pub spec fn is_due(state: State, period: Period, worker: Name, line: Line) -> Bo
   }
 }
 
-// **No bundle is overpaid.** `paid` is an operation's ticket lines from all the closed slips. Each
-// was due when its period closed, and its share hasn't changed since. A share is due on only one
-// slip, and `find_fault` refuses a slip that lists it twice.
-pub proof fn slips_stay_within_bundle(tally: Tally, bundle: Name, operation: Name, paid: [Job]) {
-  require are_cleared(paid, bundle, operation, tally.shares), paid.all_distinct(job => job.ticket)
-  claim paid.sum(job => job.pieces) <= tally.size
+// **No bundle is overpaid.** `listed` is an operation's tickets and corrections on the slips that a
+// period closes with. Each is due on that slip, and `find_fault` refuses the close if one is listed
+// twice or left out. With what the earlier slips paid for, they come to what the tally then counts
+// as paid, which the next close starts from.
+pub proof fn slips_stay_within_bundle(tally: Tally, period: Period, listed: [Listing]) {
+  require lists_each_once(listed, tally.shares, period)
+  claim paid_before(tally.shares, period) + listed.sum(it => it.change)
+    == paid_by(tally.shares, period)
+  claim paid_by(tally.shares, period) <= tally.size
 
-  at_most_cleared(paid, bundle, operation, tally.shares)
+  adds_up(listed, tally.shares, period)
 }
 
-spec fn are_cleared(jobs: [Job], bundle: Name, operation: Name, shares: [Share]) -> Bool {
-  every job in jobs {
-    any share in shares { not share.is_held and job.is_for(bundle, operation, share) }
-  }
+// A ticket's id, and the pieces that its line adds.
+pub spec data Listing { ticket: Name, change: Int }
+
+spec fn paid_before(shares: [Share], period: Int) -> Int { shares.sum(it => net_paid(it, period)) }
+
+spec fn paid_by(shares: [Share], period: Int) -> Int {
+  shares.sum(it => if it.period <= period and not it.is_held { it.allowed } else { 0 })
 }
 
-proof fn at_most_cleared(jobs: [Job], bundle: Name, operation: Name, shares: [Share]) {
-  require are_cleared(jobs, bundle, operation, shares), jobs.all_distinct(job => job.ticket)
-  claim jobs.sum(job => job.pieces)
-    <= shares.sum(share => if share.is_held { 0 } else { share.allowed })
-  decreases jobs.size
+spec fn is_listed_in(period: Int, share: Share) -> Bool {
+  not share.is_held
+    and (share.period == period or (share.period < period and share.correction?.period == period))
+}
 
-  // Each job uses up its own share, which no other job can be for.
-  if jobs.last() is some(job)
-      and shares.find_where(share => not share.is_held and job.is_for(bundle, operation, share))
-        is some(at) {
-    sum_without(shares, at, share => if share.is_held { 0 } else { share.allowed })
-    at_most_cleared(jobs[..jobs.size - 1], bundle, operation, shares.without(at))
+spec fn Listing.is_for(self, share: Share, period: Int) -> Bool {
+  is_listed_in(period, share)
+    and @ticket == share.ticket.id
+    and @change == share.allowed - net_paid(share, period)
+}
+
+spec fn lists_each_once(listed: [Listing], shares: [Share], period: Int) -> Bool {
+  listed.all_distinct(it => it.ticket)
+    and shares.all_distinct(share => share.ticket.id)
+    and every it in listed {
+      any share in shares { it.is_for(share, period) }
+    }
+    and every share in shares {
+      not is_listed_in(period, share) or any it in listed { it.ticket == share.ticket.id }
+    }
+}
+
+proof fn adds_up(listed: [Listing], shares: [Share], period: Int) {
+  require lists_each_once(listed, shares, period)
+  claim paid_before(shares, period) + listed.sum(it => it.change) == paid_by(shares, period)
+  decreases listed.size
+
+  // Each line uses up its own share, which no other line can be for.
+  if listed.last() is some(last)
+      and shares.find_where(share => last.is_for(share, period)) is some(at) {
+    sum_without(shares, at, it => net_paid(it, period))
+    sum_without(shares, at, it => if it.period <= period and not it.is_held {
+      it.allowed
+    } else {
+      0
+    })
+
+    adds_up(listed[..listed.size - 1], shares.without(at), period)
   }
 }

@@ -52,7 +52,7 @@ fn week_with(tickets: [Name], days: [time.Day]) -> Week {
 
 fn State.close_with(edit self, week: Week) {
   var slip = Slip(usual)
-  slip.add_week(week)
+  slip.add_week(week, week.reckon(usual, Work {}))
   @slips.put((1, "ann"), slip)
   @paid_weeks.put(("ann", january(4)), week.work_after(Work {}))
   @closings.put(1, Closing { snapshot: "", supervisor: "sue", at: Moment.epoch() })

@@ -83,9 +83,11 @@ fn hash_of(dates: Calendar, period: Period, finals: [(Name, Draft)]) -> Text {
 fn save(edit state: State, period: Period, take finals: List<(Name, Draft)>) {
   // It adds just these slips, each under its own worker.
   claim has_added(old state, state, period, old finals)
+  claim keeps_other_debts(old state, state, period)
 
   for done, (worker, draft) in take finals {
     invariant has_added(old state, state, period, (old finals)[..done])
+    invariant keeps_other_debts(old state, state, period)
 
     Draft { slip, weeks } = take draft
     if slip.owing != state.owed_before(period, worker) {
@@ -106,4 +108,10 @@ spec fn has_added(before: State, after: State, period: Period, finals: [(Name, D
       identical(after.slips.row(key), before.slips.row(key))
         or (key.0 == period and any (worker, _) in finals { worker == key.1 })
     }
+}
+
+spec fn keeps_other_debts(before: State, after: State, period: Period) -> Bool {
+  every key: (Name, Period) {
+    key.1 == period or after.debts.row(key) == before.debts.row(key)
+  }
 }

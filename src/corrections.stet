@@ -39,9 +39,13 @@ fn corrected_workers(tally: Tally, period: Period) -> List<Name> {
 // Finds the rate of each paid ticket in the awards. Only its slip has that, since RATE may have
 // replaced it since.
 fn closed_rates(state: State, tally: Tally, awards: [Award]) -> Map<Name, Rate> {
+  claim every id, rate in result { was_paid_at(state, id, rate) }
+
   awarded = Set.of(awards.map(award => award.ticket))
   var rates = Map<Name, Rate>()
   for share in tally.shares {
+    invariant every id, rate in rates { was_paid_at(state, id, rate) }
+
     id = share.ticket.id
     if not share.is_paid(state.open_period) or not awarded.has(id) or rates.has(id) { continue }
 
@@ -56,4 +60,13 @@ fn closed_rates(state: State, tally: Tally, awards: [Award]) -> Map<Name, Rate> 
   }
 
   rates
+}
+
+// Whether a closed slip lists the ticket at this rate.
+spec fn was_paid_at(state: State, id: Name, rate: Rate) -> Bool {
+  any key: (Period, Name) {
+    state.slips.row(key) is some(slip) and any line in slip.lines + slip.adjustments {
+      line.item is :ticket(job) and job.ticket == id and job.rate == rate
+    }
+  }
 }

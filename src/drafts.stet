@@ -3,10 +3,10 @@ import time
 import ./attendance { Attendance }
 import ./audit { is_backed, lists_due_work }
 import ./calendar { Calendar, Period }
-import ./pay { Work }
-import ./recovery { Debt, Reckoning }
+import ./pay { Settings, Work }
+import ./recovery { Debt, Outcome, Reckoning, takes_in_order }
 import ./rejection { Rejection }
-import ./slip { Slip, Week, minutes_in }
+import ./slip { Line, Slip, Week, minutes_in }
 import ./state { DayKey, State }
 import ./values { Name }
 
@@ -18,6 +18,7 @@ type Day = (DayKey, Attendance)
 pub fn for_worker(state: State, period: Period, worker: Name) -> Draft {
   require period >= state.open_period
   claim if succeeds { is_backed(state, period, worker, result.slip) }
+  claim if succeeds { is_balanced(state, period, worker, result) }
 
   // Nothing but missing terms keeps a worker from having a draft. A dispute doesn't.
   claim succeeds == has_terms(state, period)
@@ -46,34 +47,87 @@ fn for_days(state: State, period: Period, worker: Name, days: [Day]) -> Draft {
         >= result.slip.settings.minimum.units * minutes_within(dates, period, days)
   }
 
-  // **Late work** is added to what its week was paid for, under that week's own settings.
-  claim before Slip.add_late_week(_, week, settings, paid, _) {
-    paid == (state.paid_weeks.row((worker, week.start)) else Work {})
-      and state.calendar is some(dates)
-      and any own: Period {
-        dates.is_in(own, week.start) and state.has_settings(own, settings)
-      }
-  }
+  claim if succeeds { is_balanced(state, period, worker, result) }
 
-  var slip = Slip(state.settings_for(period) else fail Rejection.no_settings)
+  settings = state.settings_for(period) else fail Rejection.no_settings
   dates = state.known_calendar()
   weeks = weeks_due(state, dates, period, worker, days)
-  var reckonings = weeks.map(week => reckon(state, dates, period, worker, week))
-  slip.set_debt(recovery.recover(edit reckonings, debt_of(state, period, worker)))
+  (reckonings, outcome) = reckon_all(state, dates, period, settings, worker, weeks)
+  var slip = itemize(dates, period, settings, weeks, reckonings)
+  slip.set_debt(outcome)
+  Draft { slip, weeks: reckonings }
+}
+
+// `current` is the period's own settings. With these lines in `for_days`, the proofs of
+// `State.rules` can no longer follow a close.
+fn reckon_all(
+  state: State,
+  dates: Calendar,
+  period: Period,
+  current: Settings,
+  worker: Name,
+  weeks: [Week],
+) -> (List<Reckoning>, Outcome) {
+  claim all_match(dates, period, current, weeks, result.0)
+  claim every it in result.0 { is_reckoned(state, dates, period, current, worker, it) }
+  claim starts_from(
+    state,
+    period,
+    worker,
+    result.1.owing.units + result.1.forgiven.units - cents_owed(result.0),
+  )
+
+  var reckonings = weeks.map(week => reckon(state, dates, period, current, worker, week))
+  outcome = recovery.recover(edit reckonings, debt_of(state, period, worker))
+  (reckonings, outcome)
+}
+
+fn reckon(
+  state: State,
+  dates: Calendar,
+  period: Period,
+  current: Settings,
+  worker: Name,
+  week: Week,
+) -> Reckoning {
+  claim is_reckoned(state, dates, period, current, worker, result) and week.matches(result)
+
+  own = dates.period_of(week.start) else panic("work from before the calendar is refused")
+  if own == period { return week.reckon(current, Work {}) }
+  settings = state.settings_for(own) else panic("a period can't close without settings")
+  week.reckon(settings, state.paid_weeks.get((worker, week.start)) else Work {})
+}
+
+fn itemize(
+  dates: Calendar,
+  period: Period,
+  settings: Settings,
+  weeks: [Week],
+  reckonings: [Reckoning],
+) -> Slip {
+  proved require all_match(dates, period, settings, weeks, reckonings)
+  claim result.settings == settings
+  claim result.total.units == cents_added(reckonings) + cents_owed(reckonings)
+  claim minutes_in(result.lines) == week_minutes_within(dates, period, weeks)
+  claim minutes_in(result.lines) + minutes_in(result.adjustments) == week_minutes(weeks)
+  claim lists_only(weeks, result.lines) and lists_only(weeks, result.adjustments)
+
+  var slip = Slip(settings)
   for done, week in weeks {
-    invariant is_backed(state, period, worker, slip)
+    invariant slip.settings == settings
+    invariant slip.total.units == cents_added(reckonings[..done]) + cents_owed(reckonings[..done])
     invariant minutes_in(slip.lines) == week_minutes_within(dates, period, weeks[..done])
     invariant minutes_in(slip.lines) + minutes_in(slip.adjustments) == week_minutes(weeks[..done])
+    invariant lists_only(weeks, slip.lines) and lists_only(weeks, slip.adjustments)
 
-    Reckoning { settings, paid, recovered, .. } = reckonings[done]
     if dates.period_of(week.start) == period {
-      slip.add_week(week, recovered)
+      slip.add_week(week, reckonings[done])
     } else {
-      slip.add_late_week(week, settings, paid, recovered)
+      slip.add_late_week(week, reckonings[done])
     }
   }
 
-  Draft { slip, weeks: reckonings }
+  slip
 }
 
 // Drafts for later periods ignore debts.
@@ -83,13 +137,6 @@ fn debt_of(state: State, period: Period, worker: Name) -> Debt {
     owed: state.owed_before(period, worker),
     write_off: state.write_offs.get((period, worker)) else 0,
   }
-}
-
-fn reckon(state: State, dates: Calendar, period: Period, worker: Name, week: Week) -> Reckoning {
-  own = dates.period_of(week.start) else panic("work from before the calendar is refused")
-  settings = state.settings_for(own) else panic("a period can't close without settings")
-  paid = if own == period { none } else { state.paid_weeks.get((worker, week.start)) }
-  week.reckon(settings, paid else Work {})
 }
 
 // Returns the worker's attendance, tickets and corrections for this period, earliest week first.
@@ -143,6 +190,62 @@ fn weeks_due(
 spec fn has_terms(state: State, period: Period) -> Bool {
   state.calendar is not none
     and any from: Period { from <= period and state.settings.row(from) is not none }
+}
+
+spec fn all_match(
+  dates: Calendar,
+  period: Period,
+  current: Settings,
+  weeks: [Week],
+  reckonings: [Reckoning],
+) -> Bool {
+  weeks.size == reckonings.size and every index, it in reckonings {
+    weeks[index].matches(it)
+      and (not dates.is_in(period, it.start) or (it.settings == current and it.paid == Work {}))
+  }
+}
+
+spec fn lists_only(weeks: [Week], lines: [Line]) -> Bool {
+  every line in lines {
+    line.is_extra() or any week in weeks { week.lines.has(line) }
+  }
+}
+
+// ## Adding up pay
+
+// **Balance.** A slip pays what it adds to its weeks' worth, plus what it adds to the debt and what
+// it forgives. It recovers only from the surplus that it adds.
+spec fn is_balanced(state: State, period: Period, worker: Name, draft: Draft) -> Bool {
+  Draft { slip, weeks } = draft
+  owed_before = cents_added(weeks) + slip.owing.units + slip.forgiven.units - slip.total.units
+  starts_from(state, period, worker, owed_before)
+    and slip.forgiven <= (state.write_offs.row((period, worker)) else 0)
+    and takes_in_order(weeks, slip.owing)
+    and state.calendar is some(dates)
+    and every it in weeks { is_reckoned(state, dates, period, slip.settings, worker, it) }
+}
+
+spec fn starts_from(state: State, period: Period, worker: Name, owed: Int) -> Bool {
+  if period == state.open_period { state.has_debt(period, worker, owed) } else { owed == 0 }
+}
+
+spec fn cents_added(weeks: [Reckoning]) -> Int { weeks.sum(week => week.cents_added()) }
+
+spec fn cents_owed(weeks: [Reckoning]) -> Int { weeks.sum(week => week.cents_owed()) }
+
+// **Late work** is added to what its week was paid for, under that week's own settings.
+spec fn is_reckoned(
+  state: State,
+  dates: Calendar,
+  period: Period,
+  current: Settings,
+  worker: Name,
+  week: Reckoning,
+) -> Bool {
+  if dates.is_in(period, week.start) { return week.settings == current and week.paid == Work {} }
+  week.paid == (state.paid_weeks.row((worker, week.start)) else Work {}) and any own: Period {
+    dates.is_in(own, week.start) and state.has_settings(own, week.settings)
+  }
 }
 
 // ## Adding up time

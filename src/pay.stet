@@ -101,6 +101,8 @@ pub proof fn more_work_never_pays_less(
   require 0 <= piecework <= more_piecework and 0 <= minutes <= more_minutes
   claim week_cents(settings, piecework, minutes)
     <= week_cents(settings, more_piecework, more_minutes)
+  claim overtime_cents(settings, piecework, minutes)
+    <= overtime_cents(settings, more_piecework, more_minutes)
 
   if minutes > settings.overtime_after {
     // Overtime's share of the week grows with the week, and so does the pay that it's a share of.

@@ -56,12 +56,40 @@ pub fn Reckoning.totals(self) -> Work {
 
 // Sets what's recovered from each of a slip's weeks, which are in order.
 pub fn recover(edit weeks: List<Reckoning>, debt: Debt) -> Outcome {
+  claim weeks.size == (old weeks).size and every index, week in weeks {
+    week == Reckoning { ..(old weeks)[index], recovered: week.recovered }
+  }
+
+  // **Debt.** All that was owed is recovered, forgiven or still owing.
+  claim result.owing.units + result.forgiven.units
+    == debt.owed.units + weeks.sum(week => week.cents_owed())
+
+  // **Write-off.** It comes before any recovery, and its excess lapses.
+  claim result.forgiven.units == min(
+    debt.write_off.units,
+    debt.owed.units + (old weeks).sum(week => week.cents_returned() + week.cents_overpaid()),
+  )
+
+  // **Recovery.** It takes only added surplus, and all of one week's before any of the next's.
+  claim takes_in_order(weeks, result.owing)
+
   owed = debt.owed + weeks.sum(week => week.returned() + week.overpaid())
   forgiven = min(owed, debt.write_off)
   var owing = owed - forgiven
-  for edit week in weeks {
-    week.recovered = min(owing, week.added_surplus())
-    owing -= week.recovered
+  for done in 0..weeks.size {
+    invariant weeks.size == (old weeks).size and every index, week in weeks {
+      week == Reckoning { ..(old weeks)[index], recovered: week.recovered }
+    }
+
+    invariant (owing + forgiven).units
+      == debt.owed.units
+        + weeks[..done].sum(week => week.cents_owed())
+        + (old weeks)[done..].sum(week => week.cents_returned() + week.cents_overpaid())
+    invariant takes_in_order(weeks[..done], owing)
+
+    recovered = min(owing, weeks[done].added_surplus())
+    weeks[done].recovered = recovered
+    owing -= recovered
   }
 
   Outcome { forgiven, owing }
@@ -92,6 +120,30 @@ pub spec fn Reckoning.cents_owed(self) -> Int {
 
 // What the week's lines sum to.
 pub spec fn Reckoning.cents_paid(self) -> Int { @cents_added() + @cents_owed() }
+
+pub spec fn takes_in_order(weeks: [Reckoning], owing: Money) -> Bool {
+  every index, week in weeks {
+    week.recovered.units == week.cents_recoverable()
+      or (week.recovered.units < week.cents_recoverable()
+        and owing == 0
+        and every later in index + 1..weeks.size { weeks[later].recovered == 0 })
+  }
+}
+
+// **No harm from late work.** Only a correction can make a week overpaid. A week that gains surplus
+// has gained at least as much pay, so recovery never takes its lines below zero.
+pub proof fn only_corrections_cost(week: Reckoning) {
+  require week.paid.minutes <= week.work.minutes
+  claim if week.paid.piecework <= week.work.piecework { week.cents_added() >= 0 }
+  claim if week.recovered.units <= week.cents_recoverable() { week.cents_paid() >= 0 }
+
+  if week.paid.piecework <= week.work.piecework {
+    pay.more_work_never_pays_less(
+      week.settings, week.paid.piecework.units, week.paid.minutes, week.work.piecework.units,
+      week.work.minutes,
+    )
+  }
+}
 
 // Whether what's left of the week's pay is at least its overtime, and the minimum for its hours.
 pub spec fn keeps_minimum(settings: Settings, work: Work) -> Bool {

@@ -30,7 +30,8 @@ fn Facts.slip(self) -> Slip {
   var week = Week(january(4)), slip = Slip(@settings)
   week.add_ticket(@bundle, @operation, share, @rate)
   week.add_day(january(@attended_on), @minutes)
-  if @is_late { slip.add_late_week(week, @settings, Work {}) } else { slip.add_week(week) }
+  reckoning = week.reckon(@settings, Work {})
+  if @is_late { slip.add_late_week(week, reckoning) } else { slip.add_week(week, reckoning) }
   slip
 }
 

@@ -137,39 +137,63 @@ pub fn Week.work_after(self, paid: Work) -> Work {
   }
 }
 
-pub fn Week.reckon(self, settings: Settings, paid: Work, recovered: Earnings = 0) -> Reckoning {
-  Reckoning { start: @start, settings, paid, work: @work_after(paid), recovered }
+pub fn Week.reckon(self, settings: Settings, paid: Work) -> Reckoning {
+  Reckoning { start: @start, settings, paid, work: @work_after(paid) }
 }
 
-// Lists the week's work by day, the difference that it makes to the top-up and overtime, and then
-// the difference that it makes to the worker's debt.
-fn Week.itemize(self, settings: Settings, paid: Work, recovered: Earnings) -> List<Line> {
-  claim result.sum(line => line.amount).units == @reckon(settings, paid, recovered).cents_paid()
+// Whether it adds just this week's work, and recovers no more than it may.
+pub spec fn Week.matches(self, it: Reckoning) -> Bool {
+  it.start == @start
+    and it.work.piecework == it.paid.piecework + @work.piecework
+    and it.work.minutes == it.paid.minutes + @work.minutes
+    and it.recovered.units <= it.cents_recoverable()
+}
+
+// Lists the week's work by day, and then the lines that are worked out from it.
+fn Week.itemize(self, reckoning: Reckoning) -> List<Line> {
+  proved require @matches(reckoning)
+  claim result.sum(line => line.amount).units == reckoning.cents_paid()
   claim result.sum(line => line.minutes_attended()) == @work.minutes
   claim every line in result { line.is_extra() or @lines.has(line) }
 
-  reckoning = @reckon(settings, paid, recovered)
-  work = reckoning.work
+  @lines.sorted_by(line => line.date) + pay_lines(reckoning) + debt_lines(reckoning)
+}
+
+// The difference that the slip makes to a week's top-up and overtime.
+fn pay_lines(week: Reckoning) -> List<Line> {
+  claim (week.work.piecework - week.paid.piecework + result.sum(line => line.amount)).units
+    == week.cents_added()
+  claim minutes_in(result) == 0 and every line in result { line.is_extra() }
+
+  Reckoning { start, settings, paid, work, .. } = week
   before = pay.extras(settings, paid)
   after = pay.extras(settings, work)
-  top_up = after.top_up - before.top_up
   overtime = after.overtime - before.overtime
   minutes = pay.overtime_minutes(settings, work) - pay.overtime_minutes(settings, paid)
 
-  var lines = @lines.sorted_by(line => line.date)
-  @add_unless_zero(edit lines, :top_up, top_up)
+  var lines = List<Line>()
+  add_unless_zero(edit lines, start, :top_up, after.top_up - before.top_up)
   if overtime != 0 or minutes != 0 {
-    lines.push(Line { date: @start, item: :overtime(minutes), amount: overtime })
+    lines.push(Line { date: start, item: :overtime(minutes), amount: overtime })
   }
 
-  @add_unless_zero(edit lines, :recovered, reckoning.returned())
-  @add_unless_zero(edit lines, :overpaid, reckoning.overpaid())
-  @add_unless_zero(edit lines, :recovered, -recovered)
   lines
 }
 
-fn Week.add_unless_zero(self, edit lines: List<Line>, take item: Item, amount: Money) {
-  if amount != 0 { lines.push(Line { date: @start, item, amount }) }
+// The difference that the week makes to its worker's debt.
+fn debt_lines(week: Reckoning) -> List<Line> {
+  claim result.sum(line => line.amount).units == week.cents_owed()
+  claim minutes_in(result) == 0 and every line in result { line.is_extra() }
+
+  var lines = List<Line>()
+  add_unless_zero(edit lines, week.start, :recovered, week.returned())
+  add_unless_zero(edit lines, week.start, :overpaid, week.overpaid())
+  add_unless_zero(edit lines, week.start, :recovered, -week.recovered)
+  lines
+}
+
+fn add_unless_zero(edit lines: List<Line>, date: time.Date, take item: Item, amount: Money) {
+  if amount != 0 { lines.push(Line { date, item, amount }) }
 }
 
 // ## The slip
@@ -201,9 +225,11 @@ pub fn Slip.is_empty(self) -> Bool {
   @lines.is_empty() and @adjustments.is_empty() and @forgiven == 0
 }
 
-pub fn Slip.add_week(edit self, week: Week, recovered: Earnings = 0) {
-  proved require recovered.units <= week.reckon(@settings, Work {}).cents_recoverable()
-  claim (@total + recovered).units
+pub fn Slip.add_week(edit self, week: Week, reckoning: Reckoning) {
+  proved require week.matches(reckoning)
+  proved require reckoning.settings == @settings and reckoning.paid == Work {}
+  claim @total.units == old @total.units + reckoning.cents_paid()
+  claim (@total + reckoning.recovered).units
     == old @total.units + pay.week_cents(@settings, week.work.piecework.units, week.work.minutes)
 
   // It lists all of the week's time, and no work but the week's.
@@ -211,31 +237,25 @@ pub fn Slip.add_week(edit self, week: Week, recovered: Earnings = 0) {
   claim adds_only(week, old @lines, @lines)
   claim @adjustments == old @adjustments and @settings == old @settings
 
-  lines = week.itemize(@settings, Work {}, recovered)
+  lines = week.itemize(reckoning)
   @total += lines.sum(line => line.amount)
   @lines.append(lines)
 }
 
-// `settings` are those that the week closed with, and `paid` is its work on all the earlier slips.
-pub fn Slip.add_late_week(
-  edit self,
-  week: Week,
-  settings: Settings,
-  paid: Work,
-  recovered: Earnings = 0,
-) {
-  proved require recovered.units <= week.reckon(settings, paid).cents_recoverable()
+// `reckoning` has the settings that the week closed with, and its work on all the earlier slips.
+pub fn Slip.add_late_week(edit self, week: Week, reckoning: Reckoning) {
+  proved require week.matches(reckoning)
 
   // **Late work.** The week ends up paid just what it would have been if nothing were late, but for
   // what it adds to the worker's debt or takes from it.
-  claim @total.units == old @total.units + week.reckon(settings, paid, recovered).cents_paid()
-  claim if week.work.piecework >= 0 { week.reckon(settings, paid).cents_added() >= 0 }
+  claim @total.units == old @total.units + reckoning.cents_paid()
 
   claim minutes_in(@adjustments) == old minutes_in(@adjustments) + week.work.minutes
   claim adds_only(week, old @adjustments, @adjustments)
   claim @lines == old @lines and @settings == old @settings
 
-  lines = week.itemize(settings, paid, recovered)
+  proof recovery.only_corrections_cost(reckoning)
+  lines = week.itemize(reckoning)
   @total += lines.sum(line => line.amount)
   @adjustments.append(lines)
 }

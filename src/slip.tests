@@ -15,12 +15,14 @@ fn Week.add_bodies(
   @add_ticket("B1", "body", Share { ticket, period: 1, allowed: pieces, is_held }, 25)
 }
 
+fn Slip.add_own_week(edit self, week: Week) { @add_week(week, week.reckon(usual, Work {})) }
+
 test "a held ticket is listed but not paid, so the top-up covers it" {
   var week = Week(january(4)), slip = Slip(usual)
   week.add_day(january(4), 8 * 60)
   week.add_bodies("T1", 4, 2)
   week.add_bodies("T2", 4, 18, is_held: true)
-  slip.add_week(week)
+  slip.add_own_week(week)
   expect slip.text() == """
     attended 2027-01-04 8:00 0.00
     ticket 2027-01-04 T1 B1 body 2 25.0000 50.00
@@ -37,8 +39,8 @@ test "a good week doesn't make up for a slow one, or share its overtime" {
 
   good.add_bodies("T1", 4, 48)
   slow.add_day(january(11), 90)
-  slip.add_week(good)
-  slip.add_week(slow)
+  slip.add_own_week(good)
+  slip.add_own_week(slow)
   expect slip.text() == """
     attended 2027-01-04 24:00 0.00
     ticket 2027-01-04 T1 B1 body 48 25.0000 1200.00
@@ -69,7 +71,7 @@ test "a correction is listed among its week's tickets, and what they don't cover
   var week = corrected_week(8, 0, 25), slip = Slip(usual)
   week.add_bodies("T2", 6, 1)
   week.add_bodies("T3", 4, 1)
-  slip.add_late_week(week, usual, Work { piecework: 200, minutes: 8 * 60 })
+  slip.add_late_week(week, week.reckon(usual, Work { piecework: 200, minutes: 8 * 60 }))
   expect slip.text() == """
     late-ticket 2027-01-04 T3 B1 body 1 25.0000 25.00
     late-correction 2027-01-05 T1 B1 body -8 25.0000 -200.00

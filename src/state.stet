@@ -246,8 +246,20 @@ pub fn State.rate_on(self, style: Name, operation: Name, date: time.Date) -> Rat
 
 // What the worker owes on the slips before this period.
 pub fn State.owed_before(self, period: Period, worker: Name) -> Earnings {
+  claim @has_debt(period, worker, result.units)
+
   var earlier = @debts.all().under(worker).before((worker, period)).reversed()
   earlier.next()?.value() else 0
+}
+
+// Whether that's the last debt that was recorded before this period, or is 0 and there's none.
+pub spec fn State.has_debt(self, period: Period, worker: Name, cents: Int) -> Bool {
+  (cents == 0 and every from: Period { from >= period or @debts.row((worker, from)) is none })
+    or any from: Period {
+      from < period and @debts.row((worker, from))?.units == cents and every later: Period {
+        not (from < later < period) or @debts.row((worker, later)) is none
+      }
+    }
 }
 
 // Returns an empty Tally for an operation that has no tickets yet.
