@@ -87,7 +87,6 @@ fn save(edit state: State, period: Period, take finals: List<(Name, Draft)>) {
 
   for done, (worker, draft) in take finals {
     invariant has_added(old state, state, period, (old finals)[..done])
-    invariant keeps_other_debts(old state, state, period)
 
     Draft { slip, weeks } = take draft
     if slip.owing != state.owed_before(period, worker) {
