@@ -118,6 +118,14 @@ test "a close records what each week on its slips was paid for, and touches no o
   expect wrong_totals.contains("paid weeks")
 }
 
+test "a period can't close with a correction left out" {
+  var before = loaded()
+  loading.count_ticket(edit before, 1, "ann")  // This is how CORRECT counts one.
+  var after = copy before
+  after.close_with(week_with(["T1", "T2"], [4, 5]))
+  expect find_fault(before, after) == :tickets
+}
+
 test "a close adds to a week's earlier totals, and doesn't replace them" {
   var before = loaded()
   before.paid_weeks.put(("ann", january(4)), Work { piecework: 7, minutes: 60 })

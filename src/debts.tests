@@ -1,6 +1,7 @@
+import tasks
 import server/scenarios
 import ./client {
-  close_period, load_new, send, send_correction, snapshot_of, with_factory, with_server,
+  close_period, load_new, send, send_correction, sign_in, snapshot_of, with_factory, with_server,
 }
 
 with scenarios
@@ -159,5 +160,20 @@ test "a write-off covers a debt that its own slip adds, and the rest of it lapse
 
     expect send_correction("B1 body", "T1=5 T2=6") == "OK"
     expect send("carl", "OWED 3") == "worker ann owes 25.00\nworker bo owes 50.00\nOK owed 75.00"
+  })
+}
+
+test "a write-off that races with the close either stops it or is refused" {
+  with_factory(() => {
+    overpay_ann()
+    sign_in("sam", :supervisor)
+    request = "CLOSE 2 {snapshot_of(2)}"
+    replies = simulate(
+      only: [],
+      () => tasks.all(() => send("sue", request), () => send("sam", "FORGIVE 2 ann 50")),
+    )
+    expect replies == ("OK", "ERR closed") or replies == ("ERR stale", "OK")
+    owed = if replies.0 == "OK" { "200.00" } else { "150.00" }
+    expect send("carl", "OWED 2").ends_with("OK owed {owed}")
   })
 }
