@@ -18,6 +18,11 @@ pub fn correct(edit state: State, by: Supervisor, key: TallyKey, version: Int, a
       and gives_awards(seen.shares, saved.shares, awards)
   }
 
+  // **Rate.** A ticket is corrected at the rate that it closed with.
+  claim before Tally.correct(_, _, rates, _, _) {
+    every id, rate in rates { was_paid_at(old state, id, rate) }
+  }
+
   open = state.open_period
   var tally = state.tally(key)
   if tally.version != version { fail Rejection.stale }
