@@ -1,19 +1,21 @@
 # Notes
 
 ## Open questions about the spec
-- **How does a correction count toward the quotas?** Here it counts as one ticket while it has a line on a slip. So correcting a ticket twice in a period counts once, and undoing the correction gives its place back. It isn't one of its operation's 100 tickets.
-- **Should a write-off be undone if its ticket is later corrected upward?** Not here. The worker is paid for those pieces again, and keeps what was forgiven too.
+- **What happens to a purchase that would take pay below the minimum?** The ticket takes the whole amount off the slip, but rule 2 outranks it. Here the deduction is listed in full, and a positive `recovered` line gives back the part that its week's surplus doesn't cover. The worker owes that part, like an overpayment: it's in OWED, comes out of other surplus, and can be forgiven. So **the office mustn't also collect it by hand.** The same happens if late hours or a correction shrink the surplus after the close. Should that part lapse instead?
+- **May a deduction come out of overtime pay?** Not here, since overtime doesn't count toward the minimum. A week keeps both, as it does under recovery.
 
 ## Rules that must always hold
 1. Net of corrections, the pieces paid for an operation never exceed the pieces in its bundle.
-2. Nobody's pay falls below the minimum for the hours that they attended, even while their tickets are disputed. Recovery never leaves a week paid less than that minimum plus its overtime, even when hours arrive late.
+2. Nobody's pay falls below the minimum for the hours that they attended, even while their tickets are disputed. Neither recovery nor a deduction ever leaves a week paid less than that minimum plus its overtime, even when hours arrive late.
 3. A closed pay slip never changes, and its lines sum exactly to its total. What was owed after a closed period never changes either.
 4. The slips that a period closes with are the ones that the supervisor reviewed.
 5. Every ticket and every correction is paid once. The pieces of a late ticket bring its worker what they would have on time, as pay or as a smaller debt, and never cost them anything.
 6. A load is saved whole or not at all, and what the server has confirmed survives a crash.
-7. Only a supervisor can set pay, settle a dispute, correct a ticket, write off a debt or close a period. Nobody learns anything of the payroll without signing in.
+7. Only a supervisor can set pay, settle a dispute, correct a ticket, write off a debt, close a period, or enter, change or cancel a deduction. Nobody learns anything of the payroll without signing in.
 8. Attended time is paid once, and never taken back. The record of a closing never changes, and a week's paid totals are those of its closed slips.
-9. What a worker's closed slips have paid always equals what their weeks come to, as corrected, plus what they still owe and what was forgiven.
+9. What a worker's closed slips have paid always equals what their weeks come to, as corrected, less their deductions, plus what they still owe and what was forgiven.
+10. Nobody is charged twice for a purchase, or more than its amount.
+11. A worker who has never had a deduction gets just the slips that they would if there were no DEDUCT.
 
 ## Other rules
 - A period can't close with a dispute open. Until then, drafts hold the disputed pieces back and still reach the minimum.
@@ -24,14 +26,18 @@
 - A bundle can't be resized below the pieces that any of its operations has been paid for so far, or below what that operation's closed tickets have been corrected to.
 - A ticket earns the rate for the day of the work. Changing a rate reprices the unpaid tickets, and no paid ones. A correction has the rate that its ticket closed with.
 - A rate or a setting doesn't replace those that were entered for later dates. An entry can be overwritten but not removed.
+- A correction counts as one ticket toward the quotas while it has a line on a slip. So correcting a ticket twice in a period counts once, and undoing the correction gives its place back. It isn't one of its operation's 100 tickets.
 - Late work and corrections are paid under the settings of their own period. A closed period's settings can't change.
 - The top-up and overtime are rounded up to a cent. Overtime doesn't count toward the minimum, and one week's pay doesn't count toward another's. There's no daily overtime.
 - A debt is recovered only from the surplus that a slip adds to a week, earliest week first, and after any write-off. What was recovered from a week is returned, and owed again, as far as its surplus no longer covers it.
-- Tickets are paid even if their worker has no attendance that week. A worker with no work, correction or write-off to list gets no slip, even if they owe something.
-- A write-off is for one period's slip, and whatever isn't owed by then lapses.
-- OWED for the open period follows the drafts, so it can change until the close. Nobody owes anything in period 1, so `OWED 1` needs no calendar or settings.
+- A week's deductions have the first call on its surplus, and a debt is recovered from what they leave. DEDUCT is never refused for being more than the pay, which can still change.
+- Two purchases of one item by a worker on one day need one DEDUCT for their sum, or two names. Once its period has closed, a deduction can't be changed or refunded.
+- Tickets are paid even if their worker has no attendance that week. A worker with no work, correction, deduction or write-off to list gets no slip, even if they owe something.
+- A write-off is for one period's slip, and whatever isn't owed by then lapses. It covers any debt, including a purchase that the same slip leaves owing.
+- A write-off stands even if its ticket is later corrected upward. The worker is paid for those pieces again, and keeps what was forgiven too.
+- OWED for the open period follows the drafts, so it can change until the close. Only a deduction can leave a debt in period 1, so `OWED 1` needs no calendar or settings unless there is one.
 - Work can't be dated in the future, and a period can't close before its last day. A day counts as having come once it has begun anywhere on Earth, which is 10:00 UTC on the day before.
-- The calendar can't change once a ticket or attendance has been loaded, or a period has closed.
+- The calendar can't change once a ticket or attendance has been loaded, or a period has closed, or while there's a deduction.
 - Names are case-sensitive. Blank lines after LOGIN are skipped, and aren't counted as rows.
 - A load that's sent again gets `differs` if one of its days has since been amended, or one of its bundles resized, even though it was saved.
 - A repeated SETTLE or CORRECT gets `stale` if the first was saved. A repeated CLOSE gets `OK`.
