@@ -65,6 +65,7 @@ fn list_work(slip: Slip) -> Listed {
       :held(_) => fail Fault.tickets
       :attended(_) => if not listed.days.add(line.date) { fail Fault.days }
       :top_up | :overtime(_) | :overpaid | :recovered => {}
+      :deduction(_) => fail Fault.tickets  // None can be entered yet.
     }
   }
 
@@ -82,7 +83,7 @@ fn work_by_week(before: State, worker: Name, slip: Slip) -> Map<time.Date, Work>
     match line.item {
       :ticket(_) | :correction(_, _) => work.piecework += line.amount
       :attended(minutes) => work.minutes += minutes
-      :recovered => work.recovered -= line.amount
+      :recovered | :deduction(_) => work.recovered -= line.amount
       :held(_) | :top_up | :overtime(_) | :overpaid => {}
     }
   }
@@ -123,6 +124,7 @@ pub spec fn is_due(state: State, period: Period, worker: Name, line: Line) -> Bo
           and share.ticket.worker == worker
           and line.corrects(job.bundle, job.operation, share, correction)
       }
+    :deduction(_) => false
     :top_up | :overtime(_) | :overpaid | :recovered => true
   }
 }

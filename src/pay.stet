@@ -14,7 +14,8 @@ pub data Settings { minimum: HourlyPay, overtime_after: WeekMinutes, premium: Pe
 
 pub fn Settings.text(self) -> Text { "{@minimum} {hours_text(@overtime_after)} {@premium}" }
 
-// One worker's totals for one week. `recovered` is what stands kept back from it, toward a debt.
+// One worker's totals for one week. `recovered` is what stands kept back from it, toward a debt or
+// for purchases.
 pub data Work { piecework: Earnings = 0, minutes: WeekMinutes = 0, recovered: Earnings = 0 }
 
 // What's paid on top of the piecework.
@@ -54,7 +55,7 @@ pub fn week_pay(settings: Settings, work: Work) -> Money {
   work.piecework + added.top_up + added.overtime
 }
 
-// What the week's tickets earn above the minimum. Only this can go toward a debt.
+// What the week's tickets earn above the minimum. Only this can go toward a debt or a purchase.
 pub fn surplus(settings: Settings, work: Work) -> Earnings {
   claim result.units == surplus_cents(settings, work)
 

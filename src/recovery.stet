@@ -1,5 +1,5 @@
-// What a worker comes to owe when a closed week turns out to have been overpaid, and how that's
-// recovered from later earnings.
+// What a worker comes to owe when a closed week turns out to have been overpaid, or a week can't
+// cover its purchases, and how that's recovered from other earnings.
 import time
 import ./pay { Earnings, Settings, Work, surplus_cents }
 import ./values { Money }
@@ -18,40 +18,45 @@ pub data Reckoning {
   settings: Settings,
   paid: Work,               // its totals on the earlier slips
   work: Work,               // those, with this slip's tickets, corrections and time
+  deducted: Earnings = 0,   // the purchases that this slip lists in it
   recovered: Earnings = 0,  // what this slip recovers from it
 }
 
-// What was recovered from the week, and is no longer covered by its surplus.
+// What has been recovered or deducted from the week, and isn't covered by its surplus.
 pub fn Reckoning.returned(self) -> Earnings {
   claim result.units == @cents_returned()
 
-  max(@paid.recovered - pay.surplus(@settings, @work), 0)
+  max(@paid.recovered + @deducted - pay.surplus(@settings, @work), 0)
 }
 
 // What it then takes to keep the week's lines from summing below zero.
 pub fn Reckoning.overpaid(self) -> Earnings {
   claim result.units == @cents_overpaid()
 
-  max(pay.week_pay(@settings, @paid) - pay.week_pay(@settings, @work) - @returned(), 0)
+  added = pay.week_pay(@settings, @work) - pay.week_pay(@settings, @paid)
+  max(@deducted - added - @returned(), 0)
 }
 
-pub fn Reckoning.added_surplus(self) -> Earnings {
+// The surplus that the slip adds to the week, less what its purchases take.
+pub fn Reckoning.recoverable(self) -> Earnings {
   claim result.units == @cents_recoverable()
 
-  max(pay.surplus(@settings, @work) - pay.surplus(@settings, @paid), 0)
+  max(pay.surplus(@settings, @work) - pay.surplus(@settings, @paid) - @deducted, 0)
 }
 
 // The week's totals once the slip has been paid.
 pub fn Reckoning.totals(self) -> Work {
   claim result.piecework == @work.piecework and result.minutes == @work.minutes
-  claim result.recovered.units == @paid.recovered.units - @cents_returned() + @recovered.units
+  claim result.recovered.units
+    == @paid.recovered.units + @deducted.units - @cents_returned() + @recovered.units
 
-  // **Minimum.** Recovery leaves the week its minimum and its overtime, even if hours came late.
+  // **Minimum.** Deductions and recovery leave the week its minimum and its overtime, even if hours
+  // came late.
   claim if keeps_minimum(@settings, @paid) and @recovered.units <= @cents_recoverable() {
     keeps_minimum(@settings, result)
   }
 
-  Work { ..@work, recovered: @paid.recovered - @returned() + @recovered }
+  Work { ..@work, recovered: @paid.recovered + @deducted - @returned() + @recovered }
 }
 
 // Sets what's recovered from each of a slip's weeks, which are in order.
@@ -87,7 +92,7 @@ pub fn recover(edit weeks: List<Reckoning>, debt: Debt) -> Outcome {
         + (old weeks)[done..].sum(week => week.cents_returned() + week.cents_overpaid())
     invariant takes_in_order(weeks[..done], owing)
 
-    recovered = min(owing, weeks[done].added_surplus())
+    recovered = min(owing, weeks[done].recoverable())
     weeks[done].recovered = recovered
     owing -= recovered
   }
@@ -104,13 +109,15 @@ pub spec fn Reckoning.cents_added(self) -> Int {
 }
 
 pub spec fn Reckoning.cents_returned(self) -> Int {
-  max(@paid.recovered.units - surplus_cents(@settings, @work), 0)
+  max(@paid.recovered.units + @deducted.units - surplus_cents(@settings, @work), 0)
 }
 
-pub spec fn Reckoning.cents_overpaid(self) -> Int { max(-(@cents_added() + @cents_returned()), 0) }
+pub spec fn Reckoning.cents_overpaid(self) -> Int {
+  max(-(@cents_added() - @deducted.units + @cents_returned()), 0)
+}
 
 pub spec fn Reckoning.cents_recoverable(self) -> Int {
-  max(surplus_cents(@settings, @work) - surplus_cents(@settings, @paid), 0)
+  max(surplus_cents(@settings, @work) - surplus_cents(@settings, @paid) - @deducted.units, 0)
 }
 
 // How much the week adds to its worker's debt.
@@ -119,7 +126,7 @@ pub spec fn Reckoning.cents_owed(self) -> Int {
 }
 
 // What the week's lines sum to.
-pub spec fn Reckoning.cents_paid(self) -> Int { @cents_added() + @cents_owed() }
+pub spec fn Reckoning.cents_paid(self) -> Int { @cents_added() - @deducted.units + @cents_owed() }
 
 pub spec fn takes_in_order(weeks: [Reckoning], owing: Money) -> Bool {
   every index, week in weeks {

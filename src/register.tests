@@ -1,7 +1,7 @@
 // The proof that a period closes with the reviewed slips relies on the snapshot to tell any two
 // sets of slips apart.
 import time
-import ./pay { Settings, Work }
+import ./pay { Earnings, Settings, Work }
 import ./slip { Week }
 import ./tally { Share, Ticket }
 import ./values { DayMinutes, PieceCount, Rate }
@@ -19,6 +19,7 @@ data Facts {
   attended_on: time.Day = 4,
   minutes: DayMinutes = 60,
   is_late: Bool = false,
+  purchase: (time.Day, Name, Earnings)? = none,
   settings: Settings = Settings { minimum: 0, overtime_after: 40 * 60, premium: 50 },
 }
 
@@ -30,6 +31,7 @@ fn Facts.slip(self) -> Slip {
   var week = Week(january(4)), slip = Slip(@settings)
   week.add_ticket(@bundle, @operation, share, @rate)
   week.add_day(january(@attended_on), @minutes)
+  if @purchase is some((day, item, price)) { week.add_deduction(january(day), item, price) }
   reckoning = week.reckon(@settings, Work {})
   if @is_late { slip.add_late_week(week, reckoning) } else { slip.add_week(week, reckoning) }
   slip
@@ -59,6 +61,10 @@ test "every detail of a slip is in the snapshot, wherever that slip comes" {
     Facts { attended_on: 5 },
     Facts { minutes: 61 },
     Facts { is_late: true },
+    Facts { purchase: (4, "apron", 1) },
+    Facts { purchase: (5, "apron", 1) },
+    Facts { purchase: (4, "thread", 1) },
+    Facts { purchase: (4, "apron", 2) },
     Facts { minutes: 0 },
     Facts { minutes: 0, settings: Settings { ..usual, minimum: 1 } },
     Facts { settings: Settings { ..usual, overtime_after: 39 * 60 } },

@@ -16,9 +16,10 @@ pub type Item =
   | overtime(WeekMinutes)
   | correction(job: Job, paid_earlier: PieceCount)  // The job has a paid ticket's new pieces.
   | overpaid
-  | recovered  // It's negative, unless it returns what was recovered before.
+  | recovered  // It's negative, unless it returns what was recovered or deducted.
+  | deduction(item: Name)
 
-// The date of a line that isn't for a ticket or a day is the first day of its week.
+// The date of a line that isn't for a ticket, a day or a purchase is the first day of its week.
 pub data Line { date: time.Date, item: Item, amount: Money }
 
 pub fn Line.minutes_attended(self) -> DayMinutes {
@@ -33,7 +34,13 @@ pub spec fn Line.lists(self, bundle: Name, operation: Name, share: Share) -> Boo
   @date == share.ticket.date and match @item {
     :ticket(job) => not share.is_held and job.is_for(bundle, operation, share)
     :held(job) => share.is_held and job.is_for(bundle, operation, share)
-    :attended(_) | :top_up | :overtime(_) | :correction(_, _) | :overpaid | :recovered => false
+    :attended(_)
+      | :top_up
+      | :overtime(_)
+      | :correction(_, _)
+      | :overpaid
+      | :recovered
+      | :deduction(_) => false
   }
 }
 
@@ -66,12 +73,16 @@ pub spec fn Job.is_for(self, bundle: Name, operation: Name, share: Share) -> Boo
 // What a slip adds to a week's totals. Corrections can take piecework away.
 pub data Added { piecework: Money = 0, minutes: WeekMinutes = 0 }
 
-// The tickets, corrections and days of one week that a slip has to pay for.
+// The tickets, corrections and days of one week that a slip has to pay for, and its purchases.
 pub type Week {
   pub readonly start: time.Date,
   pub readonly lines: List<Line> = [],
   pub readonly work: Added = Added {},
+  pub readonly deductions: List<Line> = [],
+  pub readonly deducted: Earnings = 0,
 }
+  claim @deducted == -@deductions.sum(line => line.amount)
+  claim every line in @deductions { line.item is :deduction(_) }
   claim @work.piecework == @lines.sum(line => line.amount)
   claim @work.minutes == @lines.sum(line => line.minutes_attended())
 
@@ -125,6 +136,19 @@ pub fn Week.add_day(edit self, date: time.Date, minutes: DayMinutes) {
   @work.minutes += minutes
 }
 
+// Purchases are listed in the order that they're added.
+pub fn Week.add_deduction(edit self, date: time.Date, item: Name, price: Earnings) {
+  claim @deductions == old @deductions + [Line { date, item: :deduction(item), amount: -price }]
+
+  // It changes nothing that earnings, the top-up or overtime are worked out from.
+  claim @start == old @start and @lines == old @lines and @work == old @work
+
+  @deductions.push(Line { date, item: :deduction(item), amount: -price })
+  @deducted += price
+}
+
+pub spec fn Week.has(self, line: Line) -> Bool { @lines.has(line) or @deductions.has(line) }
+
 // The week's totals, counting what earlier slips have paid for.
 pub fn Week.work_after(self, paid: Work) -> Work {
   claim result.piecework == paid.piecework + @work.piecework
@@ -138,25 +162,26 @@ pub fn Week.work_after(self, paid: Work) -> Work {
 }
 
 pub fn Week.reckon(self, settings: Settings, paid: Work) -> Reckoning {
-  Reckoning { start: @start, settings, paid, work: @work_after(paid) }
+  Reckoning { start: @start, settings, paid, work: @work_after(paid), deducted: @deducted }
 }
 
-// Whether it adds just this week's work, and recovers no more than it may.
+// Whether it adds just this week's work and purchases, and recovers no more than it may.
 pub spec fn Week.matches(self, it: Reckoning) -> Bool {
   it.start == @start
     and it.work.piecework == it.paid.piecework + @work.piecework
     and it.work.minutes == it.paid.minutes + @work.minutes
+    and it.deducted == @deducted
     and it.recovered.units <= it.cents_recoverable()
 }
 
-// Lists the week's work by day, and then the lines that are worked out from it.
+// Lists the week's work by day, and then what's added to its pay and taken from it.
 fn Week.itemize(self, reckoning: Reckoning) -> List<Line> {
   proved require @matches(reckoning)
   claim result.sum(line => line.amount).units == reckoning.cents_paid()
   claim result.sum(line => line.minutes_attended()) == @work.minutes
-  claim every line in result { line.is_extra() or @lines.has(line) }
+  claim every line in result { line.is_extra() or @has(line) }
 
-  @lines.sorted_by(line => line.date) + pay_lines(reckoning) + debt_lines(reckoning)
+  @lines.sorted_by(line => line.date) + pay_lines(reckoning) + @deductions + debt_lines(reckoning)
 }
 
 // The difference that the slip makes to a week's top-up and overtime.
@@ -229,7 +254,7 @@ pub fn Slip.add_week(edit self, week: Week, reckoning: Reckoning) {
   proved require week.matches(reckoning)
   proved require reckoning.settings == @settings and reckoning.paid == Work {}
   claim @total.units == old @total.units + reckoning.cents_paid()
-  claim (@total + reckoning.recovered).units
+  claim (@total + week.deducted + reckoning.recovered).units - reckoning.cents_returned()
     == old @total.units + pay.week_cents(@settings, week.work.piecework.units, week.work.minutes)
 
   // It lists all of the week's time, and no work but the week's.
@@ -268,7 +293,7 @@ pub fn Slip.set_debt(edit self, outcome: Outcome) {
 pub spec fn minutes_in(lines: [Line]) -> Int { lines.sum(line => line.minutes_attended()) }
 
 spec fn adds_only(week: Week, before: [Line], after: [Line]) -> Bool {
-  every line in after { before.has(line) or week.lines.has(line) or line.is_extra() }
+  every line in after { before.has(line) or week.has(line) or line.is_extra() }
 }
 
 // ## As text
@@ -294,6 +319,7 @@ fn Line.description(self) -> Text {
     :correction(job, paid_earlier) => "correction {@date} {job.description(paid_earlier)}"
     :overpaid => "overpaid {@date}"
     :recovered => "recovered {@date}"
+    :deduction(item) => "deduction {@date} {item}"
   }
 }
 

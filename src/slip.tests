@@ -87,3 +87,33 @@ test "a correction pays the difference between two rounded earnings" {
   expect corrected_week(1, 2, 0.004).work.piecework == 0.01
   expect corrected_week(2, 1, 0.005).work.piecework == 0
 }
+
+// Its surplus is 180.00.
+fn week_with_purchase(price: Earnings) -> Week {
+  var week = Week(january(4))
+  week.add_deduction(january(4), "apron", price)
+  for day in [4, 5] { week.add_day(january(day), 21 * 60) }
+
+  week.add_bodies("T1", 5, 24)
+  week
+}
+
+test "a deduction comes after its week's overtime, which it doesn't change" {
+  var slip = Slip(usual)
+  slip.add_own_week(week_with_purchase(180))
+  expect slip.text() == """
+    attended 2027-01-04 21:00 0.00
+    attended 2027-01-05 21:00 0.00
+    ticket 2027-01-05 T1 B1 body 24 25.0000 600.00
+    overtime 2027-01-04 2:00 14.29
+    deduction 2027-01-04 apron -180.00
+    total 434.29
+
+    """
+}
+
+test "the part of a deduction that's beyond its week's surplus is returned" {
+  var slip = Slip(usual)
+  slip.add_own_week(week_with_purchase(180.01))
+  expect slip.text().ends_with(" apron -180.01\nrecovered 2027-01-04 0.01\ntotal 434.29\n")
+}
