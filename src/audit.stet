@@ -9,7 +9,7 @@ import ./state { DayKey, State }
 import ./tally { Share, Tally, net_paid }
 import ./values { Money, Name }
 
-pub type Fault = tickets | days | weeks | debts
+pub type Fault = tickets | days | deductions | weeks | debts
 
 // `after` is what a change that closes `before`'s open period would save.
 pub fn find_fault(before: State, after: State) -> Fault? {
@@ -17,24 +17,27 @@ pub fn find_fault(before: State, after: State) -> Fault? {
   none
 }
 
-// If no ticket or day is listed twice, and as many are listed as were loaded, none was left out.
+// If nothing is listed twice, and as many are listed as were entered, none was left out.
 fn check_period(before: State, after: State) fails Fault {
   period = before.open_period
-  var tickets = 0, days = 0, weeks = Map<DayKey, Work>()
+  var tickets = 0, days = 0, deductions = 0, weeks = Map<DayKey, Work>()
   for row in after.slips.all().under(period) {
     (_, worker) = row.key()
     slip = row.value()
     listed = list_work(slip)
     tickets += listed.tickets.size
     days += listed.days.size
+    deductions += listed.purchases.size
     for start, work in work_by_week(before, worker, slip) { weeks[(worker, start)] = work }
 
     owing = before.owed_before(period, worker) + debt_added(slip) - slip.forgiven
     if slip.owing != owing or after.owed_before(period + 1, worker) != owing { fail Fault.debts }
   }
 
-  // This count was kept as they were loaded or corrected, and doesn't depend on the drafts' index.
-  if tickets != (after.tickets_per_period.get(period) else 0) { fail Fault.tickets }
+  if deductions != after.deductions.all().under(period).count() { fail Fault.deductions }
+
+  // This count was kept as they were entered, and doesn't depend on the drafts' index.
+  if tickets + deductions != (after.tickets_per_period.get(period) else 0) { fail Fault.tickets }
 
   // The days have no such count, so this wouldn't notice one that the index itself had left out.
   if days != after.attendance.all_by(it => it.slip).under(period).count() { fail Fault.days }
@@ -53,7 +56,11 @@ fn debt_added(slip: Slip) -> Money {
   })
 }
 
-data Listed { tickets: Set<Name> = Set(), days: Set<time.Date> = Set() }
+data Listed {
+  tickets: Set<Name> = Set(),
+  days: Set<time.Date> = Set(),
+  purchases: Set<(time.Date, Name)> = Set(),
+}
 
 fn list_work(slip: Slip) -> Listed {
   var listed = Listed {}
@@ -64,8 +71,8 @@ fn list_work(slip: Slip) -> Listed {
       }
       :held(_) => fail Fault.tickets
       :attended(_) => if not listed.days.add(line.date) { fail Fault.days }
+      :deduction(item) => if not listed.purchases.add((line.date, item)) { fail Fault.deductions }
       :top_up | :overtime(_) | :overpaid | :recovered => {}
-      :deduction(_) => fail Fault.tickets  // None can be entered yet.
     }
   }
 
@@ -105,7 +112,7 @@ pub spec fn lists_due_work(state: State, period: Period, worker: Name, lines: [L
 }
 
 // Whether the line is for this worker's work in this period, with just the pieces that its tally
-// allows, or just the time that no earlier slip has paid for.
+// allows, or just the time that no earlier slip has paid for, or else for a purchase at its price.
 pub spec fn is_due(state: State, period: Period, worker: Name, line: Line) -> Bool {
   match line.item {
     :ticket(job) | :held(job) => state.tallies.row((job.bundle, job.operation)) is some(tally)
@@ -124,7 +131,8 @@ pub spec fn is_due(state: State, period: Period, worker: Name, line: Line) -> Bo
           and share.ticket.worker == worker
           and line.corrects(job.bundle, job.operation, share, correction)
       }
-    :deduction(_) => false
+    :deduction(item) => state.deductions.row((period, worker, line.date, item)) is some(price)
+      and line.amount == -price
     :top_up | :overtime(_) | :overpaid | :recovered => true
   }
 }

@@ -1,8 +1,10 @@
 // Carries out a supervisor's command. It edits a draft of the State, which is discarded if the
 // command is refused.
+import ./calendar { latest_today }
 import ./closing
 import ./corrections
 import ./debts
+import ./deductions
 import ./disputes
 import ./protocol { Command }
 import ./setup
@@ -23,6 +25,8 @@ pub fn run(edit state: State, user: User, command: Command, now: Moment) -> Text
     :correct(key, version, awards) => corrections.correct(edit state, by, key, version, awards)
     :resize(bundle, size) => disputes.resize(edit state, by, bundle, size)
     :forgive(period, worker, amount) => debts.forgive(edit state, by, period, worker, amount)
+    :deduct(worker, date, item, amount) =>
+      deductions.deduct(edit state, by, worker, date, item, amount, latest_today(now))
     :close(period, snapshot) => closing.close(edit state, by, period, snapshot, now)
   }
 

@@ -1,4 +1,4 @@
-// Lists and writes off what workers owe for overpayments.
+// Lists and writes off what workers owe for overpayments and purchases.
 import ./calendar { Period }
 import ./drafts
 import ./pay { Earnings }
@@ -12,8 +12,8 @@ import ./values { Name }
 pub fn owed_after(state: State, period: Period) -> List<(Name, Earnings)> {
   if period > state.open_period { fail Rejection.out_of_order }
 
-  // Nobody can have been overpaid yet, and there may be no settings to make drafts with.
-  if state.open_period == 1 { return [] }
+  // Nobody can owe anything yet, and there may be no settings to make drafts with.
+  if state.open_period == 1 and state.deductions.size() == 0 { return [] }
 
   state.workers.all().keys().filter_map(worker => {
     owed = if period < state.open_period {

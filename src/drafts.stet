@@ -139,7 +139,8 @@ fn debt_of(state: State, period: Period, worker: Name) -> Debt {
   }
 }
 
-// Returns the worker's attendance, tickets and corrections for this period, earliest week first.
+// Returns the worker's attendance, tickets, corrections and deductions for this period, earliest
+// week first.
 fn weeks_due(
   state: State,
   dates: Calendar,
@@ -182,6 +183,13 @@ fn weeks_due(
         weeks.get_or_insert(start, Week(start)).add_correction(bundle, operation, share, it)
       }
     }
+  }
+
+  // These come by date, and then by item.
+  for row in state.deductions.all().under((period, worker)) {
+    (_, _, date, item) = row.key()
+    start = dates.week_of(date)
+    weeks.get_or_insert(start, Week(start)).add_deduction(date, item, row.value())
   }
 
   weeks.values().sorted_by(week => week.start)

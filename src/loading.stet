@@ -32,10 +32,11 @@ type Effect = added | repeated
 
 // If this fails, discard the State, which has the rows that weren't refused.
 pub fn apply(edit state: State, rows: [Row], today: time.Date) -> Counts fails Refused {
-  // Clerks may load, so a load can't set pay, decide on pieces, forgive a debt or close a period.
+  // Clerks may load, so a load can't set pay, decide on pieces, forgive, deduct or close a period.
   claim identical(state.rates, old state.rates) and identical(state.settings, old state.settings)
   claim state.calendar == old state.calendar and state.open_period == old state.open_period
   claim identical(state.write_offs, old state.write_offs)
+  claim identical(state.deductions, old state.deductions)
   claim never uses Tally.settle
   claim never uses Tally.correct
   claim never uses Tally.resize
@@ -144,7 +145,7 @@ fn add_ticket(edit state: State, key: TallyKey, ticket: Ticket, today: time.Date
   :added
 }
 
-// A correction counts as a ticket too.
+// A correction or a deduction counts as a ticket too.
 pub fn count_ticket(edit state: State, period: Period, worker: Name) {
   in_period = state.tickets_per_period.get(period) else 0
   on_slip = state.tickets_per_slip.get((period, worker)) else 0
@@ -200,10 +201,14 @@ fn count_late_day(edit state: State) {
 
 // Work is paid in its own period, or in the open one if its own has closed.
 fn period_to_pay_in(state: State, worker: Name, date: time.Date, today: time.Date) -> Period {
+  max(own_period(state, worker, date, today), state.open_period)
+}
+
+// Checks the worker and the date, and returns the period that the date is in.
+pub fn own_period(state: State, worker: Name, date: time.Date, today: time.Date) -> Period {
   if not state.workers.has(worker) { fail Rejection.no_worker }
   if date > today { fail Rejection.future }
-  own = state.known_calendar().period_of(date) else fail Rejection.too_early
-  max(own, state.open_period)
+  state.known_calendar().period_of(date) else fail Rejection.too_early
 }
 
 spec fn is_first_slip_for(state: State, date: time.Date, period: Period) -> Bool {

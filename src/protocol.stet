@@ -7,7 +7,7 @@ import ./rejection { Rejection }
 import ./staff { Role }
 import ./state { DayKey, TallyKey }
 import ./tally { Award, Ticket }
-import ./values { DayMinutes, FineMoney, Money, Name, PieceCount, Pieces, Rate, WeekMinutes }
+import ./values { DayMinutes, FineMoney, Money, Name, PieceCount, Pieces, Price, Rate, WeekMinutes }
 
 pub type Request = begin | query(Query) | command(Command)
 
@@ -27,6 +27,7 @@ pub type Command =
   | correct(key: TallyKey, version: Int, awards: List<Award>)
   | resize(bundle: Name, size: Pieces)
   | forgive(period: Period, worker: Name, amount: WriteOff)
+  | deduct(worker: Name, date: time.Date, item: Name, amount: Price)
   | close(period: Period, snapshot: Text)
 
 // What can come after BEGIN.
@@ -77,6 +78,8 @@ pub fn parse(line: [u8]) -> Request {
     ["RESIZE", bundle, size] => :command(:resize(parse_name(bundle), parse_pieces(size)))
     ["FORGIVE", period, worker, amount] =>
       :command(:forgive(parse_period(period), parse_name(worker), parse_write_off(amount)))
+    ["DEDUCT", worker, date, item, amount] =>
+      :command(:deduct(parse_name(worker), parse_date(date), parse_name(item), parse_price(amount)))
     ["CLOSE", period, snapshot] => :command(:close(parse_period(period), snapshot))
     [word, ..] if is_command(word) => fail Rejection.usage
     [word, ..] if is_row(word) or word is "COMMIT" | "ROLLBACK" => fail Rejection.no_load
@@ -120,7 +123,7 @@ fn parse_row(words: [Str]) -> Row {
 
 fn is_command(word: Str) -> Bool {
   word is "BEGIN" | "PERIOD" | "OPERATION" | "DISPUTES" | "SLIP" | "REVIEW" | "OWED" | "CALENDAR"
-    | "SETTINGS" | "RATE" | "SETTLE" | "CORRECT" | "RESIZE" | "FORGIVE" | "CLOSE"
+    | "SETTINGS" | "RATE" | "SETTLE" | "CORRECT" | "RESIZE" | "FORGIVE" | "DEDUCT" | "CLOSE"
 }
 
 fn is_row(word: Str) -> Bool { word is "WORKER" | "BUNDLE" | "TICKET" | "ATTEND" | "AMEND" }
@@ -143,10 +146,15 @@ fn parse_rate(word: Str) -> Rate {
 }
 
 fn parse_write_off(word: Str) -> WriteOff {
+  WriteOff.of(parse_amount(word)) else fail Rejection.bad_amount
+}
+
+fn parse_price(word: Str) -> Price { Price.of(parse_amount(word)) else fail Rejection.bad_amount }
+
+fn parse_amount(word: Str) -> Money {
   // `Money.read` allows extra zeros, and would take 1.000 for 1 where a thousand may be meant.
   if word.cut('.').1 is some(places) and places.size > 2 { fail Rejection.bad_amount }
-  amount = Money.read(word) else fail Rejection.bad_amount
-  WriteOff.of(amount) else fail Rejection.bad_amount
+  Money.read(word) else fail Rejection.bad_amount
 }
 
 fn parse_pieces(word: Str) -> Pieces {

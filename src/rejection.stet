@@ -31,7 +31,7 @@ pub table Rejection | explanation: Str {
   no_rate           | "the bundle's style had no rate for that operation on that day"
   too_early         | "that's before the calendar starts"
   future            | "that day hasn't come yet"
-  in_use            | "the calendar can't change once work is loaded or a period is closed"
+  in_use            | "the calendar can't change once there is work, a deduction or a closed period"
   no_ticket         | "that operation has no such ticket"
   no_slip           | "that worker had nothing to be paid in that period"
   closed            | "that period is closed"

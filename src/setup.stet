@@ -8,7 +8,10 @@ import ./state { State }
 import ./values { Name, Rate }
 
 pub fn set_calendar(edit state: State, _by: Supervisor, calendar: Calendar) {
-  is_in_use = state.tallies.size() > 0 or state.attendance.size() > 0 or state.open_period > 1
+  is_in_use = state.tallies.size() > 0
+    or state.attendance.size() > 0
+    or state.deductions.size() > 0
+    or state.open_period > 1
   if is_in_use and state.calendar != calendar { fail Rejection.in_use }
   state.calendar = calendar
 }

@@ -30,6 +30,7 @@ test "a clerk can't run a supervisor's commands" {
       "CORRECT B1 collar 2 T1=0",
       "RESIZE B1 30",
       "FORGIVE 1 ann 20.00",
+      "DEDUCT ann 2027-01-04 apron 6.00",
       "CLOSE 1 0123",
     ] {
       expect send("carl", command) == "ERR forbidden"

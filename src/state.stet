@@ -10,7 +10,7 @@ import ./recovery { WriteOff }
 import ./rejection { Rejection }
 import ./slip { Slip }
 import ./tally { Share, Tally, Ticket }
-import ./values { Name, PieceCount, Pieces, Rate }
+import ./values { Name, PieceCount, Pieces, Price, Rate }
 
 // Workers are listed so that a mistyped name is refused, and not paid.
 pub data Worker {}
@@ -48,6 +48,9 @@ pub AttendanceIndexes is store.Indexes<DayKey, Attendance> {
   fn add_keys(edit self, key: DayKey, day: Attendance) { @slip.add((day.period, key.0)) }
 }
 
+// The period that a purchase is in, and its worker, day and item.
+pub type PurchaseKey = (Period, Name, time.Date, Name)
+
 // The tables that grow with every day's work are on disk.
 pub type State {
   pub calendar: Calendar? = none,
@@ -66,6 +69,9 @@ pub type State {
   // The most that a worker's slip for a period may forgive.
   pub write_offs: store.Table<(Period, Name), WriteOff, store.OnDisk> = store.Table(),
 
+  // The price of each purchase. A canceled one has no row.
+  pub deductions: store.Table<PurchaseKey, Price, store.OnDisk> = store.Table(),
+
   // By the first period that they apply to.
   pub settings: store.Table<Period, Settings> = store.Table(),
 
@@ -74,7 +80,7 @@ pub type State {
   pub tallies: store.Table<TallyKey, Tally, store.OnDisk, TallyIndexes> = store.Table(),
   pub attendance: store.Table<DayKey, Attendance, store.OnDisk, AttendanceIndexes> = store.Table(),
 
-  // For the quotas on tickets, which count corrections too.
+  // For the quotas on tickets, which count corrections and deductions too.
   pub tickets_per_period: store.Table<Period, Int> = store.Table(),
   pub tickets_per_slip: store.Table<(Period, Name), Int, store.OnDisk> = store.Table(),
 
@@ -133,6 +139,14 @@ pub State is saved_state.Stored {
     kept_debts = tx.keeps_rule("a debt is recorded only as its period closes", debts_are_fixed)
     proved require kept_debts
 
+    deductions_are_fixed = after.deductions.all_changes(
+      before.deductions,
+      (key, _, _) => not closes and key.0 == open and after.calendar?.period_of(key.2) == open,
+    )
+    kept_deductions =
+      tx.keeps_rule("a deduction changes only while its day's period is open", deductions_are_fixed)
+    proved require kept_deductions
+
     time_is_fixed = after.attendance.all_changes(
       before.attendance,
       (_, earlier, later) => minutes_paid(open, earlier) == minutes_paid(open, later),
@@ -141,7 +155,10 @@ pub State is saved_state.Stored {
     proved require kept_time
 
     calendar_is_fixed = after.calendar == before.calendar
-      or (open == 1 and before.tallies.size() == 0 and before.attendance.size() == 0)
+      or (open == 1
+        and before.tallies.size() == 0
+        and before.attendance.size() == 0
+        and before.deductions.size() == 0)
     kept_calendar = tx.keeps_rule("the calendar never changes once it's in use", calendar_is_fixed)
     proved require kept_calendar
 
@@ -177,6 +194,10 @@ pub State is saved_state.Stored {
     fault = if closes { audit.find_fault(before, after) } else { none }
     tx.guard_rule("a period closes with each of its tickets paid once", fault != some(:tickets))
     tx.guard_rule("a period closes with each of its days listed once", fault != some(:days))
+    tx.guard_rule(
+      "a period closes with each of its deductions listed once",
+      fault != some(:deductions),
+    )
     tx.guard_rule("a close adds just its slips' work to the paid weeks", fault != some(:weeks))
     tx.guard_rule("a close changes each debt by just what its slip lists", fault != some(:debts))
   }

@@ -15,6 +15,9 @@ pub type WeekMinutes = Int where 0 <= it <= 7 * 24 * 60
 
 pub type Money = Decimal(2)
 
+// What a purchase from the factory's shop costs.
+pub type Price = Money where 0 <= it <= 1_000_000
+
 // What one piece earns. It has four places, since a short seam can be worth less than a cent.
 pub type FineMoney = Decimal(4)
 pub type Rate = FineMoney where 0 <= it <= 100_000
