@@ -126,6 +126,32 @@ test "a period can't close with a correction left out" {
   expect find_fault(before, after) == :tickets
 }
 
+// Ann has bought an apron and some thread, and the period closes with lines for these items.
+fn fault_with_purchases(items: [Name]) -> Fault? {
+  var before = loaded(), week = week_with(["T1", "T2"], [4, 5])
+  for item in ["apron", "thread"] {
+    before.deductions.put((1, "ann", january(4), item), 6)
+    loading.count_ticket(edit before, 1, "ann")
+  }
+
+  for item in items { week.add_deduction(january(4), item, 6) }
+
+  // The week has no surplus, so she owes for all of them.
+  var after = copy before
+  after.close_with(week)
+  after.debts.put(("ann", 1), week.deducted)
+  outcome = Outcome { forgiven: 0, owing: week.deducted }
+  _ = after.slips.update((1, "ann"), slip => slip.set_debt(outcome))
+  find_fault(before, after)
+}
+
+test "a period can't close with a deduction left out or listed twice" {
+  expect fault_with_purchases(["apron", "thread"]) is none
+
+  lists: [List<Name>] = [["apron"], ["apron", "apron"], ["apron", "thread", "thread"]]
+  for items in lists { expect fault_with_purchases(items) == :deductions }
+}
+
 test "a close adds to a week's earlier totals, and doesn't replace them" {
   var before = loaded()
   before.paid_weeks.put(("ann", january(4)), Work { piecework: 7, minutes: 60 })

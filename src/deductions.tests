@@ -1,5 +1,9 @@
+import tasks
 import server/scenarios
-import ./client { close_period, load, load_new, send, with_factory, with_server }
+import ./client {
+  close_period, load, load_new, reconnect, send, send_correction, sign_in, snapshot_of,
+  with_factory, with_server,
+}
 
 with scenarios
 
@@ -105,5 +109,139 @@ test "a worker who buys something and earns nothing owes for it, even in period 
       total 0.00
       OK
       """
+  })
+}
+
+// ## The minimum
+
+// Ann earns 100.00 in period 1, which is 20.00 over her minimum.
+fn load_a_day() {
+  load_new(["ATTEND ann 2027-01-04 8:00", "TICKET T1 ann 2027-01-04 B1 body 4"])
+}
+
+test "what a week can't cover is taken from the next surplus, and only once" {
+  with_factory(() => {
+    load_a_day()
+    enter("ann 2027-01-04 shears 50")
+    close_period(1)
+    expect send("carl", "SLIP 1 ann")
+      .ends_with(" shears -50.00\nrecovered 2027-01-04 30.00\nowing 30.00 0.00\ntotal 80.00\nOK")
+
+    load_new(["TICKET T2 ann 2027-01-11 B2 body 4", "TICKET T3 ann 2027-01-18 B2 body 4"])
+    close_period(2)
+    expect send("carl", "SLIP 2 ann").ends_with("\nrecovered 2027-01-11 -30.00\ntotal 70.00\nOK")
+    expect send("carl", "SLIP 3 ann").ends_with(" 25.0000 100.00\ntotal 100.00\nOK")
+  })
+}
+
+test "a purchase in a slow week still comes off a slip that has a good one" {
+  with_factory(() => {
+    expect send("sue", "CALENDAR 2027-01-04 2") == "OK"
+    load_new(["ATTEND ann 2027-01-04 8:00", "TICKET T1 ann 2027-01-11 B1 body 4"])
+    enter("ann 2027-01-04 apron 6")
+    expect send("carl", "SLIP 1 ann") == """
+      slip ann period 1 draft
+      attended 2027-01-04 8:00 0.00
+      top-up 2027-01-04 80.00
+      deduction 2027-01-04 apron -6.00
+      recovered 2027-01-04 6.00
+      ticket 2027-01-11 T1 B1 body 4 25.0000 100.00
+      recovered 2027-01-11 -6.00
+      total 174.00
+      OK
+      """
+  })
+}
+
+test "a deduction leaves the minimum when its week's surplus goes before the close" {
+  with_factory(() => {
+    load_a_day()
+    enter("ann 2027-01-04 apron 6")
+    expect send("carl", "SLIP 1 ann").ends_with(" apron -6.00\ntotal 94.00\nOK")
+    (row, minimum) =
+      each(("TICKET T2 bo 2027-01-04 B1 body 20", 80), ("AMEND ann 2027-01-04 10:00", 100))
+    load_new([row])
+    expect send("carl", "SLIP 1 ann").ends_with("\nowing 6.00 0.00\ntotal {minimum}.00\nOK")
+  })
+}
+
+test "late hours get their minimum, though a deduction took the week's surplus" {
+  with_factory(() => {
+    load_a_day()
+    enter("ann 2027-01-04 shears 15")
+    close_period(1)
+    load_new(["AMEND ann 2027-01-04 9:00"])
+    expect send("carl", "SLIP 2 ann") == """
+      slip ann period 2 draft
+      late-attended 2027-01-04 1:00 0.00
+      late-recovered 2027-01-04 5.00
+      owing 5.00 0.00
+      total 5.00
+      OK
+      """
+  })
+}
+
+test "a purchase isn't charged again when its week is corrected, or gets a late ticket" {
+  with_factory(() => {
+    load_a_day()
+    enter("ann 2027-01-04 shears 15")
+    close_period(1)
+    expect send_correction("B1 body", "T1=0") == "OK"
+    close_period(2)
+    expect send("carl", "OWED 2") == "worker ann owes 20.00\nOK owed 20.00"
+
+    // The week comes to 125.00, and its first slip paid 85.00.
+    load_new(["TICKET T2 ann 2027-01-04 B2 body 5"])
+    expect send("carl", "SLIP 3 ann")
+      .ends_with("\nlate-recovered 2027-01-04 -20.00\ntotal 25.00\nOK")
+  })
+}
+
+test "a debt is recovered from what the deductions leave" {
+  with_factory(() => {
+    load_a_day()
+    close_period(1)
+    expect send_correction("B1 body", "T1=0") == "OK"
+    load_new(["ATTEND ann 2027-01-11 8:00", "TICKET T2 ann 2027-01-11 B2 body 4"])
+    enter("ann 2027-01-11 shears 15")
+    slip = send("carl", "SLIP 2 ann")
+    expect slip.contains(" shears -15.00\nrecovered 2027-01-11 -5.00\nlate-correction ")
+    expect slip.ends_with("\nowing 15.00 0.00\ntotal 80.00\nOK")
+  })
+}
+
+// ## Races and faults
+
+test "two deductions for one purchase that race with the close charge it once at most" {
+  with_factory(() => {
+    load_a_day()
+    for name in ["sam", "sal"] { sign_in(name, :supervisor) }
+
+    request = "CLOSE 1 {snapshot_of(1)}"
+    replies = simulate(only: [], () => tasks.map(["sue", "sam", "sal"], name => {
+      send(name, if name == "sue" { request } else { "DEDUCT ann 2027-01-04 apron 6" })
+    }))
+
+    was_closed = replies == ["OK", "ERR closed", "ERR closed"]
+    expect was_closed or replies == ["ERR stale", "OK", "OK"]
+    if not was_closed { close_period(1) }
+    expect send("carl", "SLIP 1 ann").ends_with("total {if was_closed { 100 } else { 94 }}.00\nOK")
+    expect send("carl", "REVIEW 2").starts_with("OK slips 0 ")
+  })
+}
+
+test "whatever fails, a confirmed deduction is kept, and one that's sent again is charged once" {
+  with_factory(() => {
+    load_a_day()
+    reply = simulate(() => send("sue", "DEDUCT ann 2027-01-04 apron 6"))
+
+    reconnect()
+    was_saved = send("carl", "SLIP 1 ann").contains(" apron ")
+    expect if was_saved { reply != "ERR not_saved" } else { reply != "OK" }
+    enter("ann 2027-01-04 apron 6")
+    close_period(1)
+    expect send("carl", "SLIP 1 ann")
+      .ends_with(" 100.00\ndeduction 2027-01-04 apron -6.00\ntotal 94.00\nOK")
   })
 }

@@ -91,6 +91,22 @@ test "a debt is recorded only by the close of its own period" {
   expect during_a_close.contains("a debt")
 }
 
+test "a deduction changes only in the open period, for a day in it, and not as it closes" {
+  next_monday = time.Date { year: 2027, month: 1, day: 11 }
+  expect broken_rule(state => state.deductions.put((2, "ann", next_monday, "apron"), 6)) == ""
+
+  (period, date) = each((1, monday), (2, monday), (3, next_monday))
+  expect broken_rule(state => state.deductions.put((period, "ann", date, "apron"), 6))
+    .contains("a deduction")
+
+  during_a_close = broken_rule(state => {
+    state.close()
+    state.deductions.put((2, "ann", next_monday, "apron"), 6)
+  })
+
+  expect during_a_close.contains("a deduction")
+}
+
 fn rule_broken_by_day(worker: Name, day: Attendance) -> Text {
   broken_rule(state => state.attendance.put((worker, monday), day))
 }
