@@ -1,6 +1,6 @@
 // Runs random histories on the real server and on a plain model, which calls none of its code. The
 // model works out each week from all the work that was ever loaded, and a slip pays that, less what
-// its worker has had, and then deals with their debt.
+// its worker has had and has bought, and then deals with their debt.
 import random
 import time
 import server/scenarios { power_loss, start }
@@ -11,9 +11,10 @@ const workers: [Str] = ["ann", "bo"]
 const styles: [Str] = ["polo", "polo2"]
 const operations: [Str] = ["body", "cuff"]
 const bundles = 4
+const items: [Str] = ["apron", "thread"]
 
-// Workers, styles, bundles and operations are positions in their lists, and days count from the
-// start of the calendar. Amounts are in cents, and rates in hundredths of a cent.
+// Workers, styles, bundles, operations and items are positions in their lists, and days count from
+// the start of the calendar. Amounts are in cents, and rates in hundredths of a cent.
 data Terms { minimum: Int, limit: Int, premium: Int }
 data Job { bundle: Int, operation: Int }
 data Day { minutes: Int, paid: Int = 0, is_due: Bool = true }
@@ -27,7 +28,7 @@ data WeekPay {
   minimum: Int = 0,
 }
 
-// `recovered` is what then stands recovered from each week.
+// `recovered` is what then stands recovered or deducted from each week.
 data Slip { lines: List<Text>, total: Int, owing: Int, recovered: Map<Int, Int> }
 
 data Ticket {
@@ -42,17 +43,19 @@ data Ticket {
 
 type Model {
   weeks: Int,  // in a period
+  has_shop: Bool,
   open: Int = 1,
   terms: Map<Int, Terms> = Map(),            // by the first period
   rates: Map<(Int, Int, Int), Int> = Map(),  // by style, operation and the first day
   sizes: List<Int> = List.filled(bundles, 20),
   tickets: List<Ticket> = [],
-  days: Map<(Int, Int), Day> = Map(),       // by worker and day
-  had: Map<(Int, Int), WeekPay> = Map(),    // by worker and week
-  recovered: Map<(Int, Int), Int> = Map(),  // by worker and week
-  debts: List<Int> = [0, 0],                // by worker, on the closed slips
-  write_offs: List<Int> = [0, 0],           // by worker, for the open period
-  closed: Map<Text, Text> = Map(),          // the replies about closed periods, by their requests
+  days: Map<(Int, Int), Day> = Map(),         // by worker and day
+  prices: Map<(Int, Int, Int), Int> = Map(),  // by worker, day and item
+  had: Map<(Int, Int), WeekPay> = Map(),      // by worker and week
+  recovered: Map<(Int, Int), Int> = Map(),    // by worker and week
+  debts: List<Int> = [0, 0],                  // by worker, on the closed slips
+  write_offs: List<Int> = [0, 0],             // by worker, for the open period
+  closed: Map<Text, Text> = Map(),            // the replies about closed periods, by their requests
 }
 
 // The calendar starts on a Wednesday, which leaves 24 weeks before the test's own date.
@@ -204,7 +207,21 @@ fn Model.week_lines(self, worker: Int, week: Int) -> List<Text> {
   lines
 }
 
-// Takes the four steps of recovery one after another.
+fn Model.purchases(self, worker: Int, week: Int) -> List<(Text, Int)> {
+  var bought = List<(Text, Int)>()
+  for day in 7 * week..7 * week + 7 {
+    for item, name in items {
+      price = @prices.get((worker, day, item)) else 0
+      if price > 0 {
+        bought.push(("deduction {date(day)} {name} {money(-price)}", price))
+      }
+    }
+  }
+
+  bought
+}
+
+// Lists the purchases, and then takes the four steps of recovery one after another.
 fn Model.draft(self, period: Int, worker: Int) -> Slip {
   weeks = @weeks_on_slip(period)
   earned = weeks.map(week => @week_pay(worker, week))
@@ -213,6 +230,17 @@ fn Model.draft(self, period: Int, worker: Int) -> Slip {
   var sums = List.filled_by(weeks.size, i => earned[i].total() - had[i].total())
   var recovered = weeks.map(week => @recovered.get((worker, week)) else 0)
   var owing = if period == @open { @debts[worker] } else { 0 }
+  var spare = List.filled_by(weeks.size, i => earned[i].surplus() - had[i].surplus())
+
+  for i, week in weeks {
+    if @period_of(7 * week) != period { continue }
+    for (line, price) in @purchases(worker, week) {
+      lines[i].push(line)
+      recovered[i] += price
+      sums[i] -= price
+      spare[i] -= price
+    }
+  }
 
   for i, week in weeks {
     returned = recovered[i] - earned[i].surplus()
@@ -234,7 +262,7 @@ fn Model.draft(self, period: Int, worker: Int) -> Slip {
   owing -= forgiven
 
   for i, week in weeks {
-    taken = min(earned[i].surplus() - had[i].surplus(), owing)
+    taken = min(spare[i], owing)
     if taken <= 0 { continue }
     lines[i].push("recovered {date(7 * week)} {money(-taken)}")
     recovered[i] += taken
@@ -444,6 +472,27 @@ fn Model.forgive(edit self, worker: Int, edit rng: random.Rng) {
   @write_offs[worker] = cents
 }
 
+// This may be for another period's day, and may replace or cancel an earlier price.
+fn Model.deduct(edit self, edit rng: random.Rng) {
+  worker = rng.below(workers.size)
+  day = @pick_day(edit rng)
+  item = rng.below(items.size)
+  cents = [0, 100, 1_000, 10_000][rng.below(4)] * (1 + rng.below(100)) / 50
+  request = "DEDUCT {workers[worker]} {date(day)} {items[item]} {money(cents)}"
+  period = @period_of(day)
+  reply = if period < @open {
+    "ERR closed"
+  } else if period > @open {
+    "ERR out_of_order"
+  } else {
+    "OK"
+  }
+
+  for _ in 0..=rng.below(2) { expect send("sue", request) == reply }
+
+  if period == @open { @prices[(worker, day, item)] = cents }
+}
+
 fn Model.settle_disputes(edit self, edit rng: random.Rng) {
   for job in @disputes(@open) {
     expect send("sue", "CLOSE {@open} {snapshot_of(@open)}") == "ERR disputed"
@@ -518,6 +567,7 @@ fn Model.pay(edit self, snapshot: Str) {
 }
 
 fn Model.step(edit self, edit rng: random.Rng) {
+  if @has_shop and rng.below(3) == 0 { @deduct(edit rng) }
   job = pick_job(edit rng)
   match rng.below(26) {
     0..=11 => @load_rows(edit rng)
@@ -609,6 +659,11 @@ fn Model.check_closed_slips(self) {
       worth += earned.total()
     }
 
+    // Each purchase has been charged once, or is still owed, or was forgiven.
+    for (who, _, _), price in @prices {
+      if who == worker { worth -= price }
+    }
+
     debtors = send("carl", "OWED {@open - 1}")
     owed = debtors.lines().filter_map(line => line.strip_prefix("worker {name} owes "))
     expect by_week.sum() == worth + owed.sum(figure => number(figure)) + forgiven
@@ -621,8 +676,8 @@ fn Model.check_closed_slips(self) {
   }
 }
 
-fn run_history(seed: Int, weeks: Int) {
-  var rng = random.new(seed), model = Model { weeks }
+fn run_history(seed: Int, weeks: Int, has_shop: Bool) {
+  var rng = random.new(seed), model = Model { weeks, has_shop }
   with_server(() => {
     model.set_up(edit rng)
     while model.open <= periods {
@@ -646,11 +701,18 @@ fn run_history(seed: Int, weeks: Int) {
 test "the server pays what the model does" with scenarios {
   set_time_limit(120s)
   seed = each(0..24)
-  run_history(seed, 1 + seed % 6)
+  run_history(seed, 1 + seed % 6, has_shop: false)
+}
+
+test "the server pays what the model does when there are purchases" with scenarios {
+  set_time_limit(120s)
+  seed = each(24..48)
+  run_history(seed, 1 + seed % 6, has_shop: true)
 }
 
 // `stet test --for` gives this one new histories each time.
-test "the server pays what the model does in other histories" (seed: u32) with scenarios {
+test "the server pays what the model does in other histories" (seed: u32, has_shop: Bool)
+    with scenarios {
   set_time_limit(120s)
-  run_history(seed, 1 + seed % 6)
+  run_history(seed, 1 + seed % 6, has_shop)
 }
