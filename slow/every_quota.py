@@ -3,10 +3,11 @@
 
 It loads as much of each kind of work as one period will take, in the shape that makes the most
 lines, and then closes that period in the memory that README.md asks for. It does that once with
-late tickets, and once with corrections.
+late tickets, once with corrections and once with deductions.
 
 Usage: PROGRAM=tmp/main PORT=7000 slow/every_quota.py
 """
+import concurrent.futures
 import datetime
 import os
 import sys
@@ -17,12 +18,14 @@ os.environ["PROGRAM"] = os.path.abspath(os.environ["PROGRAM"])
 os.environ["STET_MEMORY"] = "6G"
 sys.path.append(os.path.join(os.path.dirname(os.path.abspath(__file__)), "../test"))
 
-from support.server import MAX_PER_OPERATION, MAX_PER_PERIOD, MAX_WORKERS, TOKEN, Server, name
+from support.server import MAX_PER_OPERATION, MAX_PER_PERIOD, MAX_WORKERS, TOKEN
+from support.server import Client, Server, name
 
 START = datetime.date(2020, 1, 6)
 WEEKS = 6  # in a period
 CLOSED = 30  # periods before the full one
 TICKET_WEEKS = MAX_PER_PERIOD // MAX_WORKERS
+SUPERVISORS = 16  # connections at once, so that their writes share a sync
 
 
 def date(day):
@@ -144,7 +147,34 @@ def with_corrections(server):
     assert server.ask(f"OWED {CLOSED + 1}")[-1] == owed
 
 
-for run in [with_late_tickets, with_corrections]:
+def deduct(workers):
+    """Spreads each worker's purchases over the weeks of the full period."""
+    client = Client()
+    client.expect(f"LOGIN supervisor {TOKEN}", "OK")
+    for worker in workers:
+        for item in range(MAX_PER_PERIOD // MAX_WORKERS):
+            day = date(7 * (WEEKS * CLOSED + item % WEEKS))
+            client.expect(f"DEDUCT {name('w', worker)} {day} {name('i', item)} 1000000", "OK")
+
+
+def with_deductions(server):
+    """No week has a surplus, so each returns its deductions."""
+    for period in range(1, CLOSED + 1):
+        close(server, period)
+
+    with concurrent.futures.ThreadPoolExecutor(SUPERVISORS) as pool:
+        list(pool.map(deduct, (range(i, MAX_WORKERS, SUPERVISORS) for i in range(SUPERVISORS))))
+    server.expect(f"DEDUCT {name('w', 0)} {date(7 * WEEKS * CLOSED)} apron 1", "ERR quota")
+    days = fill_days(server, 0)
+
+    owed = f"OK owed {MAX_PER_PERIOD * 1_000_000}.00"
+    assert server.ask(f"OWED {CLOSED + 1}")[-1] == owed
+    review = close(server, CLOSED + 1)
+    assert review.startswith(f"OK slips {MAX_WORKERS} pay {MAX_WORKERS * days * 120}.00 "), review
+    assert server.ask(f"OWED {CLOSED + 1}")[-1] == owed
+
+
+for run in [with_late_tickets, with_corrections, with_deductions]:
     with tempfile.TemporaryDirectory() as folder:
         os.chdir(folder)
         server = Server()

@@ -96,6 +96,19 @@ def correct_a_full_slip(server):
     assert sum(line.startswith("late-correction ") for line in slip) == MAX_PER_SLIP
 
 
+def deduct_a_full_slip(server):
+    """The worker earns nothing, and so comes to owe for all of it."""
+    worker = name("w", 0)
+    for number in range(MAX_PER_SLIP):
+        server.expect(f"DEDUCT {worker} 2026-03-02 {name('i', number)} 1000000", "OK")
+    server.expect(f"DEDUCT {worker} 2026-03-02 apron 1", "ERR quota")
+
+    server.expect(f"CLOSE 5 {server.ask('REVIEW 5')[-1].split()[-1]}", "OK")
+    slip = server.ask(f"SLIP 5 {worker}")
+    assert sum(line.startswith("deduction ") for line in slip) == MAX_PER_SLIP
+    assert slip[-3:] == [f"owing {MAX_PER_SLIP * 1_000_000}.00 0.00", "total 0.00", "OK"]
+
+
 server = Server()
 try:
     server.expect(f"LOGIN supervisor {TOKEN}", "OK")
@@ -112,6 +125,7 @@ try:
     assert sum(line.startswith("ticket ") for line in slip) == MAX_PER_SLIP
     load_late_days(server)
     correct_a_full_slip(server)
+    deduct_a_full_slip(server)
 
     server.process.terminate()
     assert server.process.wait(60) == 0

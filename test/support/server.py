@@ -14,15 +14,8 @@ def name(kind, number):
     return f"{kind}{number:031}"
 
 
-class Server:
+class Client:
     def __init__(self):
-        settings = {"CLERKS": "carl:token-of-carl-the-clerk", "SUPERVISORS": f"sue:{TOKEN}"}
-        self.process = subprocess.Popen(
-            [os.environ["PROGRAM"], "--listen", f"127.0.0.1:{PORT}"],
-            env={**os.environ, **settings, "DATA": "data"},
-            stdout=subprocess.PIPE,
-        )
-        assert self.process.stdout.readline().startswith(b"listening")
         self.socket = socket.create_connection(("127.0.0.1", PORT), timeout=300)
         self.replies = self.socket.makefile()
 
@@ -48,3 +41,15 @@ class Server:
         for first in range(0, count, MAX_ROWS):
             rows = [make_row(i) for i in range(first, min(first + MAX_ROWS, count))]
             self.load(rows, f"OK added {len(rows)} repeated 0")
+
+
+class Server(Client):
+    def __init__(self):
+        settings = {"CLERKS": "carl:token-of-carl-the-clerk", "SUPERVISORS": f"sue:{TOKEN}"}
+        self.process = subprocess.Popen(
+            [os.environ["PROGRAM"], "--listen", f"127.0.0.1:{PORT}"],
+            env={**os.environ, **settings, "DATA": "data"},
+            stdout=subprocess.PIPE,
+        )
+        assert self.process.stdout.readline().startswith(b"listening")
+        super().__init__()
