@@ -1,6 +1,6 @@
 // Carries out a supervisor's command. It edits a draft of the State, which is discarded if the
 // command is refused.
-import ./calendar { latest_today }
+import ./calendar { Period }
 import ./closing
 import ./corrections
 import ./debts
@@ -26,9 +26,17 @@ pub fn run(edit state: State, user: User, command: Command, now: Moment) -> Text
     :resize(bundle, size) => disputes.resize(edit state, by, bundle, size)
     :forgive(period, worker, amount) => debts.forgive(edit state, by, period, worker, amount)
     :deduct(worker, date, item, amount) =>
-      deductions.deduct(edit state, by, worker, date, item, amount, latest_today(now))
-    :close(period, snapshot) => closing.close(edit state, by, period, snapshot, now)
+      deductions.deduct(edit state, by, worker, date, item, amount, now)
   }
 
+  "OK\n"
+}
+
+// This is kept out of `run`, which would otherwise be too long for the proofs of `State.rules` to
+// follow. They then fail, saying only that it edits a table.
+pub fn close(edit state: State, user: User, period: Period, snapshot: Str, now: Moment) -> Text {
+  claim if not user.is_supervisor() { fails and identical(state, old state) }
+
+  closing.close(edit state, user.as_supervisor(), period, snapshot, now)
   "OK\n"
 }

@@ -1,9 +1,10 @@
 // How supervisors take a purchase from the factory's shop off a worker's slip.
 import time
+import ./calendar
 import ./loading
 import ./rejection { Rejection }
 import ./staff { Supervisor }
-import ./state { State }
+import ./state { PurchaseKey, State }
 import ./values { Name, Price }
 
 // It replaces any earlier amount for the purchase, and 0 cancels it.
@@ -14,9 +15,25 @@ pub fn deduct(
   date: time.Date,
   item: Name,
   amount: Price,
-  today: time.Date,
+  now: Moment,
 ) {
-  period = loading.own_period(state, worker, date, today)
+  // **Once.** A purchase has one row, with its last price, and no other purchase is touched.
+  spec purchase = (old state.open_period, worker, date, item)
+  claim if succeeds {
+    state.deductions.row(purchase) == if amount == 0 { none } else { some(amount) }
+  }
+
+  claim every other: PurchaseKey {
+    other == purchase or state.deductions.row(other) == (old state).deductions.row(other)
+  }
+
+  claim if succeeds {
+    state.workers.row(worker) is not none
+      and state.calendar is some(dates)
+      and dates.is_in(state.open_period, date)
+  }
+
+  period = loading.own_period(state, worker, date, calendar.latest_today(now))
   if period < state.open_period { fail Rejection.closed }
   if period > state.open_period { fail Rejection.out_of_order }
 

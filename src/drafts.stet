@@ -6,7 +6,7 @@ import ./calendar { Calendar, Period }
 import ./pay { Settings, Work }
 import ./recovery { Debt, Outcome, Reckoning, takes_in_order }
 import ./rejection { Rejection }
-import ./slip { Line, Slip, Week, minutes_in }
+import ./slip { Line, Slip, Week, charged_in, minutes_in }
 import ./state { DayKey, State }
 import ./values { Name }
 
@@ -107,7 +107,9 @@ fn itemize(
 ) -> Slip {
   proved require all_match(dates, period, settings, weeks, reckonings)
   claim result.settings == settings
-  claim result.total.units == cents_added(reckonings) + cents_owed(reckonings)
+  claim result.total.units
+    == cents_added(reckonings) - cents_deducted(reckonings) + cents_owed(reckonings)
+  claim cents_charged(result) == cents_deducted(reckonings)
   claim minutes_in(result.lines) == week_minutes_within(dates, period, weeks)
   claim minutes_in(result.lines) + minutes_in(result.adjustments) == week_minutes(weeks)
   claim lists_only(weeks, result.lines) and lists_only(weeks, result.adjustments)
@@ -115,7 +117,11 @@ fn itemize(
   var slip = Slip(settings)
   for done, week in weeks {
     invariant slip.settings == settings
-    invariant slip.total.units == cents_added(reckonings[..done]) + cents_owed(reckonings[..done])
+    invariant slip.total.units
+      == cents_added(reckonings[..done])
+        - cents_deducted(reckonings[..done])
+        + cents_owed(reckonings[..done])
+    invariant cents_charged(slip) == cents_deducted(reckonings[..done])
     invariant minutes_in(slip.lines) == week_minutes_within(dates, period, weeks[..done])
     invariant minutes_in(slip.lines) + minutes_in(slip.adjustments) == week_minutes(weeks[..done])
     invariant lists_only(weeks, slip.lines) and lists_only(weeks, slip.adjustments)
@@ -150,7 +156,39 @@ fn weeks_due(
 ) -> List<Week> {
   proved require every (key, day) in days { state.attendance.row(key) == day }
   claim every week in result { lists_due_work(state, period, worker, week.lines) }
+  claim every week in result { lists_due_work(state, period, worker, week.deductions) }
   claim have_time_of(result, days, dates, period)
+
+  var weeks = work_due(state, dates, period, worker, days)
+
+  // These come by date, and then by item.
+  for (key, price) in state.deductions.all().under((period, worker)).to_list() {
+    invariant every _, week in weeks { lists_due_work(state, period, worker, week.lines) }
+    invariant every _, week in weeks { lists_due_work(state, period, worker, week.deductions) }
+    invariant have_time_of(weeks.values(), days, dates, period)
+
+    (_, _, date, item) = key
+    prove key.0 == period and key.1 == worker
+    prove state.deductions.row(key) == price
+    prove audit.is_due(state, period, worker, Line { date, item: :deduction(item), amount: -price })
+    start = dates.week_of(date)
+    weeks.get_or_insert(start, Week(start)).add_deduction(date, item, price)
+  }
+
+  weeks.values().sorted_by(week => week.start)
+}
+
+fn work_due(
+  state: State,
+  dates: Calendar,
+  period: Period,
+  worker: Name,
+  days: [Day],
+) -> Map<time.Date, Week> {
+  proved require every (key, day) in days { state.attendance.row(key) == day }
+  claim every _, week in result { lists_due_work(state, period, worker, week.lines) }
+  claim every _, week in result { week.deductions.is_empty() }
+  claim have_time_of(result.values(), days, dates, period)
 
   var weeks = Map<time.Date, Week>()
   for done, ((name, date), day) in days {
@@ -185,14 +223,7 @@ fn weeks_due(
     }
   }
 
-  // These come by date, and then by item.
-  for row in state.deductions.all().under((period, worker)) {
-    (_, _, date, item) = row.key()
-    start = dates.week_of(date)
-    weeks.get_or_insert(start, Week(start)).add_deduction(date, item, row.value())
-  }
-
-  weeks.values().sorted_by(week => week.start)
+  weeks
 }
 
 spec fn has_terms(state: State, period: Period) -> Bool {
@@ -215,18 +246,23 @@ spec fn all_match(
 
 spec fn lists_only(weeks: [Week], lines: [Line]) -> Bool {
   every line in lines {
-    line.is_extra() or any week in weeks { week.lines.has(line) }
+    line.is_extra() or any week in weeks { week.has(line) }
   }
 }
 
 // ## Adding up pay
 
 // **Balance.** A slip pays what it adds to its weeks' worth, plus what it adds to the debt and what
-// it forgives. It recovers only from the surplus that it adds.
+// it forgives, less the deductions that it lists. It recovers only from the surplus that it adds.
 spec fn is_balanced(state: State, period: Period, worker: Name, draft: Draft) -> Bool {
   Draft { slip, weeks } = draft
-  owed_before = cents_added(weeks) + slip.owing.units + slip.forgiven.units - slip.total.units
+  owed_before = cents_added(weeks)
+    - cents_charged(slip)
+    + slip.owing.units
+    + slip.forgiven.units
+    - slip.total.units
   starts_from(state, period, worker, owed_before)
+    and cents_charged(slip) == cents_deducted(weeks)
     and slip.forgiven <= (state.write_offs.row((period, worker)) else 0)
     and takes_in_order(weeks, slip.owing)
     and state.calendar is some(dates)
@@ -238,6 +274,10 @@ spec fn starts_from(state: State, period: Period, worker: Name, owed: Int) -> Bo
 }
 
 spec fn cents_added(weeks: [Reckoning]) -> Int { weeks.sum(week => week.cents_added()) }
+
+spec fn cents_deducted(weeks: [Reckoning]) -> Int { weeks.sum(week => week.deducted.units) }
+
+spec fn cents_charged(slip: Slip) -> Int { charged_in(slip.lines) + charged_in(slip.adjustments) }
 
 spec fn cents_owed(weeks: [Reckoning]) -> Int { weeks.sum(week => week.cents_owed()) }
 

@@ -9,7 +9,7 @@ import ./state { DayKey, TallyKey }
 import ./tally { Award, Ticket }
 import ./values { DayMinutes, FineMoney, Money, Name, PieceCount, Pieces, Price, Rate, WeekMinutes }
 
-pub type Request = begin | query(Query) | command(Command)
+pub type Request = begin | query(Query) | command(Command) | close(period: Period, snapshot: Text)
 
 pub type Query =
   | period(Period?)
@@ -28,7 +28,6 @@ pub type Command =
   | resize(bundle: Name, size: Pieces)
   | forgive(period: Period, worker: Name, amount: WriteOff)
   | deduct(worker: Name, date: time.Date, item: Name, amount: Price)
-  | close(period: Period, snapshot: Text)
 
 // What can come after BEGIN.
 pub type LoadLine = row(Row) | commit | rollback
@@ -80,7 +79,7 @@ pub fn parse(line: [u8]) -> Request {
       :command(:forgive(parse_period(period), parse_name(worker), parse_write_off(amount)))
     ["DEDUCT", worker, date, item, amount] =>
       :command(:deduct(parse_name(worker), parse_date(date), parse_name(item), parse_price(amount)))
-    ["CLOSE", period, snapshot] => :command(:close(parse_period(period), snapshot))
+    ["CLOSE", period, snapshot] => :close(parse_period(period), snapshot)
     [word, ..] if is_command(word) => fail Rejection.usage
     [word, ..] if is_row(word) or word is "COMMIT" | "ROLLBACK" => fail Rejection.no_load
     else => fail Rejection.unknown

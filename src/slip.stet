@@ -83,6 +83,8 @@ pub type Week {
 }
   claim @deducted == -@deductions.sum(line => line.amount)
   claim every line in @deductions { line.item is :deduction(_) }
+  claim charged_in(@lines) == 0
+  claim minutes_in(@deductions) == 0
   claim @work.piecework == @lines.sum(line => line.amount)
   claim @work.minutes == @lines.sum(line => line.minutes_attended())
 
@@ -179,6 +181,7 @@ fn Week.itemize(self, reckoning: Reckoning) -> List<Line> {
   proved require @matches(reckoning)
   claim result.sum(line => line.amount).units == reckoning.cents_paid()
   claim result.sum(line => line.minutes_attended()) == @work.minutes
+  claim charged_in(result) == @deducted.units
   claim every line in result { line.is_extra() or @has(line) }
 
   @lines.sorted_by(line => line.date) + pay_lines(reckoning) + @deductions + debt_lines(reckoning)
@@ -188,6 +191,7 @@ fn Week.itemize(self, reckoning: Reckoning) -> List<Line> {
 fn pay_lines(week: Reckoning) -> List<Line> {
   claim (week.work.piecework - week.paid.piecework + result.sum(line => line.amount)).units
     == week.cents_added()
+  claim charged_in(result) == 0
   claim minutes_in(result) == 0 and every line in result { line.is_extra() }
 
   Reckoning { start, settings, paid, work, .. } = week
@@ -208,6 +212,7 @@ fn pay_lines(week: Reckoning) -> List<Line> {
 // The difference that the week makes to its worker's debt.
 fn debt_lines(week: Reckoning) -> List<Line> {
   claim result.sum(line => line.amount).units == week.cents_owed()
+  claim charged_in(result) == 0
   claim minutes_in(result) == 0 and every line in result { line.is_extra() }
 
   var lines = List<Line>()
@@ -257,7 +262,13 @@ pub fn Slip.add_week(edit self, week: Week, reckoning: Reckoning) {
   claim (@total + week.deducted + reckoning.recovered).units - reckoning.cents_returned()
     == old @total.units + pay.week_cents(@settings, week.work.piecework.units, week.work.minutes)
 
-  // It lists all of the week's time, and no work but the week's.
+  // **Minimum.** Whatever was bought, the week's lines reach its minimum on top of its overtime.
+  spec overtime = pay.overtime_cents(old @settings, week.work.piecework.units, week.work.minutes)
+  claim 60 * (@total.units - old @total.units - overtime)
+    >= @settings.minimum.units * week.work.minutes
+
+  // It lists all of the week's time and purchases, and none but the week's.
+  claim charged_in(@lines) == old charged_in(@lines) + week.deducted.units
   claim minutes_in(@lines) == old minutes_in(@lines) + week.work.minutes
   claim adds_only(week, old @lines, @lines)
   claim @adjustments == old @adjustments and @settings == old @settings
@@ -275,6 +286,7 @@ pub fn Slip.add_late_week(edit self, week: Week, reckoning: Reckoning) {
   // what it adds to the worker's debt or takes from it.
   claim @total.units == old @total.units + reckoning.cents_paid()
 
+  claim charged_in(@adjustments) == old charged_in(@adjustments) + week.deducted.units
   claim minutes_in(@adjustments) == old minutes_in(@adjustments) + week.work.minutes
   claim adds_only(week, old @adjustments, @adjustments)
   claim @lines == old @lines and @settings == old @settings
@@ -291,6 +303,11 @@ pub fn Slip.set_debt(edit self, outcome: Outcome) {
 }
 
 pub spec fn minutes_in(lines: [Line]) -> Int { lines.sum(line => line.minutes_attended()) }
+
+// What the lines take off for purchases, in cents.
+pub spec fn charged_in(lines: [Line]) -> Int {
+  lines.sum(line => if line.item is :deduction(_) { -line.amount.units } else { 0 })
+}
 
 spec fn adds_only(week: Week, before: [Line], after: [Line]) -> Bool {
   every line in after { before.has(line) or week.has(line) or line.is_extra() }

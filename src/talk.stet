@@ -107,6 +107,10 @@ fn respond(edit connection: listener.Connection, user: User) -> Text {
       rules.no_caller(),
       (state, tx) => commands.run(edit state, user, command, tx.now),
     )
+    :close(period, snapshot) => database.change(
+      rules.no_caller(),
+      (state, tx) => commands.close(edit state, user, period, snapshot, tx.now),
+    )
   }
 }
 
