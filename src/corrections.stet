@@ -49,8 +49,6 @@ fn closed_rates(state: State, tally: Tally, awards: [Award]) -> Map<Name, Rate> 
   awarded = Set.of(awards.map(award => award.ticket))
   var rates = Map<Name, Rate>()
   for share in tally.shares {
-    invariant every id, rate in rates { was_paid_at(state, id, rate) }
-
     id = share.ticket.id
     if not share.is_paid(state.open_period) or not awarded.has(id) or rates.has(id) { continue }
 

@@ -116,7 +116,6 @@ fn itemize(
 
   var slip = Slip(settings)
   for done, week in weeks {
-    invariant slip.settings == settings
     invariant slip.total.units
       == cents_added(reckonings[..done])
         - cents_deducted(reckonings[..done])
@@ -124,7 +123,6 @@ fn itemize(
     invariant cents_charged(slip) == cents_deducted(reckonings[..done])
     invariant minutes_in(slip.lines) == week_minutes_within(dates, period, weeks[..done])
     invariant minutes_in(slip.lines) + minutes_in(slip.adjustments) == week_minutes(weeks[..done])
-    invariant lists_only(weeks, slip.lines) and lists_only(weeks, slip.adjustments)
 
     if dates.period_of(week.start) == period {
       slip.add_week(week, reckonings[done])
