@@ -67,3 +67,11 @@ test "a load that corrects its own attendance can be sent again" with scenarios 
     expect load("carl", rows + [rows[0]]) == "row 4 differs\nERR refused"
   })
 }
+
+test "a split shift that's entered as two rows is refused, and not paid by half" with scenarios {
+  with_factory(() => {
+    half = "ATTEND ann 2027-01-04 4:00"
+    expect load("carl", [half, half]) == "row 2 twice\nERR refused"
+    expect send("sue", "REVIEW 1").starts_with("OK slips 0 ")
+  })
+}
