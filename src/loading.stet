@@ -41,6 +41,9 @@ pub fn apply(edit state: State, rows: [Row], today: time.Date) -> Counts fails R
   claim never uses Tally.correct
   claim never uses Tally.resize
 
+  // **Whole days.** Of two rows for a day, only one could be paid, so no such load is saved.
+  claim if succeeds { attends_each_day_once(rows) }
+
   corrected_at = saved_corrections(state, rows)
   var counts = Counts {}, problems = List<Problem>()
   for index, row in rows {
@@ -209,6 +212,14 @@ pub fn own_period(state: State, worker: Name, date: time.Date, today: time.Date)
   if not state.workers.has(worker) { fail Rejection.no_worker }
   if date > today { fail Rejection.future }
   state.known_calendar().period_of(date) else fail Rejection.too_early
+}
+
+spec fn attends_each_day_once(rows: [Row]) -> Bool {
+  every later, row in rows {
+    if row is :attend(day, _) {
+      every earlier in 0..later { not (rows[earlier] is :attend(other, _) and other == day) }
+    }
+  }
 }
 
 spec fn is_first_slip_for(state: State, date: time.Date, period: Period) -> Bool {

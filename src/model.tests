@@ -364,6 +364,18 @@ fn Model.attend(edit self, worker: Int, day: Int, minutes: Int) -> (Text, Effect
   (row, :added)
 }
 
+// Makes up one or two ATTEND rows for a day, which may be loaded already. The second has the same
+// hours or others.
+fn Model.add_shifts(edit self, edit rng: random.Rng) -> List<(Text, Effect)> {
+  worker = rng.below(workers.size)
+  day = @pick_day(edit rng)
+  minutes = @days.get((worker, day))?.minutes else rng.below(12 * 60)
+  words = "ATTEND {workers[worker]} {date(day)}"
+  first = ("{words} {hours(minutes)}", @attend(worker, day, minutes).1)
+  if rng.below(2) == 0 { return [first] }
+  [first, ("{words} {hours(minutes / (1 + rng.below(2)))}", :refused("twice"))]
+}
+
 // Makes up a row, and applies it.
 fn Model.add_row(edit self, edit rng: random.Rng) -> (Text, Effect) {
   worker = rng.below(workers.size)
@@ -391,7 +403,18 @@ fn Model.add_row(edit self, edit rng: random.Rng) -> (Text, Effect) {
 // Nothing of a load is kept if any of its rows is refused, or if it's rolled back.
 fn Model.load_rows(edit self, edit rng: random.Rng) {
   var draft = copy self, made = List<(Text, Effect)>(), problems = ""
-  for _ in 0..=rng.below(5) { made.push(draft.add_row(edit rng)) }
+  for _ in 0..=rng.below(5) {
+    if rng.below(12) == 0 { made.append(draft.add_shifts(edit rng)) }
+    made.push(draft.add_row(edit rng))
+  }
+
+  // Only a day's first ATTEND is taken.
+  var attended = Set<Text>()
+  for edit row in made {
+    if row.0.starts_with("ATTEND ") and not attended.add(row.0.cut_last(' ').0) {
+      row.1 = :refused("twice")
+    }
+  }
 
   // If a load leaves a day as it found it, all of its rows for that day are repeats.
   for (worker, day), it in @days {
