@@ -16,6 +16,7 @@
 9. What a worker's closed slips have paid always equals what their weeks come to, as corrected, less their deductions, plus what they still owe and what was forgiven.
 10. Nobody is charged twice for a purchase, or more than its amount.
 11. A worker who has never had a deduction gets just the slips that they would if there were no DEDUCT.
+12. No saved load has two ATTEND rows for one worker and day.
 
 ## Other rules
 - A period can't close with a dispute open. Until then, drafts hold the disputed pieces back and still reach the minimum.
@@ -39,5 +40,6 @@
 - Work can't be dated in the future, and a period can't close before its last day. A day counts as having come once it has begun anywhere on Earth, which is 10:00 UTC on the day before.
 - The calendar can't change once a ticket or attendance has been loaded, or a period has closed, or while there's a deduction.
 - Names are case-sensitive. Blank lines after LOGIN are skipped, and aren't counted as rows.
+- An ATTEND counts as its load's first for the day even if it's refused. But one that can't be read, such as one with `bad_hours`, gets that reason and counts for no day.
 - A load that's sent again gets `differs` if one of its days has since been amended, or one of its bundles resized, even though it was saved.
 - A repeated SETTLE or CORRECT gets `stale` if the first was saved. A repeated CLOSE gets `OK`.

@@ -60,11 +60,11 @@ test "a load that corrects its own attendance can be sent again" with scenarios 
     expect send("sue", "REVIEW 2").starts_with("OK slips 0 ")
 
     // These aren't repeats, and the second half of a split shift still mustn't go unnoticed.
-    for other in ["AMEND ann 2027-01-04 9:30", "ATTEND ann 2027-01-04 9:00"] {
-      expect load("carl", [rows[0], other]) == "row 1 differs\nERR refused"
-    }
-
-    expect load("carl", rows + [rows[0]]) == "row 4 differs\nERR refused"
+    expect load("carl", [rows[0], "AMEND ann 2027-01-04 9:30"]) == "row 1 differs\nERR refused"
+    expect load("carl", [rows[0], "ATTEND ann 2027-01-04 9:00"])
+      == "row 1 differs\nrow 2 twice\nERR refused"
+    expect load("carl", rows + [rows[0]]) == "row 4 twice\nERR refused"
+    expect load("carl", [rows[0]] + rows) == "row 2 twice\nERR refused"
   })
 }
 
@@ -73,5 +73,15 @@ test "a split shift that's entered as two rows is refused, and not paid by half"
     half = "ATTEND ann 2027-01-04 4:00"
     expect load("carl", [half, half]) == "row 2 twice\nERR refused"
     expect send("sue", "REVIEW 1").starts_with("OK slips 0 ")
+  })
+}
+
+test "each ATTEND after a day's first is refused, even if that one is" with scenarios {
+  with_factory(() => {
+    row = "ATTEND cy 2027-01-04 4:00"
+    expect load("carl", [row, "WORKER cy", row, row])
+      == "row 1 no_worker\nrow 3 twice\nrow 4 twice\nERR refused"
+    expect load("carl", ["WORKER cy", row, "ATTEND cy 2027-01-04 4"])
+      == "row 3 bad_hours\nERR refused"
   })
 }

@@ -45,22 +45,27 @@ pub fn apply(edit state: State, rows: [Row], today: time.Date) -> Counts fails R
   claim if succeeds { attends_each_day_once(rows) }
 
   corrected_at = saved_corrections(state, rows)
-  var counts = Counts {}, problems = List<Problem>()
+  var counts = Counts {}, problems = List<Problem>(), attended = Set<DayKey>()
   for index, row in rows {
     invariant every key: DayKey {
       minutes_paid(state.open_period, state.attendance.row(key))
         == minutes_paid(state.open_period, (old state).attendance.row(key))
     }
 
-    // These rows only lead up to the time that their day already has.
-    if row is :attend(day, _) | :amend(day, _)
-        and corrected_at.get(day) is some(at)
-        and index < at {
-      counts.repeated += 1
-      continue
+    invariant if problems.is_empty() { attends_each_day_once(rows[..index]) }
+    invariant every earlier in rows[..index] {
+      if earlier is :attend(day, _) { attended.has(day) }
     }
 
-    effect = apply_row(edit state, row, today) catch reason {
+    effect = {
+      // Nobody can tell half of a split shift from a row that was typed twice.
+      if row is :attend(day, _) and not attended.add(day) { fail Rejection.twice }
+
+      // These rows only lead up to the time that their day already has.
+      is_superseded =
+        row is :attend(day, _) | :amend(day, _) and corrected_at.get(day) is some(at) and index < at
+      if is_superseded { Effect.repeated } else { apply_row(edit state, row, today) }
+    } catch reason {
       problems.push(Problem { row: index + 1, reason })
       if problems.size == max_listed_problems { break }
       continue
@@ -164,7 +169,7 @@ pub fn uncount_ticket(edit state: State, period: Period, worker: Name) {
   state.tickets_per_slip.put((period, worker), on_slip - 1)
 }
 
-// A second row for a day doesn't replace the first, or half of a split shift would go unpaid.
+// A later load's row doesn't replace a day, or half of a split shift would go unpaid.
 fn add_attendance(edit state: State, key: DayKey, minutes: DayMinutes, today: time.Date) -> Effect {
   // A new day is saved with all of its time, for the first slip that can pay it.
   claim if succeeds { state.attendance.row(key)?.minutes == minutes }

@@ -25,6 +25,7 @@ pub table Rejection | explanation: Str {
   too_many_rows     | "a load has at most 50000 rows, so none were saved"
   refused           | "the load has bad rows, so none were saved"
   differs           | "that was already loaded with other details"
+  twice             | "the load already has an ATTEND for that day, and a split shift is one row"
   no_worker         | "there's no such worker"
   no_bundle         | "there's no such bundle"
   no_attendance     | "that day has no attendance to amend"
