@@ -1,5 +1,6 @@
-import server/scenarios { write_bytes }
+import server/scenarios { start_command, write_bytes }
 import ./client { clerk_token, send, supervisor_token, with_factory, with_server }
+import ./main
 
 with scenarios
 
@@ -52,5 +53,18 @@ test "a stranger's refusal says nothing of the tokens or the payroll" {
     ] {
       expect write_bytes("sending {line}", "{line}\nREVIEW 1\n", 1s).bytes() == refusal.bytes
     }
+  })
+}
+
+test "the server doesn't start with one token for a clerk and a supervisor" {
+  scenarios.run(main.main, autostart: false, () => {
+    lists = "CLERKS=carl:{clerk_token},dee:{supervisor_token} SUPERVISORS=sue:{supervisor_token}"
+    server = start_command("{lists} --listen 127.0.0.1:8090")
+    scenarios.wait(1s)
+    expect server.stdout() == "" and server.exit_code() == 2
+
+    message = server.stderr()
+    expect message.contains("CLERKS") and message.contains("SUPERVISORS")
+    expect not message.contains("token-of")
   })
 }
