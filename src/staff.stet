@@ -7,6 +7,8 @@ import ./rejection { Rejection }
 pub type Role = clerk | supervisor
 
 pub type Roster { clerks: config.Tokens, supervisors: config.Tokens }
+  // No clerk's token is also a supervisor's.
+  claim not @clerks.overlaps(@supervisors)
 
 pub type User { name: Text, role: Role }
 
