@@ -17,6 +17,7 @@
 10. Nobody is charged twice for a purchase, or more than its amount.
 11. A worker who has never had a deduction gets just the slips that they would if there were no DEDUCT.
 12. No saved load has two ATTEND rows for one worker and day.
+13. No clerk's token ever signs in a supervisor.
 
 ## Other rules
 - A period can't close with a dispute open. Until then, drafts hold the disputed pieces back and still reach the minimum.

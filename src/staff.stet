@@ -16,10 +16,13 @@ pub type User { name: Text, role: Role }
 pub check Supervisor { pub name: Text }
 
 pub fn Roster.from_environment() -> Roster {
-  Roster {
-    clerks: config.tokens_from_env("CLERKS"),
-    supervisors: config.tokens_from_env("SUPERVISORS"),
+  clerks = config.tokens_from_env("CLERKS")
+  supervisors = config.tokens_from_env("SUPERVISORS")
+  if clerks.overlaps(supervisors) {
+    fail config.invalid("CLERKS", "one of its tokens is also in SUPERVISORS")
   }
+
+  Roster { clerks, supervisors }
 }
 
 pub fn Roster.sign_in(self, socket: net.Conn, role: Role, token: Str) -> User {
