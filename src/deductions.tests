@@ -211,6 +211,25 @@ test "a debt is recovered from what the deductions leave" {
   })
 }
 
+test "a write-off doesn't cover a purchase on its own slip" {
+  with_factory(() => {
+    expect send("sue", "CALENDAR 2027-01-04 2") == "OK"
+    load_new(["ATTEND ann 2027-01-04 8:00", "TICKET T1 ann 2027-01-04 B1 body 12"])
+    expect send("sue", "FORGIVE 1 ann 1000") == "OK"
+    enter("ann 2027-01-11 shears 50")
+    expect send("carl", "SLIP 1 ann") == """
+      slip ann period 1 draft
+      attended 2027-01-04 8:00 0.00
+      ticket 2027-01-04 T1 B1 body 12 25.0000 300.00
+      recovered 2027-01-04 -50.00
+      deduction 2027-01-11 shears -50.00
+      recovered 2027-01-11 50.00
+      total 250.00
+      OK
+      """
+  })
+}
+
 // ## Races and faults
 
 test "two deductions for one purchase that race with the close charge it once at most" {
