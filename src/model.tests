@@ -242,6 +242,8 @@ fn Model.draft(self, period: Int, worker: Int) -> Slip {
     }
   }
 
+  // A write-off doesn't cover what this slip's own purchases leave owing.
+  var for_purchases = 0
   for i, week in weeks {
     returned = recovered[i] - earned[i].surplus()
     if returned <= 0 { continue }
@@ -249,6 +251,7 @@ fn Model.draft(self, period: Int, worker: Int) -> Slip {
     recovered[i] -= returned
     sums[i] += returned
     owing += returned
+    if @period_of(7 * week) == period { for_purchases += returned }
   }
 
   for i, week in weeks {
@@ -258,7 +261,7 @@ fn Model.draft(self, period: Int, worker: Int) -> Slip {
     sums[i] = 0
   }
 
-  forgiven = if period == @open { min(@write_offs[worker], owing) } else { 0 }
+  forgiven = if period == @open { min(@write_offs[worker], owing - for_purchases) } else { 0 }
   owing -= forgiven
 
   for i, week in weeks {

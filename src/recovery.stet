@@ -75,6 +75,9 @@ pub fn recover(edit weeks: List<Reckoning>, debt: Debt) -> Outcome {
     debt.owed.units + (old weeks).sum(week => week.cents_returned() + week.cents_overpaid()),
   )
 
+  // **No free goods.** It forgives no more than would be owed if the slip had no purchases.
+  claim result.forgiven.units <= debt.owed.units + weeks.sum(week => week.cents_forgivable())
+
   // **Recovery.** It takes only added surplus, and all of one week's before any of the next's.
   claim takes_in_order(weeks, result.owing)
 
@@ -118,6 +121,11 @@ pub spec fn Reckoning.cents_overpaid(self) -> Int {
 
 pub spec fn Reckoning.cents_recoverable(self) -> Int {
   max(surplus_cents(@settings, @work) - surplus_cents(@settings, @paid) - @deducted.units, 0)
+}
+
+// What the week would leave its worker owing if the slip listed no purchases in it.
+pub spec fn Reckoning.cents_forgivable(self) -> Int {
+  max(max(@paid.recovered.units - surplus_cents(@settings, @work), -@cents_added()), 0)
 }
 
 // How much the week adds to its worker's debt.
