@@ -18,6 +18,7 @@
 11. A worker who has never had a deduction gets just the slips that they would if there were no DEDUCT.
 12. No saved load has two ATTEND rows for one worker and day.
 13. No clerk's token ever signs in a supervisor.
+14. A purchase never adds to what its own slip forgives.
 
 ## Other rules
 - A period can't close with a dispute open. Until then, drafts hold the disputed pieces back and still reach the minimum.
@@ -35,7 +36,7 @@
 - A week's deductions have the first call on its surplus, and a debt is recovered from what they leave. DEDUCT is never refused for being more than the pay, which can still change.
 - Two purchases of one item by a worker on one day need one DEDUCT for their sum, or two names. Once its period has closed, a deduction can't be changed or refunded.
 - Tickets are paid even if their worker has no attendance that week. A worker with no work, correction, deduction or write-off to list gets no slip, even if they owe something.
-- A write-off is for one period's slip, and whatever isn't owed by then lapses. It covers any debt, including a purchase that the same slip leaves owing.
+- A write-off is for one period's slip, and whatever isn't owed by then lapses. It covers any debt but a purchase on that slip.
 - A write-off stands even if its ticket is later corrected upward. The worker is paid for those pieces again, and keeps what was forgiven too.
 - OWED for the open period follows the drafts, so it can change until the close. Only a deduction can leave a debt in period 1, so `OWED 1` needs no calendar or settings unless there is one.
 - Work can't be dated in the future, and a period can't close before its last day. A day counts as having come once it has begun anywhere on Earth, which is 10:00 UTC on the day before.

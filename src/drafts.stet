@@ -261,7 +261,7 @@ spec fn is_balanced(state: State, period: Period, worker: Name, draft: Draft) ->
     - slip.total.units
   starts_from(state, period, worker, owed_before)
     and cents_charged(slip) == cents_deducted(weeks)
-    and slip.forgiven <= (state.write_offs.row((period, worker)) else 0)
+    and slip.forgiven.units == cents_forgiven(state, period, worker, owed_before, weeks)
     and takes_in_order(weeks, slip.owing)
     and state.calendar is some(dates)
     and every it in weeks { is_reckoned(state, dates, period, slip.settings, worker, it) }
@@ -269,6 +269,19 @@ spec fn is_balanced(state: State, period: Period, worker: Name, draft: Draft) ->
 
 spec fn starts_from(state: State, period: Period, worker: Name, owed: Int) -> Bool {
   if period == state.open_period { state.has_debt(period, worker, owed) } else { owed == 0 }
+}
+
+// **No free goods.** A write-off covers what would be owed if its slip had no purchases.
+spec fn cents_forgiven(
+  state: State,
+  period: Period,
+  worker: Name,
+  owed_before: Int,
+  weeks: [Reckoning],
+) -> Int {
+  if period != state.open_period { return 0 }
+  write_off = state.write_offs.row((period, worker))?.units else 0
+  min(write_off, owed_before + weeks.sum(week => week.cents_forgivable()))
 }
 
 spec fn cents_added(weeks: [Reckoning]) -> Int { weeks.sum(week => week.cents_added()) }

@@ -37,6 +37,15 @@ pub fn Reckoning.overpaid(self) -> Earnings {
   max(@deducted - added - @returned(), 0)
 }
 
+// The part of those two that a write-off may cover, which leaves out this slip's purchases.
+fn Reckoning.forgivable(self) -> Earnings {
+  claim result.units == @cents_forgivable()
+  claim result.units <= @cents_returned() + @cents_overpaid()
+
+  without_purchases = Reckoning { ..self, deducted: 0 }
+  without_purchases.returned() + without_purchases.overpaid()
+}
+
 // The surplus that the slip adds to the week, less what its purchases take.
 pub fn Reckoning.recoverable(self) -> Earnings {
   claim result.units == @cents_recoverable()
@@ -69,20 +78,16 @@ pub fn recover(edit weeks: List<Reckoning>, debt: Debt) -> Outcome {
   claim result.owing.units + result.forgiven.units
     == debt.owed.units + weeks.sum(week => week.cents_owed())
 
-  // **Write-off.** It comes before any recovery, and its excess lapses.
-  claim result.forgiven.units == min(
-    debt.write_off.units,
-    debt.owed.units + (old weeks).sum(week => week.cents_returned() + week.cents_overpaid()),
-  )
-
-  // **No free goods.** It forgives no more than would be owed if the slip had no purchases.
-  claim result.forgiven.units <= debt.owed.units + weeks.sum(week => week.cents_forgivable())
+  // **Write-off.** It comes before any recovery, and its excess lapses. It covers just what would
+  // be owed if the slip had no purchases.
+  claim result.forgiven.units
+    == min(debt.write_off.units, debt.owed.units + weeks.sum(week => week.cents_forgivable()))
 
   // **Recovery.** It takes only added surplus, and all of one week's before any of the next's.
   claim takes_in_order(weeks, result.owing)
 
   owed = debt.owed + weeks.sum(week => week.returned() + week.overpaid())
-  forgiven = min(owed, debt.write_off)
+  forgiven = min(debt.owed + weeks.sum(week => week.forgivable()), debt.write_off)
   var owing = owed - forgiven
   for done in 0..weeks.size {
     invariant weeks.size == (old weeks).size and every index, week in weeks {
