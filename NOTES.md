@@ -1,15 +1,14 @@
 # Notes
 
 ## Open questions about the spec
-- **What happens to a purchase that would take pay below the minimum?** The ticket takes the whole amount off the slip, but rule 2 outranks it. Here the deduction is listed in full, and a positive `recovered` line gives back the part that its week's surplus doesn't cover. The worker owes that part, like an overpayment: it's in OWED, comes out of other surplus, and can be forgiven. So **the office mustn't also collect it by hand.** The same happens if late hours or a correction shrink the surplus after the close. Should that part lapse instead?
-- **May a deduction come out of overtime pay?** Not here, since overtime doesn't count toward the minimum. A week keeps both, as it does under recovery.
+None.
 
 ## Rules that must always hold
 1. Net of corrections, the pieces paid for an operation never exceed the pieces in its bundle.
 2. Nobody's pay falls below the minimum for the hours that they attended, even while their tickets are disputed. Neither recovery nor a deduction ever leaves a week paid less than that minimum plus its overtime, even when hours arrive late.
 3. A closed pay slip never changes, and its lines sum exactly to its total. What was owed after a closed period never changes either.
 4. The slips that a period closes with are the ones that the supervisor reviewed.
-5. Every ticket and every correction is paid once. The pieces of a late ticket bring its worker what they would have on time, as pay or as a smaller debt, and never cost them anything.
+5. Every ticket and every correction is paid once. The pieces of a late ticket bring its worker what they would have on time, as pay or as a smaller debt, and never cost them anything. But a late ticket may shrink a debt so that a write-off lapses, and its worker then gains that much less by it.
 6. A load is saved whole or not at all, and what the server has confirmed survives a crash.
 7. Only a supervisor can set pay, settle a dispute, correct a ticket, write off a debt, close a period, or enter, change or cancel a deduction. Nobody learns anything of the payroll without signing in.
 8. Attended time is paid once, and never taken back. The record of a closing never changes, and a week's paid totals are those of its closed slips.
@@ -33,6 +32,7 @@
 - Late work and corrections are paid under the settings of their own period. A closed period's settings can't change.
 - The top-up and overtime are rounded up to a cent. Overtime doesn't count toward the minimum, and one week's pay doesn't count toward another's. There's no daily overtime.
 - A debt is recovered only from the surplus that a slip adds to a week, earliest week first, and after any write-off. What was recovered from a week is returned, and owed again, as far as its surplus no longer covers it.
+- The part of a purchase that its week's surplus can't cover is owed, like an overpayment, and never comes out of overtime. That's also so if late hours or a correction shrink the surplus after the close.
 - A week's deductions have the first call on its surplus, and a debt is recovered from what they leave. DEDUCT is never refused for being more than the pay, which can still change.
 - Two purchases of one item by a worker on one day need one DEDUCT for their sum, or two names. Once its period has closed, a deduction can't be changed or refunded.
 - Tickets are paid even if their worker has no attendance that week. A worker with no work, correction, deduction or write-off to list gets no slip, even if they owe something.

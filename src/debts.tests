@@ -163,6 +163,15 @@ test "a write-off covers a debt that its own slip adds, and the rest of it lapse
   })
 }
 
+test "a late ticket that shrinks a debt lets its write-off lapse" {
+  with_factory(() => {
+    overpay_ann()
+    expect send("sue", "FORGIVE 2 ann 200") == "OK"
+    load_new(["TICKET T2 ann 2027-01-04 B2 body 6"])
+    expect send("carl", "SLIP 2 ann").ends_with(" 50.00\nforgiven 50.00 0.00\ntotal 0.00\nOK")
+  })
+}
+
 test "a write-off that races with the close either stops it or is refused" {
   with_factory(() => {
     overpay_ann()
