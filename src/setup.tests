@@ -44,3 +44,10 @@ test "settings are checked as they're read" {
     expect send("sue", "SETTINGS 1 15 40:00 301") == "ERR bad_premium"
   })
 }
+
+test "mistyped money is refused, and not read as some other amount" {
+  with_server(() => {
+    expect send("sue", "SETTINGS 1 1.500 40:00 50") == "ERR bad_minimum"
+    expect send("sue", "DEDUCT ann 2027-01-04 thread 1e2") == "ERR bad_amount"
+  })
+}
