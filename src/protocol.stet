@@ -140,20 +140,23 @@ fn parse_date(word: Str) -> time.Date {
 }
 
 fn parse_rate(word: Str) -> Rate {
-  rate = FineMoney.read(word) else fail Rejection.bad_rate
-  Rate.of(rate) else fail Rejection.bad_rate
+  Rate.of(parse_money<FineMoney>(word, :bad_rate)) else fail Rejection.bad_rate
 }
 
 fn parse_write_off(word: Str) -> WriteOff {
-  WriteOff.of(parse_amount(word)) else fail Rejection.bad_amount
+  WriteOff.of(parse_money<Money>(word, :bad_amount)) else fail Rejection.bad_amount
 }
 
-fn parse_price(word: Str) -> Price { Price.of(parse_amount(word)) else fail Rejection.bad_amount }
+fn parse_price(word: Str) -> Price {
+  Price.of(parse_money<Money>(word, :bad_amount)) else fail Rejection.bad_amount
+}
 
-fn parse_amount(word: Str) -> Money {
-  // `Money.read` allows extra zeros, and would take 1.000 for 1 where a thousand may be meant.
-  if word.cut('.').1 is some(places) and places.size > 2 { fail Rejection.bad_amount }
-  Money.read(word) else fail Rejection.bad_amount
+// `read` alone allows signs, exponents and extra zeros. It would take 1e2 for 100, and 1.000 for 1
+// where a thousand may be meant.
+fn parse_money<D: Decimal>(word: Str, otherwise: Rejection) -> D {
+  if not word.bytes.all(c => c is '0'..='9' | '.') { fail otherwise }
+  if word.cut('.').1 is some(places) and places.size > D.places { fail otherwise }
+  D.read(word) else fail otherwise
 }
 
 fn parse_pieces(word: Str) -> Pieces {
@@ -174,7 +177,7 @@ fn parse_calendar(start: Str, weeks: Str) -> Calendar {
 }
 
 fn parse_settings(minimum: Str, overtime_after: Str, premium: Str) -> Settings {
-  amount = Money.read(minimum) else fail Rejection.bad_minimum
+  amount = parse_money<Money>(minimum, :bad_minimum)
   Settings {
     minimum: HourlyPay.of(amount) else fail Rejection.bad_minimum,
     overtime_after: parse_hours(overtime_after),
