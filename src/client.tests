@@ -51,7 +51,8 @@ pub fn sign_in(connection: Str, role: Role) {
 // Sends a request on the named connection, which stays open. Returns the reply, without the
 // explanations that follow its reasons. It's empty if there wasn't one.
 pub fn send(connection: Str, request: Str, patience: Duration = 10s) -> Text {
-  reply = write_bytes_until(connection, "{request}\n", patience, it => is_whole(it.bytes().utf8_lossy()))
+  reply =
+    write_bytes_until(connection, "{request}\n", patience, it => is_whole(it.bytes().utf8_lossy()))
   reply.bytes().utf8_lossy().lines().map(line => without_explanation(line)).join("\n")
 }
 

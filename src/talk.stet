@@ -1,4 +1,5 @@
 // Handles one connection. A write gets its reply only once it's safely on disk.
+import backoff
 import error
 import net
 import server/listener
@@ -8,13 +9,14 @@ import server/store
 import ./calendar
 import ./commands
 import ./loading
-import ./protocol { Row }
+import ./protocol { Query, Row }
 import ./queries
 import ./rejection { Rejection }
 import ./staff { Roster, User }
 import ./state { database }
 
 const max_line_size = 8_192
+const max_read_attempts = 5
 
 pub const options: listener.Options = listener.Options {
   idle_timeout: 15m,
@@ -102,7 +104,7 @@ fn respond(edit connection: listener.Connection, user: User) -> Text {
 
       "OK added {counts.added} repeated {counts.repeated}\n"
     }
-    :query(query) => store.read_state(database.state(), state => queries.run(state, query))
+    :query(query) => answer(query)
     :command(command) => database.change(
       rules.no_caller(),
       (state, tx) => commands.run(edit state, user, command, tx.now),
@@ -111,6 +113,21 @@ fn respond(edit connection: listener.Connection, user: User) -> Text {
       rules.no_caller(),
       (state, tx) => commands.close(edit state, user, period, snapshot, tx.now),
     )
+  }
+}
+
+// The store may end a long read, as it does when it compacts its files. The whole read then starts
+// again from the latest state, so that its answer still shows one moment.
+fn answer(query: Query) -> Text {
+  var retries = backoff.Backoff.new(max_attempts: max_read_attempts)
+  loop {
+    return store.read_state(
+      database.state(),
+      state => queries.run(state, query),
+    ) catch error.Error(failure) {
+      if backoff.is_retryable(failure) and retries.wait() { continue }
+      fail failure
+    }
   }
 }
 
