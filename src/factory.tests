@@ -1,6 +1,9 @@
-// One factory, through five periods.
-import server/scenarios { power_loss, start }
-import ./client { close_period, load_new, reconnect, send, snapshot_of, with_server }
+// One factory, through seven periods.
+import server/scenarios { power_loss, send_sigterm, start, start_command }
+import ./client {
+  clerk_token, close_period, load, load_new, reconnect, send, snapshot_of, supervisor_token,
+  with_server,
+}
 
 with scenarios
 
@@ -274,16 +277,22 @@ fn deduct_after_the_review() {
   expect send("sue", "CLOSE 5 {snapshot}") == "ERR stale"
 }
 
+// Returns the replies that show their slips.
+fn close_five_periods() -> Map<Text, Text> {
+  var record = close_four_periods()
+  buy_scissors()
+  refuse_bad_deductions()
+  replace_and_cancel_deductions()
+  deduct_from_a_week_with_overtime()
+  correct_beside_the_deductions()
+  deduct_after_the_review()
+  close_and_record(5, edit record)
+  record
+}
+
 test "purchases come off the slips of their period, and the record stays" {
   with_server(() => {
-    var record = close_four_periods()
-    buy_scissors()
-    refuse_bad_deductions()
-    replace_and_cancel_deductions()
-    deduct_from_a_week_with_overtime()
-    correct_beside_the_deductions()
-    deduct_after_the_review()
-    close_and_record(5, edit record)
+    record = close_five_periods()
     expect slip_lines(5, "ann").ends_with("\ntotal 250.00")
     expect slip_lines(5, "cy").ends_with("\ntotal 905.91")
 
@@ -293,5 +302,134 @@ test "purchases come off the slips of their period, and the record stays" {
     expect send("sue", "DEDUCT ann 2026-12-01 scissors 0.00") == "ERR closed"
     expect send("sue", "REVIEW 6").starts_with("OK slips 0 ")
     expect send("sue", "OWED 6") == "OK owed 0.00"
+  })
+}
+
+// ## Mistakes and write-offs, in periods 6 and 7
+
+fn refuse_a_split_shift() {
+  half = "ATTEND ann 2026-12-07 4:00"
+  for second in [half, "ATTEND ann 2026-12-07 3:00"] {
+    expect load("sue", [half, second]) == "row 2 twice\nERR refused"
+  }
+
+  expect send("sue", "REVIEW 6").starts_with("OK slips 0 ")
+
+  whole = "ATTEND ann 2026-12-07 8:00"
+  expect load("sue", [whole]) == "OK added 1 repeated 0"
+  expect load("sue", [whole]) == "OK added 0 repeated 1"
+  expect load("sue", [whole, whole]) == "row 2 twice\nERR refused"
+}
+
+fn accept_other_repeats() {
+  rows: List<Text> = [
+    "ATTEND bo 2026-12-07 4:00",
+    "AMEND bo 2026-12-07 8:00",
+    "BUNDLE B8 polo 100",
+    "BUNDLE B8 polo 100",
+  ]
+  expect load("sue", rows) == "OK added 3 repeated 1"
+  expect load("sue", rows) == "OK added 0 repeated 4"
+}
+
+fn buy_beside_a_write_off() {
+  load_new(["TICKET T9 ann 2026-12-01 B8 collar 10"])
+  accept("FORGIVE 6 ann 1000")
+  accept("DEDUCT ann 2026-12-07 shears 50")
+  expect slip_lines(6, "ann") == """
+    attended 2026-12-07 8:00 0.00
+    top-up 2026-12-07 120.00
+    deduction 2026-12-07 shears -50.00
+    recovered 2026-12-07 50.00
+    late-ticket 2026-12-01 T9 B8 collar 10 3.0000 30.00
+    late-recovered 2026-11-30 -30.00
+    owing 20.00 0.00
+    total 120.00
+    """
+}
+
+fn forgive_other_debt() {
+  accept("CORRECT B7 collar 1 T8=290")
+  accept("FORGIVE 6 cy 1000")
+  accept("DEDUCT cy 2026-12-08 apron 6")
+  expect slip_lines(6, "cy") == """
+    deduction 2026-12-08 apron -6.00
+    recovered 2026-12-07 6.00
+    late-correction 2026-12-01 T8 B7 collar -10 3.0000 -30.00
+    late-overtime 2026-11-30 0:00 -1.36
+    late-overpaid 2026-11-30 31.36
+    forgiven 31.36 0.00
+    owing 6.00 0.00
+    total 0.00
+    """
+}
+
+fn forgive_an_earlier_purchase() {
+  for (worker, total) in [("ann", "120.00"), ("bo", "120.00"), ("cy", "0.00")] {
+    expect slip_lines(6, worker).ends_with("\ntotal {total}")
+  }
+
+  expect send("sue", "OWED 6") == "worker ann owes 20.00\nworker cy owes 6.00\nOK owed 26.00"
+  accept("FORGIVE 7 ann 1000")
+  expect slip_lines(7, "ann") == "forgiven 20.00 0.00\ntotal 0.00"
+  expect send("sue", "OWED 7") == "worker cy owes 6.00\nOK owed 6.00"
+}
+
+fn refuse_mistyped_money() {
+  snapshot = snapshot_of(7)
+  for (request, reason) in [
+    ("DEDUCT bo 2026-12-14 thread 1e2", "bad_amount"),
+    ("DEDUCT bo 2026-12-14 thread +1", "bad_amount"),
+    ("FORGIVE 7 ann 15e-1", "bad_amount"),
+    ("FORGIVE 7 ann -0", "bad_amount"),
+    ("SETTINGS 7 1.500 40:00 50", "bad_minimum"),
+    ("SETTINGS 7 1.5e1 40:00 50", "bad_minimum"),
+    ("RATE polo collar 2026-12-14 1E2", "bad_rate"),
+    ("RATE polo collar 2026-12-14 0.85000", "bad_rate"),
+  ] {
+    expect send("sue", request) == "ERR {reason}"
+    expect snapshot_of(7) == snapshot
+  }
+
+  accept("RATE polo collar 2026-12-14 .8525")
+  accept("SETTINGS 7 15.5 40:00 50")
+  load_new(["ATTEND bo 2026-12-14 1:00", "TICKET T10 bo 2026-12-14 B8 collar 40"])
+  expect slip_lines(7, "bo") == """
+    attended 2026-12-14 1:00 0.00
+    ticket 2026-12-14 T10 B8 collar 40 0.8525 34.10
+    total 34.10
+    """
+}
+
+fn add_a_clerk() {
+  slip = slip_lines(7, "bo")
+  clerks = "CLERKS=carl:{clerk_token}"
+  send_sigterm()
+  refused = start_command("{clerks},dee:{supervisor_token} --listen 127.0.0.1:8090")
+  expect refused.wait_for_exit(10s) == 2 and refused.stdout() == ""
+
+  for name in ["dee", "sue"] {
+    start(["{clerks},{name}:token-of-the-second-clerk"])
+    reconnect()
+    expect slip_lines(7, "bo") == slip
+    expect send("{name} as clerk", "LOGIN clerk token-of-the-second-clerk") == "OK"
+    expect send("{name} as supervisor", "LOGIN supervisor token-of-the-second-clerk")
+      == "ERR bad_token"
+  }
+}
+
+test "mistakes are refused, a new purchase isn't written off, and the record stays" {
+  with_server(() => {
+    var record = close_five_periods()
+    refuse_a_split_shift()
+    accept_other_repeats()
+    buy_beside_a_write_off()
+    forgive_other_debt()
+    close_and_record(6, edit record)
+
+    forgive_an_earlier_purchase()
+    refuse_mistyped_money()
+    add_a_clerk()
+    for request, reply in record { expect send("sue", request) == reply }
   })
 }
