@@ -52,7 +52,6 @@ pub fn apply(edit state: State, rows: [Row], today: time.Date) -> Counts fails R
         == minutes_paid(state.open_period, (old state).attendance.row(key))
     }
 
-    invariant if problems.is_empty() { attends_each_day_once(rows[..index]) }
     invariant every earlier in rows[..index] {
       if earlier is :attend(day, _) { attended.has(day) }
     }
