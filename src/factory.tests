@@ -1,4 +1,4 @@
-// One factory, through seven periods.
+// One factory, through eight periods.
 import server/scenarios { power_loss, send_sigterm, start, start_command }
 import ./client {
   clerk_token, close_period, load, load_new, reconnect, send, snapshot_of, supervisor_token,
@@ -418,18 +418,130 @@ fn add_a_clerk() {
   }
 }
 
+// Returns the replies that show the closed periods' slips.
+fn work_into_period_seven() -> Map<Text, Text> {
+  var record = close_five_periods()
+  refuse_a_split_shift()
+  accept_other_repeats()
+  buy_beside_a_write_off()
+  forgive_other_debt()
+  close_and_record(6, edit record)
+
+  forgive_an_earlier_purchase()
+  refuse_mistyped_money()
+  record
+}
+
 test "mistakes are refused, a new purchase isn't written off, and the record stays" {
   with_server(() => {
-    var record = close_five_periods()
-    refuse_a_split_shift()
-    accept_other_repeats()
-    buy_beside_a_write_off()
-    forgive_other_debt()
-    close_and_record(6, edit record)
-
-    forgive_an_earlier_purchase()
-    refuse_mistyped_money()
+    record = work_into_period_seven()
     add_a_clerk()
     for request, reply in record { expect send("sue", request) == reply }
+  })
+}
+
+// ## A dispute and late work, in periods 7 and 8
+
+fn refuse_several_bad_rows() {
+  rows: List<Text> = [
+    "WORKER dee",
+    "TICKET T11 dee 2026-12-15 B8 hem 5",
+    "TICKET T10 bo 2026-12-14 B8 collar 41",
+    "AMEND bo 2026-12-07 7:00",
+    "AMEND cy 2026-12-15 8:00",
+  ]
+  expect load("sue", rows)
+    == "row 2 no_rate\nrow 3 differs\nrow 4 paid\nrow 5 no_attendance\nERR refused"
+  expect send("sue", "SLIP 7 dee") == "ERR no_worker"
+}
+
+fn dispute_with_next_weeks_ticket() {
+  load_new(["TICKET T11 cy 2026-12-21 B8 collar 60"])
+  expect send("sue", "DISPUTES 7") == """
+    operation B8 collar version 3 size 100 claimed 110
+    ticket T9 ann 2026-12-01 10 of 10 paid period 6
+    ticket T10 bo 2026-12-14 40 of 40 held period 7
+    ticket T11 cy 2026-12-21 60 of 60 held period 8
+    OK end
+    """
+  expect send("sue", "CLOSE 7 {snapshot_of(7)}") == "ERR disputed"
+  expect slip_lines(7, "bo") == """
+    attended 2026-12-14 1:00 0.00
+    held 2026-12-14 T10 B8 collar 40 0.8525 0.00
+    top-up 2026-12-14 15.50
+    total 15.50
+    """
+}
+
+fn resize_and_settle() {
+  expect send("sue", "RESIZE B8 9") == "ERR paid"
+  accept("RESIZE B8 110")
+  expect send("sue", "DISPUTES 7") == "OK end"
+  accept("RESIZE B8 100")
+  expect send("sue", "SETTLE B8 collar 3 T11=50") == "ERR stale"
+  accept("SETTLE B8 collar 5 T11=50")
+
+  // Cy owes 6.00, but this is a later period's draft.
+  expect slip_lines(8, "cy") == "ticket 2026-12-21 T11 B8 collar 50 0.8525 42.63\ntotal 42.63"
+}
+
+fn pay_late_work_on_its_own_terms() {
+  expect send("sue", "SETTINGS 6 16.00 40:00 50") == "ERR closed"
+  load_new([
+    "AMEND bo 2026-12-07 9:00",
+    "BUNDLE B9 polo 100",
+    "TICKET T12 ann 2026-12-08 B9 collar 50",
+  ])
+  expect slip_lines(7, "bo") == """
+    attended 2026-12-14 1:00 0.00
+    ticket 2026-12-14 T10 B8 collar 40 0.8525 34.10
+    late-attended 2026-12-07 1:00 0.00
+    late-top-up 2026-12-07 15.00
+    total 49.10
+    """
+  expect slip_lines(7, "ann") == """
+    late-ticket 2026-12-08 T12 B9 collar 50 3.0000 150.00
+    late-top-up 2026-12-07 -120.00
+    forgiven 20.00 0.00
+    total 30.00
+    """
+}
+
+fn restart_between_review_and_close() {
+  snapshot = "51d8e30b1aa4210299fc3a4117a6ead0"
+  register = """
+    worker ann hours 0:00 pay 30.00
+    worker bo hours 1:00 pay 49.10
+    OK slips 2 pay 79.10 disputes 0 snapshot {snapshot}
+    """
+  expect send("sue", "REVIEW 7") == register
+
+  restart()
+  for _ in 0..2 { accept("CLOSE 7 {snapshot}") }
+
+  expect send("sue", "CLOSE 7 other") == "ERR closed"
+  expect send("sue", "REVIEW 7") == register
+  expect send("sue", "SLIP 7 cy") == "ERR no_slip"
+}
+
+fn recover_a_debt_that_waited_for_a_slip() {
+  expect send("sue", "OWED 7") == "worker cy owes 6.00\nOK owed 6.00"
+  expect send("sue", "OWED 8") == "OK owed 0.00"
+  expect slip_lines(8, "cy") == """
+    ticket 2026-12-21 T11 B8 collar 50 0.8525 42.63
+    recovered 2026-12-21 -6.00
+    total 36.63
+    """
+}
+
+test "a period closes after a dispute, late work and a restart, and a debt waits for a slip" {
+  with_server(() => {
+    _ = work_into_period_seven()
+    refuse_several_bad_rows()
+    dispute_with_next_weeks_ticket()
+    resize_and_settle()
+    pay_late_work_on_its_own_terms()
+    restart_between_review_and_close()
+    recover_a_debt_that_waited_for_a_slip()
   })
 }
