@@ -1,6 +1,6 @@
 // Helpers for the tests that run the real main on a simulated network, disk and clock. That clock
 // starts on Monday 2027-03-01.
-import server/scenarios { close, write_bytes_until }
+import server/scenarios { close, power_loss, start, write_bytes_until }
 import ./main
 import ./staff { Role }
 
@@ -34,7 +34,7 @@ pub fn with_factory(scenario: fn()) {
       "RATE polo collar 2027-01-04 0.50",
       "RATE polo body 2027-01-04 25",
     ] {
-      expect send("sue", command) == "OK"
+      accept(command)
     }
 
     load_new(["WORKER ann", "WORKER bo", "BUNDLE B1 polo 20", "BUNDLE B2 polo 20"])
@@ -56,6 +56,9 @@ pub fn send(connection: Str, request: Str, patience: Duration = 10s) -> Text {
   reply.bytes().utf8_lossy().lines().map(line => without_explanation(line)).join("\n")
 }
 
+// Has the supervisor send a request, which has to get OK.
+pub fn accept(request: Str) { expect send("sue", request) == "OK" }
+
 // Sends the rows as one transaction, and returns the reply to its COMMIT.
 pub fn load(connection: Str, rows: [Text]) -> Text {
   if send(connection, "BEGIN") != "OK" { return "" }
@@ -71,14 +74,23 @@ pub fn snapshot_of(period: Int) -> Text {
   send("sue", "REVIEW {period}").cut_text(" snapshot ").1 else panic("the review was refused")
 }
 
-pub fn close_period(period: Int) {
-  expect send("sue", "CLOSE {period} {snapshot_of(period)}") == "OK"
+pub fn close_period(period: Int) { accept("CLOSE {period} {snapshot_of(period)}") }
+
+// `operation` has its bundle too, as in "B1 body".
+pub fn version_of(operation: Str) -> Text {
+  send("sue", "OPERATION {operation}").words().list().map(it => copy it)[4]
 }
 
-// Has the supervisor look at an operation, as in "B1 body", and correct it. Returns the reply.
+// Has the supervisor look at an operation, and correct it. Returns the reply.
 pub fn send_correction(operation: Str, awards: Str) -> Text {
-  version = send("sue", "OPERATION {operation}").words().list().map(it => copy it)[4]
-  send("sue", "CORRECT {operation} {version} {awards}")
+  send("sue", "CORRECT {operation} {version_of(operation)} {awards}")
+}
+
+// Cuts the power, and starts the server again on the same data.
+pub fn restart() {
+  power_loss()
+  start([])
+  reconnect()
 }
 
 // Signs the clerk and the supervisor in again, as they have to after a restart.

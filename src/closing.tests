@@ -1,6 +1,6 @@
 import tasks
 import server/scenarios
-import ./client { close_period, load, load_new, send, sign_in, snapshot_of, with_factory }
+import ./client { accept, close_period, load, load_new, send, sign_in, snapshot_of, with_factory }
 
 with scenarios
 
@@ -26,7 +26,7 @@ test "a period closes with the slips that were reviewed" {
     draft = send("sue", "SLIP 1 ann")
 
     // The second is a retry.
-    for _ in 0..2 { expect send("sue", "CLOSE 1 {snapshot}") == "OK" }
+    for _ in 0..2 { accept("CLOSE 1 {snapshot}") }
 
     expect send("sue", "CLOSE 1 other") == "ERR closed"
     expect send("sue", "REVIEW 1") == register
@@ -44,9 +44,9 @@ test "a review goes stale when any slip changes, even if its total doesn't" {
     match each(0..5) {
       0 => load_new(["TICKET T2 bo 2027-01-04 B1 collar 1"])
       1 => load_new(["AMEND ann 2027-01-04 8:01"])
-      2 => expect send("sue", "RATE polo body 2027-01-04 25.0001") == "OK"
-      3 => expect send("sue", "SETTINGS 1 10.00 40:00 100") == "OK"
-      else => expect send("sue", "SETTLE B1 body 1 T1=3") == "OK"
+      2 => accept("RATE polo body 2027-01-04 25.0001")
+      3 => accept("SETTINGS 1 10.00 40:00 100")
+      else => accept("SETTLE B1 body 1 T1=3")
     }
 
     expect send("sue", "CLOSE 1 {snapshot}") == "ERR stale"
@@ -66,8 +66,8 @@ test "work for the next period leaves a review standing, unless it starts a disp
     ])
     expect send("sue", "REVIEW 1").contains(" disputes 1 ")
     expect send("sue", "CLOSE 1 {snapshot_of(1)}") == "ERR disputed"
-    expect send("sue", "SETTLE B1 body 2 T3=16") == "OK"
-    expect send("sue", "CLOSE 1 {snapshot}") == "OK"
+    accept("SETTLE B1 body 2 T3=16")
+    accept("CLOSE 1 {snapshot}")
   })
 }
 
@@ -93,7 +93,7 @@ test "nothing changes a closed slip" {
     expect send("sue", "RESIZE B1 3") == "ERR paid"
     expect load("carl", ["AMEND ann 2027-01-04 7:59"]) == "row 1 paid\nERR refused"
 
-    expect send("sue", "RATE polo body 2027-01-04 1") == "OK"
+    accept("RATE polo body 2027-01-04 1")
     load_new(["AMEND ann 2027-01-04 9:00", "TICKET T2 ann 2027-01-04 B1 body 20"])
     expect send("sue", "SLIP 1 ann") == slip
   })

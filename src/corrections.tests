@@ -1,7 +1,7 @@
 import tasks
 import server/scenarios
 import ./client {
-  close_period, load, load_new, send, send_correction, sign_in, snapshot_of, with_factory,
+  accept, close_period, load, load_new, send, send_correction, sign_in, snapshot_of, with_factory,
 }
 
 with scenarios
@@ -29,7 +29,7 @@ test "a correction is refused as a settlement is, except that its tickets may be
       expect send("sue", "CORRECT {words}") == "ERR {reason}"
     }
 
-    expect send("sue", "CORRECT B1 body 2 T1=3 T2=17") == "OK"
+    accept("CORRECT B1 body 2 T1=3 T2=17")
     expect send("sue", "SLIP 2 bo").contains("\nticket 2027-01-11 T2 B1 body 17 25.0000 425.00\n")
   })
 }
@@ -40,7 +40,7 @@ test "a correction keeps the rate that its ticket closed with, even if that was 
     load_new(["TICKET T1 ann 2027-01-04 B1 body 8"])
     expect send_correction("B1 body", "T1=0") == "OK"
     close_period(2)
-    expect send("sue", "RATE polo body 2027-01-04 99") == "OK"
+    accept("RATE polo body 2027-01-04 99")
     for period in 3..=4 {
       expect send_correction("B1 body", "T1={2 * (period - 2)}") == "OK"
       close_period(period)

@@ -1,7 +1,8 @@
 import tasks
 import server/scenarios
 import ./client {
-  close_period, load_new, send, send_correction, sign_in, snapshot_of, with_factory, with_server,
+  accept, close_period, load_new, send, send_correction, sign_in, snapshot_of, with_factory,
+  with_server,
 }
 
 with scenarios
@@ -61,7 +62,7 @@ test "a debt is recovered from the earliest week first, and leaves each its mini
     expect send("carl", "SLIP 2 ann").contains("\nrecovered 2027-01-11 -40.00\n")
     close_period(2)
 
-    expect send("sue", "SETTINGS 3 10.00 1:00 50") == "OK"
+    accept("SETTINGS 3 10.00 1:00 50")
     load_new([
       "TICKET T3 ann 2027-01-12 B2 body 3",
       "ATTEND ann 2027-01-18 2:00",
@@ -125,7 +126,7 @@ test "a write-off needs an amount, the open period and a known worker" {
     expect send("sue", "FORGIVE 1 cy 1") == "ERR closed"
     expect send("sue", "FORGIVE 3 cy 1") == "ERR out_of_order"
     expect send("sue", "FORGIVE 2 cy 1") == "ERR no_worker"
-    for amount in ["0", "0.5", "1000000"] { expect send("sue", "FORGIVE 2 ann {amount}") == "OK" }
+    for amount in ["0", "0.5", "1000000"] { accept("FORGIVE 2 ann {amount}") }
   })
 }
 
@@ -134,12 +135,12 @@ test "a write-off replaces the one before it, and makes a review stale" {
     overpay_ann()
     close_period(2)
     without = snapshot_of(3)
-    expect send("sue", "FORGIVE 3 ann 50") == "OK"
+    accept("FORGIVE 3 ann 50")
     expect send("sue", "CLOSE 3 {without}") == "ERR stale"
-    expect send("sue", "FORGIVE 3 ann 0.00") == "OK"
+    accept("FORGIVE 3 ann 0.00")
     expect snapshot_of(3) == without
 
-    for amount in ["50", "20"] { expect send("sue", "FORGIVE 3 ann {amount}") == "OK" }
+    for amount in ["50", "20"] { accept("FORGIVE 3 ann {amount}") }
 
     close_period(3)
     expect send("carl", "SLIP 3 ann")
@@ -151,7 +152,7 @@ test "a write-off covers a debt that its own slip adds, and the rest of it lapse
   with_factory(() => {
     load_new(["TICKET T1 ann 2027-01-04 B1 body 8", "TICKET T2 bo 2027-01-04 B1 body 8"])
     close_period(1)
-    for worker in ["ann", "bo"] { expect send("sue", "FORGIVE 2 {worker} 999") == "OK" }
+    for worker in ["ann", "bo"] { accept("FORGIVE 2 {worker} 999") }
 
     expect send_correction("B1 body", "T1=6") == "OK"
     close_period(2)
@@ -166,7 +167,7 @@ test "a write-off covers a debt that its own slip adds, and the rest of it lapse
 test "a late ticket that shrinks a debt lets its write-off lapse" {
   with_factory(() => {
     overpay_ann()
-    expect send("sue", "FORGIVE 2 ann 200") == "OK"
+    accept("FORGIVE 2 ann 200")
     load_new(["TICKET T2 ann 2027-01-04 B2 body 6"])
     expect send("carl", "SLIP 2 ann").ends_with(" 50.00\nforgiven 50.00 0.00\ntotal 0.00\nOK")
   })

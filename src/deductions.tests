@@ -1,21 +1,19 @@
 import tasks
 import server/scenarios
 import ./client {
-  close_period, load, load_new, reconnect, send, send_correction, sign_in, snapshot_of,
+  accept, close_period, load, load_new, reconnect, send, send_correction, sign_in, snapshot_of,
   with_factory, with_server,
 }
 
 with scenarios
-
-fn enter(words: Str) { expect send("sue", "DEDUCT {words}") == "OK" }
 
 test "a deduction's worker and date are checked as a ticket's are, and its amount as a write-off's" {
   with_server(() => {
     expect send("sue", "DEDUCT ann 2027-01-04 apron 1") == "ERR no_worker"
     load_new(["WORKER ann"])
     expect send("sue", "DEDUCT ann 2027-01-04 apron 1") == "ERR no_calendar"
-    expect send("sue", "CALENDAR 2027-01-04 1") == "OK"
-    expect send("sue", "SETTINGS 1 10.00 40:00 50") == "OK"
+    accept("CALENDAR 2027-01-04 1")
+    accept("SETTINGS 1 10.00 40:00 50")
     close_period(1)
     for (words, reason) in [
       ("ann 2027-01-11 1", "usage"),
@@ -33,19 +31,19 @@ test "a deduction's worker and date are checked as a ticket's are, and its amoun
     }
 
     expect load("sue", ["DEDUCT ann 2027-01-11 apron 1"]) == "row 1 not_a_row\nERR refused"
-    enter("ann 2027-01-11 apron 0")
+    accept("DEDUCT ann 2027-01-11 apron 0")
     expect send("sue", "REVIEW 2").starts_with("OK slips 0 ")
-    enter("ann 2027-01-17 apron 1000000")
+    accept("DEDUCT ann 2027-01-17 apron 1000000")
   })
 }
 
 test "deductions are listed by date and then by item, on their own worker's slip alone" {
   with_factory(() => {
     load_new(["WORKER an", "TICKET T1 ann 2027-01-06 B1 body 4"])
-    for item in ["b", "aa", "a-", "a", "B"] { enter("ann 2027-01-05 {item} 1") }
+    for item in ["b", "aa", "a-", "a", "B"] { accept("DEDUCT ann 2027-01-05 {item} 1") }
 
-    enter("ann 2027-01-04 b 2")
-    enter("an 2027-01-04 b 3")
+    accept("DEDUCT ann 2027-01-04 b 2")
+    accept("DEDUCT an 2027-01-04 b 3")
     close_period(1)
     expect send("carl", "SLIP 1 ann") == """
       slip ann period 1 closed
@@ -65,12 +63,12 @@ test "deductions are listed by date and then by item, on their own worker's slip
 
 test "a deduction fixes the calendar until it's canceled" {
   with_factory(() => {
-    for amount in ["6", "7"] { enter("ann 2027-01-04 apron {amount}") }
+    for amount in ["6", "7"] { accept("DEDUCT ann 2027-01-04 apron {amount}") }
 
     expect send("sue", "CALENDAR 2027-01-05 1") == "ERR in_use"
-    expect send("sue", "CALENDAR 2027-01-04 1") == "OK"
-    enter("ann 2027-01-04 apron 0.00")
-    expect send("sue", "CALENDAR 2027-01-05 1") == "OK"
+    accept("CALENDAR 2027-01-04 1")
+    accept("DEDUCT ann 2027-01-04 apron 0.00")
+    accept("CALENDAR 2027-01-05 1")
     close_period(1)
   })
 }
@@ -79,25 +77,25 @@ test "a deduction takes one place in the quotas until it's canceled" {
   with_factory(() => {
     load_new(List.filled_by(100, i => "BUNDLE C{i} polo 100"))
     load_new(List.filled_by(9_999, i => "TICKET U{i} ann 2027-01-04 C{i / 100} collar 1"))
-    for amount in ["6", "6", "7"] { enter("ann 2027-01-04 apron {amount}") }
+    for amount in ["6", "6", "7"] { accept("DEDUCT ann 2027-01-04 apron {amount}") }
 
     expect send("sue", "DEDUCT ann 2027-01-04 thread 1") == "ERR quota"
-    enter("ann 2027-01-04 thread 0")
+    accept("DEDUCT ann 2027-01-04 thread 0")
     last: List<Text> = ["TICKET T1 ann 2027-01-04 B2 body 1"]
     expect load("carl", last) == "row 1 quota\nERR refused"
 
-    for _ in 0..2 { enter("ann 2027-01-04 apron 0") }
+    for _ in 0..2 { accept("DEDUCT ann 2027-01-04 apron 0") }
 
     load_new(last)
     expect send("sue", "DEDUCT ann 2027-01-04 apron 6") == "ERR quota"
-    enter("bo 2027-01-04 apron 6")
+    accept("DEDUCT bo 2027-01-04 apron 6")
     close_period(1)
   })
 }
 
 test "a worker who buys something and earns nothing owes for it, even in period 1" {
   with_factory(() => {
-    enter("ann 2027-01-05 apron 6")
+    accept("DEDUCT ann 2027-01-05 apron 6")
     expect send("carl", "OWED 1") == "worker ann owes 6.00\nOK owed 6.00"
     close_period(1)
     expect send("carl", "OWED 1") == "worker ann owes 6.00\nOK owed 6.00"
@@ -122,7 +120,7 @@ fn load_a_day() {
 test "what a week can't cover is taken from the next surplus, and only once" {
   with_factory(() => {
     load_a_day()
-    enter("ann 2027-01-04 shears 50")
+    accept("DEDUCT ann 2027-01-04 shears 50")
     close_period(1)
     expect send("carl", "SLIP 1 ann")
       .ends_with(" shears -50.00\nrecovered 2027-01-04 30.00\nowing 30.00 0.00\ntotal 80.00\nOK")
@@ -136,9 +134,9 @@ test "what a week can't cover is taken from the next surplus, and only once" {
 
 test "a purchase in a slow week still comes off a slip that has a good one" {
   with_factory(() => {
-    expect send("sue", "CALENDAR 2027-01-04 2") == "OK"
+    accept("CALENDAR 2027-01-04 2")
     load_new(["ATTEND ann 2027-01-04 8:00", "TICKET T1 ann 2027-01-11 B1 body 4"])
-    enter("ann 2027-01-04 apron 6")
+    accept("DEDUCT ann 2027-01-04 apron 6")
     expect send("carl", "SLIP 1 ann") == """
       slip ann period 1 draft
       attended 2027-01-04 8:00 0.00
@@ -156,7 +154,7 @@ test "a purchase in a slow week still comes off a slip that has a good one" {
 test "a deduction leaves the minimum when its week's surplus goes before the close" {
   with_factory(() => {
     load_a_day()
-    enter("ann 2027-01-04 apron 6")
+    accept("DEDUCT ann 2027-01-04 apron 6")
     expect send("carl", "SLIP 1 ann").ends_with(" apron -6.00\ntotal 94.00\nOK")
     (row, minimum) =
       each(("TICKET T2 bo 2027-01-04 B1 body 20", 80), ("AMEND ann 2027-01-04 10:00", 100))
@@ -168,7 +166,7 @@ test "a deduction leaves the minimum when its week's surplus goes before the clo
 test "late hours get their minimum, though a deduction took the week's surplus" {
   with_factory(() => {
     load_a_day()
-    enter("ann 2027-01-04 shears 15")
+    accept("DEDUCT ann 2027-01-04 shears 15")
     close_period(1)
     load_new(["AMEND ann 2027-01-04 9:00"])
     expect send("carl", "SLIP 2 ann") == """
@@ -185,7 +183,7 @@ test "late hours get their minimum, though a deduction took the week's surplus" 
 test "a purchase isn't charged again when its week is corrected, or gets a late ticket" {
   with_factory(() => {
     load_a_day()
-    enter("ann 2027-01-04 shears 15")
+    accept("DEDUCT ann 2027-01-04 shears 15")
     close_period(1)
     expect send_correction("B1 body", "T1=0") == "OK"
     close_period(2)
@@ -204,7 +202,7 @@ test "a debt is recovered from what the deductions leave" {
     close_period(1)
     expect send_correction("B1 body", "T1=0") == "OK"
     load_new(["ATTEND ann 2027-01-11 8:00", "TICKET T2 ann 2027-01-11 B2 body 4"])
-    enter("ann 2027-01-11 shears 15")
+    accept("DEDUCT ann 2027-01-11 shears 15")
     slip = send("carl", "SLIP 2 ann")
     expect slip.contains(" shears -15.00\nrecovered 2027-01-11 -5.00\nlate-correction ")
     expect slip.ends_with("\nowing 15.00 0.00\ntotal 80.00\nOK")
@@ -213,10 +211,10 @@ test "a debt is recovered from what the deductions leave" {
 
 test "a write-off doesn't cover a purchase on its own slip" {
   with_factory(() => {
-    expect send("sue", "CALENDAR 2027-01-04 2") == "OK"
+    accept("CALENDAR 2027-01-04 2")
     load_new(["ATTEND ann 2027-01-04 8:00", "TICKET T1 ann 2027-01-04 B1 body 12"])
-    expect send("sue", "FORGIVE 1 ann 1000") == "OK"
-    enter("ann 2027-01-11 shears 50")
+    accept("FORGIVE 1 ann 1000")
+    accept("DEDUCT ann 2027-01-11 shears 50")
     expect send("carl", "SLIP 1 ann") == """
       slip ann period 1 draft
       attended 2027-01-04 8:00 0.00
@@ -258,7 +256,7 @@ test "whatever fails, a confirmed deduction is kept, and one that's sent again i
     reconnect()
     was_saved = send("carl", "SLIP 1 ann").contains(" apron ")
     expect if was_saved { reply != "ERR not_saved" } else { reply != "OK" }
-    enter("ann 2027-01-04 apron 6")
+    accept("DEDUCT ann 2027-01-04 apron 6")
     close_period(1)
     expect send("carl", "SLIP 1 ann")
       .ends_with(" 100.00\ndeduction 2027-01-04 apron -6.00\ntotal 94.00\nOK")

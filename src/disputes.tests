@@ -1,6 +1,6 @@
 import tasks
 import server/scenarios
-import ./client { load_new, send, sign_in, with_factory }
+import ./client { accept, load_new, send, sign_in, with_factory }
 
 with scenarios
 
@@ -22,7 +22,7 @@ test "a dispute is listed for each period that it holds up, until it's settled" 
     expect send("sue", "DISPUTES 3") == "OK end"
 
     expect send("sue", "SETTLE B1 collar 2 T1=16") == "ERR over_bundle"
-    expect send("sue", "SETTLE B1 collar 2 T1=15") == "OK"
+    accept("SETTLE B1 collar 2 T1=15")
     expect send("sue", "DISPUTES 1") == "OK end"
     expect send("sue", "OPERATION B1 collar").contains("15 of 20 due period 1 settled-by sue\n")
   })
@@ -44,7 +44,7 @@ test "a ticket that arrives during or after a settlement isn't overlooked" {
     load_dispute()
     load_new(["TICKET T3 bo 2027-01-05 B1 collar 1"])
     expect send("sue", "SETTLE B1 collar 2 T1=10") == "ERR stale"
-    expect send("sue", "SETTLE B1 collar 3 T1=14") == "OK"
+    accept("SETTLE B1 collar 3 T1=14")
 
     load_new(["TICKET T4 bo 2027-01-05 B1 collar 1"])
     expect send("sue", "DISPUTES 1").count(" held ") == 4
@@ -76,9 +76,9 @@ test "resizing a bundle applies to each of its operations, and to no other bundl
       "TICKET T3 bo 2027-01-04 B1 body 20",
       "TICKET T4 bo 2027-01-04 B10 body 20",
     ])
-    expect send("sue", "RESIZE B1 19") == "OK"
+    accept("RESIZE B1 19")
     expect send("sue", "DISPUTES 1").count("operation ") == 2
-    expect send("sue", "RESIZE B1 25") == "OK"
+    accept("RESIZE B1 25")
     expect send("sue", "DISPUTES 1") == "OK end"
     expect send("sue", "RESIZE B3 25") == "ERR no_bundle"
   })
@@ -91,7 +91,7 @@ test "settling while paging skips nothing" {
     first = send("sue", "DISPUTES 1")
     expect first.count("operation ") == 50 and first.ends_with("OK more C149 body")
 
-    expect send("sue", "SETTLE C149 body 1 T49=1") == "OK"
+    accept("SETTLE C149 body 1 T49=1")
     second = send("sue", "DISPUTES 1 C149 body")
     expect second.starts_with("operation C150 body") and second.ends_with("OK end")
     expect second.count("operation ") == 50

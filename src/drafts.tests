@@ -1,5 +1,5 @@
 import server/scenarios
-import ./client { close_period, load_new, send, snapshot_of, with_factory, with_server }
+import ./client { accept, close_period, load_new, send, snapshot_of, with_factory, with_server }
 
 with scenarios
 
@@ -21,7 +21,7 @@ test "a draft reaches the minimum during a dispute, and follows its settlement" 
       OK
       """
 
-    expect send("sue", "SETTLE B1 body 2 T1=16") == "OK"
+    accept("SETTLE B1 body 2 T1=16")
     expect send("carl", "SLIP 1 ann").ends_with("total 410.00\nOK")
     expect send("carl", "SLIP 1 bo").ends_with("total 100.00\nOK")
   })
@@ -34,7 +34,7 @@ test "each ticket is on its own period's slip once, at the rate for its day" {
       "TICKET T2 ann 2027-01-05 B1 collar 3",
       "TICKET T3 ann 2027-01-11 B1 collar 4",
     ])
-    expect send("sue", "RATE polo collar 2027-01-10 0.6125") == "OK"
+    accept("RATE polo collar 2027-01-10 0.6125")
     expect send("carl", "SLIP 1 ann") == """
       slip ann period 1 draft
       ticket 2027-01-05 T2 B1 collar 3 0.5000 1.50
@@ -51,7 +51,7 @@ test "a draft needs a known worker, and settings for its period" {
   with_server(() => {
     expect send("carl", "SLIP 1 ann") == "ERR no_worker"
     load_new(["WORKER ann"])
-    expect send("sue", "SETTINGS 2 10 40:00 50") == "OK"
+    accept("SETTINGS 2 10 40:00 50")
     expect send("carl", "SLIP 1 ann") == "ERR no_settings"
     expect send("carl", "SLIP 2 ann") == "ERR no_calendar"
   })
@@ -92,8 +92,8 @@ test "late work adds overtime, under the settings and the rate of its own week" 
       "TICKET T1 ann 2027-01-04 B1 body 20",
     ])
     close_period(1)
-    expect send("sue", "SETTINGS 2 99 10:00 200") == "OK"
-    expect send("sue", "RATE polo body 2027-01-11 40") == "OK"
+    accept("SETTINGS 2 99 10:00 200")
+    accept("RATE polo body 2027-01-11 40")
     load_new([
       "AMEND ann 2027-01-05 18:00",
       "ATTEND ann 2027-01-06 8:00",
@@ -120,7 +120,7 @@ test "late attendance earns the minimum, and a late dispute holds up only the op
     expect send("sue", "DISPUTES 1") == "OK end"
     expect send("sue", "CLOSE 2 {snapshot_of(2)}") == "ERR disputed"
     expect send("sue", "SETTLE B1 body 2 T2=3") == "ERR over_bundle"
-    expect send("sue", "SETTLE B1 body 2 T2=2") == "OK"
+    accept("SETTLE B1 body 2 T2=2")
     close_period(2)
     expect send("carl", "SLIP 2 bo").ends_with("late-top-up 2027-01-04 30.00\ntotal 80.00\nOK")
   })

@@ -1,8 +1,8 @@
 // One factory, through eight periods.
-import server/scenarios { power_loss, send_sigterm, start, start_command }
+import server/scenarios { send_sigterm, start, start_command }
 import ./client {
-  clerk_token, close_period, load, load_new, reconnect, send, snapshot_of, supervisor_token,
-  with_server,
+  accept, clerk_token, close_period, load, load_new, reconnect, restart, send, snapshot_of,
+  supervisor_token, with_server,
 }
 
 with scenarios
@@ -13,8 +13,6 @@ fn slip_lines(period: Int, worker: Str) -> Text {
   expect lines.last() == "OK"
   lines[1..lines.size - 1].join("\n")
 }
-
-fn accept(request: Str) { expect send("sue", request) == "OK" }
 
 // Closes the period, and adds the replies that show its slips to `record`.
 fn close_and_record(period: Int, edit record: Map<Text, Text>) {
@@ -149,12 +147,6 @@ fn write_off_the_rest() {
     forgiven 20.00 0.00
     total 255.00
     """
-}
-
-fn restart() {
-  power_loss()
-  start([])
-  reconnect()
 }
 
 // Returns the replies that show their slips.

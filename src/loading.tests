@@ -1,7 +1,7 @@
 import tasks
 import server/scenarios { close, wait, write_bytes }
 import ./calendar { Calendar }
-import ./client { load, load_new, send, sign_in, with_factory, with_server }
+import ./client { accept, load, load_new, send, sign_in, with_factory, with_server }
 
 with scenarios
 
@@ -97,7 +97,7 @@ test "a ticket counts once, however often it's loaded" {
 
 test "a ticket needs a known worker, bundle and rate, and a day that has come" {
   with_factory(() => {
-    expect send("sue", "RATE polo cuff 2027-01-06 0.10") == "OK"
+    accept("RATE polo cuff 2027-01-06 0.10")
     for (ticket, reason) in [
       ("anne 2027-01-04 B1 collar", "no_worker"),
       ("ann 2027-01-04 B3 collar", "no_bundle"),

@@ -2,7 +2,7 @@
 import tasks
 import server/scenarios { checkpoint, send_sigterm, set_disk_fault, write_bytes }
 import ./client {
-  close_period, load, load_new, reconnect, send, snapshot_of, with_factory, with_server,
+  accept, close_period, load, load_new, reconnect, send, snapshot_of, with_factory, with_server,
 }
 
 with scenarios
@@ -19,7 +19,7 @@ test "a malformed request is refused, and the connection carries on" {
       expect send("sue", "RATE polo collar 2027-01-04 {rate}") == "ERR bad_rate"
     }
 
-    expect send("sue", "RATE polo collar 2027-01-04 0.35\r") == "OK"
+    accept("RATE polo collar 2027-01-04 0.35\r")
   })
 }
 
@@ -42,13 +42,13 @@ test "a write that can't be saved isn't confirmed" {
     set_disk_fault(:full)
     expect send("sue", "RATE polo collar 2027-01-04 0.35") == "ERR not_saved"
     set_disk_fault(:ok)
-    expect send("sue", "RATE polo collar 2027-01-04 0.35") == "OK"
+    accept("RATE polo collar 2027-01-04 0.35")
   })
 }
 
 test "a shutdown doesn't wait for an idle client" {
   with_server(() => {
-    expect send("sue", "RATE polo collar 2027-01-04 0.35") == "OK"
+    accept("RATE polo collar 2027-01-04 0.35")
     since = checkpoint()
     send_sigterm()
     expect since.exit_codes() == [0]
@@ -92,7 +92,7 @@ test "whatever fails, a period closes whole or not at all, and can be closed by 
     is_closed = send("sue", "PERIOD").starts_with("period 2 ")
     expect if is_closed { reply != "ERR not_saved" } else { reply != "OK" }
     expect send("sue", "REVIEW 1") == register
-    expect send("sue", request) == "OK"
+    accept(request)
     expect send("sue", "REVIEW 1") == register
 
     // The week's totals were saved once, so a late ticket replaces just its 80.00 of top-up.
@@ -106,13 +106,13 @@ test "whatever fails, a debt is saved with the slip that lists it, and only once
     load_new(["TICKET T1 ann 2027-01-04 B1 body 8"])
     close_period(1)
     load_new(["TICKET T2 ann 2027-01-11 B2 body 2"])
-    expect send("sue", "CORRECT B1 body 1 T1=0") == "OK"
-    expect send("sue", "FORGIVE 2 ann 30") == "OK"
+    accept("CORRECT B1 body 1 T1=0")
+    accept("FORGIVE 2 ann 30")
     request = "CLOSE 2 {snapshot_of(2)}"
     _ = simulate(() => send("sue", request))
 
     reconnect()
-    expect send("sue", request) == "OK"
+    accept(request)
     for period in 2..=3 {
       expect send("sue", "OWED {period}") == "worker ann owes 120.00\nOK owed 120.00"
     }

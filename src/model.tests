@@ -3,8 +3,10 @@
 // its worker has had and has bought, and then deals with their debt.
 import random
 import time
-import server/scenarios { power_loss, start }
-import ./client { load, reconnect, send, send_correction, snapshot_of, with_server }
+import server/scenarios
+import ./client {
+  accept, load, restart, send, send_correction, snapshot_of, version_of, with_server,
+}
 
 const periods = 4
 const workers: [Str] = ["ann", "bo"]
@@ -326,7 +328,7 @@ fn Model.register(self, period: Int) -> Text {
 // ## Steps
 
 fn Model.set_up(edit self, edit rng: random.Rng) {
-  expect send("sue", "CALENDAR {date(0)} {@weeks}") == "OK"
+  accept("CALENDAR {date(0)} {@weeks}")
   @set_terms(1, edit rng)
   for job in all_jobs() { @set_rate(job, 0, edit rng) }
 
@@ -345,7 +347,7 @@ fn Model.set_terms(edit self, from: Int, edit rng: random.Rng) {
 fn Model.set_rate(edit self, job: Job, from: Int, edit rng: random.Rng) {
   rate = rng.below(300_000)
   work = "{styles[job.style()]} {operations[job.operation]}"
-  expect send("sue", "RATE {work} {date(from)} {fine_money(rate)}") == "OK"
+  accept("RATE {work} {date(from)} {fine_money(rate)}")
   @rates[(job.style(), job.operation, from)] = rate
 }
 
@@ -468,8 +470,7 @@ fn Model.settle(edit self, job: Job, edit rng: random.Rng) {
   }
 
   if awards.is_empty() { return }
-  version = send("sue", "OPERATION {job.text()}").words().list().map(it => copy it)[4]
-  expect send("sue", "SETTLE {job.text()} {version}{awards}") == "OK"
+  accept("SETTLE {job.text()} {version_of(job.text())}{awards}")
 }
 
 // This names some of the job's tickets, paid or not, and may give them too many pieces.
@@ -494,7 +495,7 @@ fn Model.correct(edit self, job: Job, edit rng: random.Rng) {
 
 fn Model.forgive(edit self, worker: Int, edit rng: random.Rng) {
   cents = rng.below(3) * rng.below(3_000)
-  expect send("sue", "FORGIVE {@open} {workers[worker]} {money(cents)}") == "OK"
+  accept("FORGIVE {@open} {workers[worker]} {money(cents)}")
   @write_offs[worker] = cents
 }
 
@@ -549,7 +550,7 @@ fn Model.close(edit self, edit rng: random.Rng) {
     expect send("sue", "CLOSE {@open} {first_snapshot}") == "ERR stale"
   }
 
-  expect send("sue", "CLOSE {@open} {snapshot}") == "OK"
+  accept("CLOSE {@open} {snapshot}")
   @pay(snapshot)
   for request, reply in @closed { expect send("sue", request) == reply }
 
@@ -603,11 +604,7 @@ fn Model.step(edit self, edit rng: random.Rng) {
     17 | 18 => @set_terms(1 + rng.below(periods), edit rng)
     19..=23 => @correct(rng.choice(@tickets)?.job else job, edit rng)
     24 => @forgive(rng.below(workers.size), edit rng)
-    else => {
-      power_loss()
-      start([])
-      reconnect()
-    }
+    else => restart()
   }
 }
 

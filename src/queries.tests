@@ -1,6 +1,6 @@
 import tasks
 import server/scenarios { set_disk_fault, start, wait }
-import ./client { close_period, load_new, reconnect, send, with_factory }
+import ./client { accept, close_period, load_new, reconnect, send, with_factory }
 
 with scenarios
 
@@ -10,7 +10,7 @@ fn save_and_restart() {
   load_new(List.filled_by(1_000, i => "TICKET U{i} ann 2027-01-04 C{i / 10} collar 1"))
   close_period(1)
   load_new(List.filled_by(1_000, i => "TICKET V{i} ann 2027-01-11 C{i / 10} body 11"))
-  expect send("sue", "DEDUCT bo 2027-01-11 apron 6") == "OK"
+  accept("DEDUCT bo 2027-01-11 apron 6")
   wait(2m)
   start([])
   reconnect()

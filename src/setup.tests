@@ -1,5 +1,5 @@
 import server/scenarios
-import ./client { send, with_server }
+import ./client { accept, send, with_server }
 
 with scenarios
 
@@ -7,21 +7,21 @@ test "the calendar numbers the periods" {
   with_server(() => {
     expect send("carl", "PERIOD") == "ERR no_calendar"
     expect send("sue", "CALENDAR 2027-01-04 7") == "ERR bad_weeks"
-    expect send("sue", "CALENDAR 2027-01-04 2") == "OK"
+    accept("CALENDAR 2027-01-04 2")
     expect send("carl", "PERIOD") == "period 1 from 2027-01-04 to 2027-01-17\nOK"
     expect send("carl", "PERIOD 3") == "period 3 from 2027-02-01 to 2027-02-14\nOK"
     expect send("carl", "PERIOD 0") == "ERR bad_period"
 
-    expect send("sue", "CALENDAR 2199-12-31 6") == "OK"
+    accept("CALENDAR 2199-12-31 6")
     expect send("carl", "PERIOD 20000").ends_with("OK")
   })
 }
 
 test "settings apply from their period until the next ones" {
   with_server(() => {
-    expect send("sue", "CALENDAR 2027-01-04 1") == "OK"
-    expect send("sue", "SETTINGS 4 16.5 37:30 100") == "OK"
-    expect send("sue", "SETTINGS 2 15 40:00 50") == "OK"
+    accept("CALENDAR 2027-01-04 1")
+    accept("SETTINGS 4 16.5 37:30 100")
+    accept("SETTINGS 2 15 40:00 50")
     expect not send("carl", "PERIOD 1").contains("settings")
     for period in [2, 3] {
       expect send("carl", "PERIOD {period}").contains("settings 15.00 40:00 50")
