@@ -1,6 +1,6 @@
 // These tests close a period with slips that are wrong on purpose, which CLOSE never does.
-import server/saved_state
 import ./calendar { Calendar }
+import ./fixtures { broken_rule, january, usual }
 import ./loading
 import ./pay { Settings }
 import ./protocol
@@ -8,10 +8,6 @@ import ./recovery { Outcome }
 import ./slip { Week }
 import ./state { Closing }
 import ./tally { Share }
-
-const usual: Settings = Settings { minimum: 10, overtime_after: 40 * 60, premium: 50 }
-
-fn january(day: time.Day) -> time.Date { time.Date { year: 2027, month: 1, day } }
 
 // In period 1, Ann has the tickets T1 and T2, and attended on the 4th and the 5th. T3 and the 11th
 // are in period 2.
@@ -59,16 +55,7 @@ fn State.close_with(edit self, week: Week) {
   @open_period = 2
 }
 
-// Returns the rule that this edit breaks, or "".
-fn broken_rule(make_edit: fn(edit State)) -> Text {
-  before = loaded()
-  var after = copy before, tx = saved_state.fake_tx("", Moment.epoch())
-  make_edit(edit after)
-  saved_state.run_rules(before, after, edit tx)
-  if tx.broken_rule is some(rule) { copy rule.text() } else { "" }
-}
-
-fn rule_broken_by(week: Week) -> Text { broken_rule(state => state.close_with(week)) }
+fn rule_broken_by(week: Week) -> Text { broken_rule(loaded(), state => state.close_with(week)) }
 
 test "a period closes with all of its work" {
   expect rule_broken_by(week_with(["T1", "T2"], [4, 5])) == ""
@@ -94,7 +81,7 @@ test "a period can't close with a day left out or listed twice" {
 }
 
 test "a period can't close without the slip of someone who worked" {
-  without_slip = broken_rule(state => {
+  without_slip = broken_rule(loaded(), state => {
     state.close_with(week_with(["T1", "T2"], [4, 5]))
     state.slips.remove((1, "ann"))
   })
@@ -104,7 +91,7 @@ test "a period can't close without the slip of someone who worked" {
 
 test "a close records what each week on its slips was paid for, and touches no other week" {
   key = ("ann", january(4))
-  wrong_totals = broken_rule(state => {
+  wrong_totals = broken_rule(loaded(), state => {
     state.close_with(week_with(["T1", "T2"], [4, 5]))
     match each(0..5) {
       0 => state.paid_weeks.remove(key)
@@ -165,7 +152,7 @@ test "a close adds to a week's earlier totals, and doesn't replace them" {
 
 test "a close can't change a debt unless a slip's lines do" {
   for worker in ["ann", "bo"] {
-    made_up = broken_rule(state => {
+    made_up = broken_rule(loaded(), state => {
       state.close_with(week_with(["T1", "T2"], [4, 5]))
       state.debts.put((worker, 1), 5)
     })
@@ -174,7 +161,7 @@ test "a close can't change a debt unless a slip's lines do" {
   }
 
   outcome = each(Outcome { forgiven: 5, owing: 0 }, Outcome { forgiven: 0, owing: 5 })
-  only_on_slip = broken_rule(state => {
+  only_on_slip = broken_rule(loaded(), state => {
     state.close_with(week_with(["T1", "T2"], [4, 5]))
     _ = state.slips.update((1, "ann"), slip => slip.set_debt(outcome))
   })

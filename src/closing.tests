@@ -4,7 +4,8 @@ import ./client { accept, close_period, load, load_new, send, sign_in, snapshot_
 
 with scenarios
 
-fn load_a_day() {
+// In period 1, Ann earns 100.00, and Bo is topped up to 75.00.
+fn load_work_for_ann_and_bo() {
   load_new([
     "ATTEND ann 2027-01-04 8:00",
     "TICKET T1 ann 2027-01-04 B1 body 4",
@@ -14,7 +15,7 @@ fn load_a_day() {
 
 test "a period closes with the slips that were reviewed" {
   with_factory(() => {
-    load_a_day()
+    load_work_for_ann_and_bo()
     load_new(["WORKER cy"])
     snapshot = snapshot_of(1)
     register = """
@@ -39,7 +40,7 @@ test "a period closes with the slips that were reviewed" {
 
 test "a review goes stale when any slip changes, even if its total doesn't" {
   with_factory(() => {
-    load_a_day()
+    load_work_for_ann_and_bo()
     snapshot = snapshot_of(1)
     match each(0..5) {
       0 => load_new(["TICKET T2 bo 2027-01-04 B1 collar 1"])
@@ -57,7 +58,7 @@ test "a review goes stale when any slip changes, even if its total doesn't" {
 
 test "work for the next period leaves a review standing, unless it starts a dispute with it" {
   with_factory(() => {
-    load_a_day()
+    load_work_for_ann_and_bo()
     snapshot = snapshot_of(1)
     load_new([
       "ATTEND bo 2027-01-11 8:00",
@@ -84,7 +85,7 @@ test "periods close in order, and not before their last day" {
 
 test "nothing changes a closed slip" {
   with_factory(() => {
-    load_a_day()
+    load_work_for_ann_and_bo()
     close_period(1)
     slip = send("sue", "SLIP 1 ann")
 
@@ -101,7 +102,7 @@ test "nothing changes a closed slip" {
 
 test "a ticket that races with the close either stops it or goes on the next slip" {
   with_factory(() => {
-    load_a_day()
+    load_work_for_ann_and_bo()
     snapshot = snapshot_of(1)
     (reply, _) = simulate(
       only: [],
@@ -122,7 +123,7 @@ test "a ticket that races with the close either stops it or goes on the next sli
 
 test "two supervisors who close at once pay the period once, and a correction isn't lost" {
   with_factory(() => {
-    load_a_day()
+    load_work_for_ann_and_bo()
     sign_in("sam", :supervisor)
     request = "CLOSE 1 {snapshot_of(1)}"
     replies = simulate(only: [], () => tasks.map(["sue", "sam", "carl"], name => {

@@ -113,13 +113,13 @@ test "a worker who buys something and earns nothing owes for it, even in period 
 // ## The minimum
 
 // Ann earns 100.00 in period 1, which is 20.00 over her minimum.
-fn load_a_day() {
+fn give_ann_a_surplus() {
   load_new(["ATTEND ann 2027-01-04 8:00", "TICKET T1 ann 2027-01-04 B1 body 4"])
 }
 
 test "what a week can't cover is taken from the next surplus, and only once" {
   with_factory(() => {
-    load_a_day()
+    give_ann_a_surplus()
     accept("DEDUCT ann 2027-01-04 shears 50")
     close_period(1)
     expect send("carl", "SLIP 1 ann")
@@ -153,7 +153,7 @@ test "a purchase in a slow week still comes off a slip that has a good one" {
 
 test "a deduction leaves the minimum when its week's surplus goes before the close" {
   with_factory(() => {
-    load_a_day()
+    give_ann_a_surplus()
     accept("DEDUCT ann 2027-01-04 apron 6")
     expect send("carl", "SLIP 1 ann").ends_with(" apron -6.00\ntotal 94.00\nOK")
     (row, minimum) =
@@ -165,7 +165,7 @@ test "a deduction leaves the minimum when its week's surplus goes before the clo
 
 test "late hours get their minimum, though a deduction took the week's surplus" {
   with_factory(() => {
-    load_a_day()
+    give_ann_a_surplus()
     accept("DEDUCT ann 2027-01-04 shears 15")
     close_period(1)
     load_new(["AMEND ann 2027-01-04 9:00"])
@@ -182,7 +182,7 @@ test "late hours get their minimum, though a deduction took the week's surplus" 
 
 test "a purchase isn't charged again when its week is corrected, or gets a late ticket" {
   with_factory(() => {
-    load_a_day()
+    give_ann_a_surplus()
     accept("DEDUCT ann 2027-01-04 shears 15")
     close_period(1)
     expect send_correction("B1 body", "T1=0") == "OK"
@@ -198,7 +198,7 @@ test "a purchase isn't charged again when its week is corrected, or gets a late 
 
 test "a debt is recovered from what the deductions leave" {
   with_factory(() => {
-    load_a_day()
+    give_ann_a_surplus()
     close_period(1)
     expect send_correction("B1 body", "T1=0") == "OK"
     load_new(["ATTEND ann 2027-01-11 8:00", "TICKET T2 ann 2027-01-11 B2 body 4"])
@@ -232,7 +232,7 @@ test "a write-off doesn't cover a purchase on its own slip" {
 
 test "two deductions for one purchase that race with the close charge it once at most" {
   with_factory(() => {
-    load_a_day()
+    give_ann_a_surplus()
     for name in ["sam", "sal"] { sign_in(name, :supervisor) }
 
     request = "CLOSE 1 {snapshot_of(1)}"
@@ -250,7 +250,7 @@ test "two deductions for one purchase that race with the close charge it once at
 
 test "whatever fails, a confirmed deduction is kept, and one that's sent again is charged once" {
   with_factory(() => {
-    load_a_day()
+    give_ann_a_surplus()
     reply = simulate(() => send("sue", "DEDUCT ann 2027-01-04 apron 6"))
 
     reconnect()

@@ -393,21 +393,21 @@ fn refuse_mistyped_money() {
     """
 }
 
-fn add_a_clerk() {
-  slip = slip_lines(7, "bo")
-  clerks = "CLERKS=carl:{clerk_token}"
+// This leaves the server stopped.
+fn refuse_to_start_with_a_shared_token() {
   send_sigterm()
-  refused = start_command("{clerks},dee:{supervisor_token} --listen 127.0.0.1:8090")
+  clerks = "CLERKS=carl:{clerk_token},dee:{supervisor_token}"
+  refused = start_command("{clerks} --listen 127.0.0.1:8090")
   expect refused.wait_for_exit(10s) == 2 and refused.stdout() == ""
+}
 
-  for name in ["dee", "sue"] {
-    start(["{clerks},{name}:token-of-the-second-clerk"])
-    reconnect()
-    expect slip_lines(7, "bo") == slip
-    expect send("{name} as clerk", "LOGIN clerk token-of-the-second-clerk") == "OK"
-    expect send("{name} as supervisor", "LOGIN supervisor token-of-the-second-clerk")
-      == "ERR bad_token"
-  }
+// The clerk has a token of their own, which can't sign in a supervisor.
+fn start_with_a_second_clerk(name: Str) {
+  start(["CLERKS=carl:{clerk_token},{name}:token-of-the-second-clerk"])
+  reconnect()
+  expect send("{name} as clerk", "LOGIN clerk token-of-the-second-clerk") == "OK"
+  expect send("{name} as supervisor", "LOGIN supervisor token-of-the-second-clerk")
+    == "ERR bad_token"
 }
 
 // Returns the replies that show the closed periods' slips.
@@ -424,10 +424,16 @@ fn work_into_period_seven() -> Map<Text, Text> {
   record
 }
 
-test "mistakes are refused, a new purchase isn't written off, and the record stays" {
+test "mistakes and a shared token are refused, a new purchase isn't forgiven, and the record stays" {
   with_server(() => {
     record = work_into_period_seven()
-    add_a_clerk()
+    draft = slip_lines(7, "bo")
+    refuse_to_start_with_a_shared_token()
+    for name in ["dee", "sue"] {
+      start_with_a_second_clerk(name)
+      expect slip_lines(7, "bo") == draft
+    }
+
     for request, reply in record { expect send("sue", request) == reply }
   })
 }

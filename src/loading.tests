@@ -2,6 +2,7 @@ import tasks
 import server/scenarios { close, wait, write_bytes }
 import ./calendar { Calendar }
 import ./client { accept, load, load_new, send, sign_in, with_factory, with_server }
+import ./fixtures { january }
 
 with scenarios
 
@@ -129,8 +130,6 @@ test "when clerks load claims on one bundle at once, the conflict is found" {
     expect send("sue", "OPERATION B1 collar").count("7 of 7 held") == 3
   })
 }
-
-fn january(day: time.Day) -> time.Date { time.Date { year: 2027, month: 1, day } }
 
 // Ann works, and periods are weekly from the 4th.
 fn factory() -> State {

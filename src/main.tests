@@ -56,8 +56,11 @@ test "a shutdown doesn't wait for an idle client" {
   })
 }
 
-// These two run many times, each with a different fault inside `simulate`, such as a crash, a power
-// loss, a full disk or a failed sync.
+// ## Faults
+//
+// Each test below runs many times, with a different fault inside `simulate`, such as a crash, a
+// power loss, a full disk or a failed sync.
+
 test "whatever fails, a load is saved whole or not at all, and a confirmed one is kept" {
   with_factory(() => {
     rows: List<Text> = [

@@ -1,4 +1,4 @@
-const usual: Settings = Settings { minimum: 10, overtime_after: 40 * 60, premium: 50 }
+import ./fixtures { usual }
 
 fn extras_for(piecework: Earnings, minutes: WeekMinutes) -> Extras {
   extras(usual, Work { piecework, minutes })

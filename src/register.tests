@@ -1,10 +1,13 @@
 // The proof that a period closes with the reviewed slips relies on the snapshot to tell any two
 // sets of slips apart.
 import time
+import ./fixtures { january, usual }
 import ./pay { Earnings, Settings, Work }
 import ./slip { Week }
 import ./tally { Share, Ticket }
 import ./values { DayMinutes, PieceCount, Rate }
+
+const no_minimum: Settings = Settings { ..usual, minimum: 0 }
 
 // What goes into a slip. With no minimum, and rates that round to nothing, each total is 0.00.
 data Facts {
@@ -20,10 +23,8 @@ data Facts {
   minutes: DayMinutes = 60,
   is_late: Bool = false,
   purchase: (time.Day, Name, Earnings)? = none,
-  settings: Settings = Settings { minimum: 0, overtime_after: 40 * 60, premium: 50 },
+  settings: Settings = no_minimum,
 }
-
-fn january(day: time.Day) -> time.Date { time.Date { year: 2027, month: 1, day } }
 
 fn Facts.slip(self) -> Slip {
   ticket = Ticket { id: @ticket, worker: @worker, date: january(@worked_on), pieces: 5 }
@@ -46,7 +47,6 @@ fn snapshot_with(slips: [Facts], period: Period = 2) -> Text {
 }
 
 test "every detail of a slip is in the snapshot, wherever that slip comes" {
-  usual = Facts {}.settings
   variations: List<Facts> = [
     Facts {},
     Facts { worker: "bo" },
@@ -66,9 +66,9 @@ test "every detail of a slip is in the snapshot, wherever that slip comes" {
     Facts { purchase: (4, "thread", 1) },
     Facts { purchase: (4, "apron", 2) },
     Facts { minutes: 0 },
-    Facts { minutes: 0, settings: Settings { ..usual, minimum: 1 } },
-    Facts { settings: Settings { ..usual, overtime_after: 39 * 60 } },
-    Facts { settings: Settings { ..usual, premium: 51 } },
+    Facts { minutes: 0, settings: Settings { ..no_minimum, minimum: 1 } },
+    Facts { settings: Settings { ..no_minimum, overtime_after: 39 * 60 } },
+    Facts { settings: Settings { ..no_minimum, premium: 51 } },
   ]
   other = Facts { worker: "cy" }
   var snapshots: List<Text> = [snapshot_with([]), snapshot_with([], period: 3)]

@@ -1,8 +1,5 @@
+import ./fixtures { january, usual }
 import ./tally { Ticket }
-
-const usual: Settings = Settings { minimum: 10, overtime_after: 40 * 60, premium: 50 }
-
-fn january(day: time.Day) -> time.Date { time.Date { year: 2027, month: 1, day } }
 
 fn Week.add_bodies(
   edit self,

@@ -1,5 +1,7 @@
+import ./fixtures { january }
+
 fn ticket(id: Name, pieces: Pieces) -> Ticket {
-  Ticket { id, worker: "ann", date: time.Date { year: 2027, month: 1, day: 4 }, pieces }
+  Ticket { id, worker: "ann", date: january(4), pieces }
 }
 
 fn award(name: Name, pieces: PieceCount) -> Award { Award { ticket: name, pieces } }
