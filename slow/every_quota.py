@@ -12,13 +12,11 @@ import datetime
 import os
 import sys
 import tempfile
-import time
 
-os.environ["PROGRAM"] = os.path.abspath(os.environ["PROGRAM"])
 os.environ["STET_MEMORY"] = "6G"
 sys.path.append(os.path.join(os.path.dirname(os.path.abspath(__file__)), "../test"))
 
-from support.server import MAX_PER_OPERATION, MAX_PER_PERIOD, MAX_WORKERS, TOKEN
+from support.server import MAX_PER_OPERATION, MAX_PER_PERIOD, MAX_WORKERS
 from support.server import Client, Server, name
 
 START = datetime.date(2020, 1, 6)
@@ -58,18 +56,7 @@ def fill(server, loads):
     return saved
 
 
-def close(server, period):
-    """Returns the last line of its review."""
-    review = server.ask(f"REVIEW {period}")[-1]
-    started = time.monotonic()
-    server.expect(f"CLOSE {period} {review.split()[-1]}", "OK")
-    if period > CLOSED:
-        print(f"closed the full period in {time.monotonic() - started:.1f} s")
-    return review
-
-
 def set_up(server):
-    server.expect(f"LOGIN supervisor {TOKEN}", "OK")
     server.expect(f"CALENDAR {START} {WEEKS}", "OK")
     server.expect("SETTINGS 1 10 0:00 50", "OK")
     for week in range(TICKET_WEEKS + WEEKS + 1):
@@ -90,7 +77,7 @@ def fill_days(server, first_late_week):
 def with_late_tickets(server):
     assert fill(server, (attendance(7 * week) for week in range(TICKET_WEEKS))) == TICKET_WEEKS
     for period in range(1, CLOSED + 1):
-        close(server, period)
+        server.close_period(period)
 
     # Each late ticket has a week to itself.
     assert fill(server, map(tickets, range(TICKET_WEEKS + 1))) == TICKET_WEEKS
@@ -98,7 +85,7 @@ def with_late_tickets(server):
 
     # A day pays 80, a ticket pays 10,000 in place of that, and all of it is overtime.
     pay = MAX_WORKERS * (TICKET_WEEKS * (10_000 - 80) + days * 80) * 3 // 2
-    review = close(server, CLOSED + 1)
+    review = server.close_period(CLOSED + 1)[-1]
     assert review.startswith(f"OK slips {MAX_WORKERS} pay {pay}.00 disputes 0"), review
 
 
@@ -127,11 +114,11 @@ def with_corrections(server):
     server.expect(f"RATE {name('s', 0)} {name('o', 0)} {START} 1000", "OK")
     assert fill(server, map(shared_tickets, [0, 1, *weeks])) == 2 + TICKET_WEEKS
     assert fill(server, (attendance(7 * week) for week in weeks)) == TICKET_WEEKS
-    close(server, 1)
+    server.close_period(1)
     for bundle in bundles:
         cancel(server, 0, bundle)
     for period in range(2, CLOSED + 1):
-        close(server, period)
+        server.close_period(period)
 
     for week in weeks:
         for bundle in bundles:
@@ -142,7 +129,7 @@ def with_corrections(server):
     # The recoveries are owed again, and so is the 10 of overtime that each surplus had earned.
     owed = f"OK owed {MAX_WORKERS * (100_000 + TICKET_WEEKS * 10)}.00"
     assert server.ask(f"OWED {CLOSED + 1}")[-1] == owed
-    review = close(server, CLOSED + 1)
+    review = server.close_period(CLOSED + 1)[-1]
     assert review.startswith(f"OK slips {MAX_WORKERS} pay {MAX_WORKERS * days * 120}.00 "), review
     assert server.ask(f"OWED {CLOSED + 1}")[-1] == owed
 
@@ -150,7 +137,6 @@ def with_corrections(server):
 def deduct(workers):
     """Spreads each worker's purchases over the weeks of the full period."""
     client = Client()
-    client.expect(f"LOGIN supervisor {TOKEN}", "OK")
     for worker in workers:
         for item in range(MAX_PER_PERIOD // MAX_WORKERS):
             day = date(7 * (WEEKS * CLOSED + item % WEEKS))
@@ -160,7 +146,7 @@ def deduct(workers):
 def with_deductions(server):
     """No week has a surplus, so each returns its deductions."""
     for period in range(1, CLOSED + 1):
-        close(server, period)
+        server.close_period(period)
 
     with concurrent.futures.ThreadPoolExecutor(SUPERVISORS) as pool:
         list(pool.map(deduct, (range(i, MAX_WORKERS, SUPERVISORS) for i in range(SUPERVISORS))))
@@ -169,18 +155,12 @@ def with_deductions(server):
 
     owed = f"OK owed {MAX_PER_PERIOD * 1_000_000}.00"
     assert server.ask(f"OWED {CLOSED + 1}")[-1] == owed
-    review = close(server, CLOSED + 1)
+    review = server.close_period(CLOSED + 1)[-1]
     assert review.startswith(f"OK slips {MAX_WORKERS} pay {MAX_WORKERS * days * 120}.00 "), review
     assert server.ask(f"OWED {CLOSED + 1}")[-1] == owed
 
 
 for run in [with_late_tickets, with_corrections, with_deductions]:
-    with tempfile.TemporaryDirectory() as folder:
-        os.chdir(folder)
-        server = Server()
-        try:
-            set_up(server)
-            run(server)
-        finally:
-            server.process.kill()
-            server.process.wait()
+    with tempfile.TemporaryDirectory() as data, Server(data) as server:
+        set_up(server)
+        run(server)

@@ -12,16 +12,14 @@ import sys
 import tempfile
 import time
 
-os.environ["PROGRAM"] = os.path.abspath(os.environ["PROGRAM"])
 sys.path.append(os.path.join(os.path.dirname(os.path.abspath(__file__)), "../test"))
 
-from support.server import TOKEN, Client, Server
+from support.server import Client, Server
 
 READ_AT = 58  # seconds after the start
 
 
 def load_period(server):
-    server.expect(f"LOGIN supervisor {TOKEN}", "OK")
     server.expect("CALENDAR 2026-11-02 1", "OK")
     server.expect("SETTINGS 1 15.00 40:00 50", "OK")
     server.expect("RATE polo collar 2026-11-02 3", "OK")
@@ -33,9 +31,7 @@ def load_period(server):
 
 
 def read(request):
-    client = Client()
-    client.expect(f"LOGIN supervisor {TOKEN}", "OK")
-    return client.ask(request)
+    return Client().ask(request)
 
 
 def read_while_writing(server):
@@ -57,31 +53,25 @@ def read_while_writing(server):
     assert owed == ["OK owed 0.00"], owed
 
 
-def damage_files():
+def damage_files(data):
     """Overwrites a part of the largest, which has tickets in it."""
-    path = max(glob.glob("data/store/*.table"), key=os.path.getsize)
+    path = max(glob.glob(f"{data}/store/*.table"), key=os.path.getsize)
     with open(path, "r+b") as file:
         for tenth in range(1, 9):
             file.seek(os.path.getsize(path) * tenth // 10)
             file.write(b"damaged" * 10)
 
 
-with tempfile.TemporaryDirectory() as folder:
-    os.chdir(folder)
+with tempfile.TemporaryDirectory() as data:
     start = time.monotonic()
-    server = Server()
-    try:
+    with Server(data) as server:
         load_period(server)
         assert time.monotonic() - start < READ_AT, "this machine loads too slowly for the test"
         time.sleep(READ_AT - (time.monotonic() - start))
         read_while_writing(server)
+        server.shut_down()
 
-        server.process.terminate()
-        assert server.process.wait(60) == 0
-        damage_files()
-        server = Server()
+    damage_files(data)
+    with Server(data):
         reply = read("REVIEW 1")
         assert len(reply) == 1 and reply[0].startswith("ERR not_saved "), reply
-    finally:
-        server.process.kill()
-        server.process.wait()

@@ -4,10 +4,9 @@
 Usage: period.py [TICKETS]. The program's path is in PROGRAM, and a free port in PORT.
 """
 import sys
-import time
 
 from support.server import MAX_LATE_DAYS, MAX_PER_PERIOD, MAX_PER_SLIP, MAX_ROWS, MAX_WORKERS
-from support.server import MAX_PER_OPERATION, TOKEN, Server, name
+from support.server import MAX_PER_OPERATION, Server, name
 
 TICKETS = int(sys.argv[1]) if len(sys.argv) > 1 else 100_000
 SEWERS = TICKETS // MAX_PER_SLIP
@@ -42,17 +41,13 @@ def load_period(server):
         server.load([ticket(TICKETS, SEWERS)], "row 1 quota")
 
 
-def close_period(server):
+def close_first_period(server):
     """Returns the register."""
-    register = server.ask("REVIEW 1")
+    register = server.close_period(1)
 
     # Those with no tickets get the minimum, and every hour earns a premium of 300%.
     pay = 4 * (TICKETS * 1_000_000_000 + (MAX_WORKERS - SEWERS) * 24 * 1_000_000)
     assert register[-1].startswith(f"OK slips {MAX_WORKERS} pay {pay}.00 disputes 0"), register[-1]
-
-    started = time.monotonic()
-    server.expect(f"CLOSE 1 {register[-1].split()[-1]}", "OK")
-    print(f"closed {TICKETS} tickets in {time.monotonic() - started:.1f} s")
     return register
 
 
@@ -79,7 +74,7 @@ def correct_a_full_slip(server):
         rows.append(f"TICKET {id} {worker} {date} {bundle} {name('o', 0)} 100")
     server.load(rows, f"OK added {len(rows)} ")
     for period in [2, 3]:
-        server.expect(f"CLOSE {period} {server.ask(f'REVIEW {period}')[-1].split()[-1]}", "OK")
+        server.close_period(period)
 
     for first in range(0, MAX_PER_SLIP, MAX_PER_OPERATION):
         awards = " ".join(f"{id}=0" for id in tickets[first : first + MAX_PER_OPERATION])
@@ -90,7 +85,7 @@ def correct_a_full_slip(server):
     owed = MAX_PER_SLIP * 10_000_000 - 1_000_000
     debtors = [f"worker {worker} owes {owed}.00", f"OK owed {owed}.00"]
     assert server.ask("OWED 4") == debtors
-    server.expect(f"CLOSE 4 {server.ask('REVIEW 4')[-1].split()[-1]}", "OK")
+    server.close_period(4)
     assert server.ask("OWED 4") == debtors
     slip = server.ask(f"SLIP 4 {worker}")
     assert sum(line.startswith("late-correction ") for line in slip) == MAX_PER_SLIP
@@ -103,22 +98,18 @@ def deduct_a_full_slip(server):
         server.expect(f"DEDUCT {worker} 2026-03-02 {name('i', number)} 1000000", "OK")
     server.expect(f"DEDUCT {worker} 2026-03-02 apron 1", "ERR quota")
 
-    server.expect(f"CLOSE 5 {server.ask('REVIEW 5')[-1].split()[-1]}", "OK")
+    server.close_period(5)
     slip = server.ask(f"SLIP 5 {worker}")
     assert sum(line.startswith("deduction ") for line in slip) == MAX_PER_SLIP
     assert slip[-3:] == [f"owing {MAX_PER_SLIP * 1_000_000}.00 0.00", "total 0.00", "OK"]
 
 
-server = Server()
-try:
-    server.expect(f"LOGIN supervisor {TOKEN}", "OK")
+with Server("data") as server:
     load_period(server)
-    register = close_period(server)
+    register = close_first_period(server)
 
-    server.process.kill()
-    server.process.wait()
-    server = Server()
-    server.expect(f"LOGIN supervisor {TOKEN}", "OK")
+# That server was killed, so this one starts as it would after a crash.
+with Server("data") as server:
     assert server.ask("REVIEW 1") == register
     slip = server.ask(f"SLIP 1 {name('w', 0)}")
     assert slip[0].endswith(" closed"), slip[0]
@@ -126,8 +117,4 @@ try:
     load_late_days(server)
     correct_a_full_slip(server)
     deduct_a_full_slip(server)
-
-    server.process.terminate()
-    assert server.process.wait(60) == 0
-finally:
-    server.process.kill()
+    server.shut_down()

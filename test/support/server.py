@@ -3,6 +3,7 @@ import os
 import socket
 import subprocess
 import sys
+import time
 
 MAX_ROWS, MAX_PER_SLIP, MAX_PER_PERIOD, MAX_WORKERS = 50_000, 10_000, 1_000_000, 50_000
 MAX_LATE_DAYS, MAX_PER_OPERATION = 350_000, 100
@@ -15,9 +16,12 @@ def name(kind, number):
 
 
 class Client:
+    """A connection on which the supervisor has signed in."""
+
     def __init__(self):
         self.socket = socket.create_connection(("127.0.0.1", PORT), timeout=300)
         self.replies = self.socket.makefile()
+        self.expect(f"LOGIN supervisor {TOKEN}", "OK")
 
     def ask(self, request):
         """Returns the reply's lines."""
@@ -42,14 +46,44 @@ class Client:
             rows = [make_row(i) for i in range(first, min(first + MAX_ROWS, count))]
             self.load(rows, f"OK added {len(rows)} repeated 0")
 
+    def close_period(self, period):
+        """Reviews the period and closes it. Returns the review's lines."""
+        review = self.ask(f"REVIEW {period}")
+        snapshot = review[-1].split()[-1]
+        started = time.monotonic()
+        self.expect(f"CLOSE {period} {snapshot}", "OK")
+        print(f"closed period {period} in {time.monotonic() - started:.1f} s")
+        return review
+
 
 class Server(Client):
-    def __init__(self):
+    """The server's process, and a connection to it. Leaving its `with` block kills it."""
+
+    def __init__(self, data):
         settings = {"CLERKS": "carl:token-of-carl-the-clerk", "SUPERVISORS": f"sue:{TOKEN}"}
         self.process = subprocess.Popen(
-            [os.environ["PROGRAM"], "--listen", f"127.0.0.1:{PORT}"],
-            env={**os.environ, **settings, "DATA": "data"},
+            [os.path.abspath(os.environ["PROGRAM"]), "--listen", f"127.0.0.1:{PORT}"],
+            env={**os.environ, **settings, "DATA": data},
             stdout=subprocess.PIPE,
         )
-        assert self.process.stdout.readline().startswith(b"listening")
-        super().__init__()
+        try:
+            assert self.process.stdout.readline().startswith(b"listening")
+            super().__init__()
+        except BaseException:
+            self.kill()
+            raise
+
+    def __enter__(self):
+        return self
+
+    def __exit__(self, *_):
+        self.kill()
+
+    def kill(self):
+        self.process.kill()
+        self.process.wait()
+
+    def shut_down(self):
+        """Asks it to stop, and checks that it does so cleanly."""
+        self.process.terminate()
+        assert self.process.wait(60) == 0
