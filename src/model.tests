@@ -51,7 +51,7 @@ type Model {
   rates: Map<(Int, Int, Int), Int> = Map(),  // by style, operation and the first day
   sizes: List<Int> = List.filled(bundles, 20),
   tickets: List<Ticket> = [],
-  days: Map<(Int, Int), Day> = Map(),         // by worker and day
+  days: Map<WorkerDay, Day> = Map(),
   prices: Map<(Int, Int, Int), Int> = Map(),  // by worker, day and item
   had: Map<(Int, Int), WeekPay> = Map(),      // by worker and week
   recovered: Map<(Int, Int), Int> = Map(),    // by worker and week
@@ -146,6 +146,80 @@ fn Model.week_pay(self, worker: Int, week: Int) -> WeekPay {
     overtime_minutes: over,
     minimum: least,
   }
+}
+
+// ## The rules of a load
+
+type WorkerDay = (Int, Int)
+
+type Row =
+  | ticket(Ticket)
+  | attend(key: WorkerDay, minutes: Int)
+  | amend(key: WorkerDay, minutes: Int)
+
+type Effect = added | repeated | refused(Text)
+
+fn Row.line(self) -> Text {
+  match self {
+    :ticket(it) => "TICKET {it.id} {workers[it.worker]} {date(it.day)} {it.job.text()} {it.pieces}"
+    :attend((worker, day), minutes) => "ATTEND {workers[worker]} {date(day)} {hours(minutes)}"
+    :amend((worker, day), minutes) => "AMEND {workers[worker]} {date(day)} {hours(minutes)}"
+  }
+}
+
+fn Model.apply_load(edit self, rows: [Row]) -> List<Effect> {
+  saved = @days
+  var effects = List<Effect>()
+  for index, row in rows {
+    if is_second_attend(row, rows[..index]) {
+      effects.push(:refused("twice"))
+    } else if leads_to_saved_hours(row, rows[index + 1..], saved) {
+      effects.push(:repeated)
+    } else {
+      effects.push(@apply_row(row))
+    }
+  }
+
+  effects
+}
+
+fn is_second_attend(row: Row, earlier: [Row]) -> Bool {
+  row is :attend(key, _) and earlier.any(it => it is :attend(other, _) and other == key)
+}
+
+// Whether the row comes before its day's last AMEND, and the day had those hours before the load.
+fn leads_to_saved_hours(row: Row, later: [Row], saved: Map<WorkerDay, Day>) -> Bool {
+  row is :attend(key, _) | :amend(key, _)
+    and later.last_where(it => it is :amend(other, _) and other == key) is some(:amend(_, minutes))
+    and saved.get(key)?.minutes == minutes
+}
+
+// What a row does by itself.
+fn Model.apply_row(edit self, row: Row) -> Effect {
+  match row {
+    :ticket(ticket) => {
+      if @tickets.get(ticket.id) is some(known) {
+        return if known == ticket { :repeated } else { :refused("differs") }
+      }
+
+      @tickets.push(ticket)
+    }
+    :attend(key, minutes) => {
+      if @days.get(key) is some(known) {
+        return if known.minutes == minutes { :repeated } else { :refused("differs") }
+      }
+
+      @days[key] = Day { minutes }
+    }
+    :amend(key, minutes) => {
+      known = @days.get(key) else return :refused("no_attendance")
+      if known.minutes == minutes { return :repeated }
+      if minutes < known.paid { return :refused("paid") }
+      @days[key] = Day { minutes, paid: known.paid }
+    }
+  }
+
+  :added
 }
 
 // ## What the server should say
@@ -351,103 +425,79 @@ fn Model.set_rate(edit self, job: Job, from: Int, edit rng: random.Rng) {
   @rates[(job.style(), job.operation, from)] = rate
 }
 
-// What a row of a load does.
-type Effect = added | repeated | refused(Text)
-
-fn Ticket.row(self) -> Text {
-  "TICKET {@id} {workers[@worker]} {date(@day)} {@job.text()} {@pieces}"
-}
-
-fn Model.attend(edit self, worker: Int, day: Int, minutes: Int) -> (Text, Effect) {
-  known = @days.get((worker, day))
-  word = if known is none { "ATTEND" } else { "AMEND" }
-  row = "{word} {workers[worker]} {date(day)} {hours(minutes)}"
-  paid = known?.paid else 0
-  if known?.minutes == minutes { return (row, :repeated) }
-  if minutes < paid { return (row, :refused("paid")) }
-  @days[(worker, day)] = Day { minutes, paid }
-  (row, :added)
-}
-
-// Makes up one or two ATTEND rows for a day, which may be loaded already. The second has the same
-// hours or others.
-fn Model.add_shifts(edit self, edit rng: random.Rng) -> List<(Text, Effect)> {
+// One or two ATTEND rows for a day, which may be loaded already. The second has the same hours or
+// half as many.
+fn Model.pick_shifts(self, edit rng: random.Rng) -> List<Row> {
   worker = rng.below(workers.size)
   day = @pick_day(edit rng)
   minutes = @days.get((worker, day))?.minutes else rng.below(12 * 60)
-  words = "ATTEND {workers[worker]} {date(day)}"
-  first = ("{words} {hours(minutes)}", @attend(worker, day, minutes).1)
+  first = Row.attend((worker, day), minutes)
   if rng.below(2) == 0 { return [first] }
-  [first, ("{words} {hours(minutes / (1 + rng.below(2)))}", :refused("twice"))]
+  [first, :attend((worker, day), minutes / (1 + rng.below(2)))]
 }
 
-// Makes up a row, and applies it.
-fn Model.add_row(edit self, edit rng: random.Rng) -> (Text, Effect) {
+fn Model.pick_row(self, edit rng: random.Rng) -> Row {
   worker = rng.below(workers.size)
   day = @pick_day(edit rng)
   kind = rng.below(20)
   if kind < 3 and rng.choice(@tickets) is some(known) {
-    if kind > 0 { return (known.row(), :repeated) }
-    return (Ticket { ..known, pieces: known.pieces + 1 }.row(), :refused("differs"))
+    return :ticket(if kind > 0 { known } else { Ticket { ..known, pieces: known.pieces + 1 } })
   }
 
-  // This may repeat a day, or take back a correction that hasn't been paid.
-  if kind < 5 {
-    return @attend(worker, day, @days.get((worker, day))?.paid else 0)
+  if kind < 12 {
+    // The time that has been paid for repeats a day, or takes back an AMEND that's still unpaid.
+    known = @days.get((worker, day))
+    minutes = if kind < 5 { known?.paid else 0 } else { rng.below(24 * 60 + 1) }
+    if known is none { return :attend((worker, day), minutes) }
+    return :amend((worker, day), minutes)
   }
-
-  if kind < 12 { return @attend(worker, day, rng.below(24 * 60 + 1)) }
 
   pieces = 1 + rng.below(12)
   job = pick_job(edit rng)
-  ticket = Ticket { id: @tickets.size, worker, day, job, pieces, allowed: pieces }
-  @tickets.push(ticket)
-  (ticket.row(), :added)
+  :ticket(Ticket { id: @tickets.size, worker, day, job, pieces, allowed: pieces })
+}
+
+// The rows are applied to a scratch copy only so that later ones can repeat or amend them.
+fn Model.pick_load(self, edit rng: random.Rng) -> List<Row> {
+  var scratch = copy self, rows = List<Row>()
+  for _ in 0..=rng.below(5) {
+    if rng.below(12) == 0 {
+      shifts = scratch.pick_shifts(edit rng)
+      _ = scratch.apply_row(shifts[0])
+      rows.append(shifts)
+    }
+
+    row = scratch.pick_row(edit rng)
+    _ = scratch.apply_row(row)
+    rows.push(row)
+  }
+
+  rows
 }
 
 // Nothing of a load is kept if any of its rows is refused, or if it's rolled back.
 fn Model.load_rows(edit self, edit rng: random.Rng) {
-  var draft = copy self, made = List<(Text, Effect)>(), problems = ""
-  for _ in 0..=rng.below(5) {
-    if rng.below(12) == 0 { made.append(draft.add_shifts(edit rng)) }
-    made.push(draft.add_row(edit rng))
-  }
+  rows = @pick_load(edit rng)
+  lines = rows.map(row => row.line())
 
-  // Only a day's first ATTEND is taken.
-  var attended = Set<Text>()
-  for edit row in made {
-    if row.0.starts_with("ATTEND ") and not attended.add(row.0.cut_last(' ').0) {
-      row.1 = :refused("twice")
-    }
-  }
-
-  // If a load leaves a day as it found it, all of its rows for that day are repeats.
-  for (worker, day), it in @days {
-    amend = "AMEND {workers[worker]} {date(day)} "
-    if made.last_where(row => row.0.starts_with(amend))?.0 != amend + hours(it.minutes) { continue }
-    draft.days[(worker, day)] = it
-    for edit row in made {
-      if row.0.starts_with(amend) { row.1 = :repeated }
-    }
-  }
-
-  rows = made.map(row => row.0)
-  added = made.count(row => row.1 is :added)
-  for index, (_, effect) in made {
+  var draft = copy self, problems = ""
+  effects = draft.apply_load(rows)
+  added = effects.count(effect => effect is :added)
+  for index, effect in effects {
     if effect is :refused(reason) { problems.add("row {index + 1} {reason}\n") }
   }
 
   if rng.below(10) == 0 {
     expect send("carl", "BEGIN") == "OK"
-    expect send("carl", "{rows.join("\n")}\nROLLBACK") == "OK"
+    expect send("carl", "{lines.join("\n")}\nROLLBACK") == "OK"
   } else if problems.is_empty() {
-    expect load("carl", rows) == "OK added {added} repeated {rows.size - added}"
+    expect load("carl", lines) == "OK added {added} repeated {rows.size - added}"
 
     // A clerk who missed that reply would send it all again.
-    expect load("carl", rows) == "OK added 0 repeated {rows.size}"
+    expect load("carl", lines) == "OK added 0 repeated {rows.size}"
     self = draft
   } else {
-    expect load("carl", rows) == "{problems}ERR refused"
+    expect load("carl", lines) == "{problems}ERR refused"
   }
 }
 
