@@ -3,7 +3,7 @@
 // makes them from here, or one mistake would be in both.
 import time
 import ./calendar { Period }
-import ./pay { Work }
+import ./pay { WeekTotals }
 import ./slip { Job, Line, Slip }
 import ./state { DayKey, State }
 import ./tally { Share, Tally, net_paid }
@@ -20,7 +20,7 @@ pub fn find_fault(before: State, after: State) -> Fault? {
 // If nothing is listed twice, and as many are listed as were entered, none was left out.
 fn check_period(before: State, after: State) fails Fault {
   period = before.open_period
-  var tickets = 0, days = 0, deductions = 0, weeks = Map<DayKey, Work>()
+  var tickets = 0, days = 0, deductions = 0, weeks = Map<DayKey, WeekTotals>()
   for row in after.slips.all().under(period) {
     (_, worker) = row.key()
     slip = row.value()
@@ -28,7 +28,7 @@ fn check_period(before: State, after: State) fails Fault {
     tickets += listed.tickets.size
     days += listed.days.size
     deductions += listed.purchases.size
-    for start, work in work_by_week(before, worker, slip) { weeks[(worker, start)] = work }
+    for start, totals in totals_by_week(before, worker, slip) { weeks[(worker, start)] = totals }
 
     owing = before.owed_before(period, worker) + debt_added(slip) - slip.forgiven
     if slip.owing != owing or after.owed_before(period + 1, worker) != owing { fail Fault.debts }
@@ -42,7 +42,7 @@ fn check_period(before: State, after: State) fails Fault {
   // The days have no such count, so this wouldn't notice one that the index itself had left out.
   if days != after.attendance.all_by(it => it.slip).under(period).count() { fail Fault.days }
 
-  has_all = weeks.all((key, work) => after.paid_weeks.get(key) == work)
+  has_all = weeks.all((key, totals) => after.paid_weeks.get(key) == totals)
   has_no_others = after.paid_weeks.all_changes(before.paid_weeks, (key, _, _) => weeks.has(key))
   if not has_all or not has_no_others { fail Fault.weeks }
 
@@ -80,17 +80,17 @@ fn list_work(slip: Slip) -> Listed {
 }
 
 // Adds the slip's lines to what earlier slips have paid for in the same weeks.
-fn work_by_week(before: State, worker: Name, slip: Slip) -> Map<time.Date, Work> {
+fn totals_by_week(before: State, worker: Name, slip: Slip) -> Map<time.Date, WeekTotals> {
   dates = before.calendar else panic("a period can't close without a calendar")
-  var weeks = Map<time.Date, Work>()
+  var weeks = Map<time.Date, WeekTotals>()
   for line in slip.lines + slip.adjustments {
     start = dates.week_of(line.date)
-    edit work =
-      weeks.get_or_insert_by(start, () => before.paid_weeks.get((worker, start)) else Work {})
+    edit totals =
+      weeks.get_or_insert_by(start, () => before.paid_weeks.get((worker, start)) else WeekTotals {})
     match line.item {
-      :ticket(_) | :correction(_, _) => work.piecework += line.amount
-      :attended(minutes) => work.minutes += minutes
-      :recovered | :deduction(_) => work.recovered -= line.amount
+      :ticket(_) | :correction(_, _) => totals.piecework += line.amount
+      :attended(minutes) => totals.minutes += minutes
+      :recovered | :deduction(_) => totals.kept_back -= line.amount
       :held(_) | :top_up | :overtime(_) | :overpaid => {}
     }
   }

@@ -48,9 +48,9 @@ fn week_with(tickets: [Name], days: [time.Day]) -> Week {
 
 fn State.close_with(edit self, week: Week) {
   var slip = Slip(usual)
-  slip.add_week(week, week.reckon(usual, Work {}))
+  slip.add_week(week, week.reckon(usual, WeekTotals {}))
   @slips.put((1, "ann"), slip)
-  @paid_weeks.put(("ann", january(4)), week.work_after(Work {}))
+  @paid_weeks.put(("ann", january(4)), week.added_to(WeekTotals {}))
   @closings.put(1, Closing { snapshot: "", supervisor: "sue", at: Moment.epoch() })
   @open_period = 2
 }
@@ -95,10 +95,11 @@ test "a close records what each week on its slips was paid for, and touches no o
     state.close_with(week_with(["T1", "T2"], [4, 5]))
     match each(0..5) {
       0 => state.paid_weeks.remove(key)
-      1 => state.paid_weeks.put(key, Work { piecework: 100, minutes: 16 * 60 + 1 })
-      2 => state.paid_weeks.put(key, Work { piecework: 160, minutes: 16 * 60 })  // with the top-up
-      3 => state.paid_weeks.put(key, Work { piecework: 100, minutes: 16 * 60, recovered: 1 })
-      else => state.paid_weeks.put(("bo", january(4)), Work { piecework: 1 })
+      1 => state.paid_weeks.put(key, WeekTotals { piecework: 100, minutes: 16 * 60 + 1 })
+      // with the top-up
+      2 => state.paid_weeks.put(key, WeekTotals { piecework: 160, minutes: 16 * 60 })
+      3 => state.paid_weeks.put(key, WeekTotals { piecework: 100, minutes: 16 * 60, kept_back: 1 })
+      else => state.paid_weeks.put(("bo", january(4)), WeekTotals { piecework: 1 })
     }
   })
 
@@ -141,12 +142,12 @@ test "a period can't close with a deduction left out or listed twice" {
 
 test "a close adds to a week's earlier totals, and doesn't replace them" {
   var before = loaded()
-  before.paid_weeks.put(("ann", january(4)), Work { piecework: 7, minutes: 60 })
+  before.paid_weeks.put(("ann", january(4)), WeekTotals { piecework: 7, minutes: 60 })
   var after = copy before
   after.close_with(week_with(["T1", "T2"], [4, 5]))
   expect find_fault(before, after) == :weeks
 
-  after.paid_weeks.put(("ann", january(4)), Work { piecework: 107, minutes: 17 * 60 })
+  after.paid_weeks.put(("ann", january(4)), WeekTotals { piecework: 107, minutes: 17 * 60 })
   expect find_fault(before, after) is none
 }
 

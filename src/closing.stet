@@ -94,7 +94,9 @@ fn save(edit state: State, period: Period, take finals: List<(Name, Draft)>) {
     }
 
     state.slips.insert((period, worker), slip)
-    for week in weeks { state.paid_weeks.put((worker, week.start), week.totals()) }
+    for week in weeks {
+      state.paid_weeks.put((worker, week.start), week.totals_once_paid())
+    }
   }
 }
 

@@ -1,15 +1,14 @@
 // Lists and writes off what workers owe for overpayments and purchases.
 import ./calendar { Period }
 import ./drafts
-import ./pay { Earnings }
 import ./recovery { WriteOff }
 import ./rejection { Rejection }
 import ./staff { Supervisor }
 import ./state { State }
-import ./values { Name }
+import ./values { Balance, Name }
 
 // Lists everyone who owes something after the period, by name.
-pub fn owed_after(state: State, period: Period) -> List<(Name, Earnings)> {
+pub fn owed_after(state: State, period: Period) -> List<(Name, Balance)> {
   if period > state.open_period { fail Rejection.out_of_order }
 
   // Nobody can owe anything yet, and there may be no settings to make drafts with.

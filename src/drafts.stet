@@ -3,7 +3,7 @@ import time
 import ./attendance { Attendance }
 import ./audit { is_backed, lists_due_work }
 import ./calendar { Calendar, Period }
-import ./pay { Settings, Work }
+import ./pay { Settings, WeekTotals }
 import ./recovery { Debt, Outcome, Reckoning, takes_in_order }
 import ./rejection { Rejection }
 import ./slip { Line, Slip, Week, charged_in, minutes_in }
@@ -74,7 +74,7 @@ fn reckon_all(
     state,
     period,
     worker,
-    result.1.owing.units + result.1.forgiven.units - cents_owed(result.0),
+    result.1.owing.units + result.1.forgiven.units - cents_debt_change(result.0),
   )
 
   var reckonings = weeks.map(week => reckon(state, dates, period, current, worker, week))
@@ -92,10 +92,10 @@ fn reckon(
 ) -> Reckoning {
   claim is_reckoned(state, dates, period, current, worker, result) and week.matches(result)
 
-  own = dates.period_of(week.start) else panic("work from before the calendar is refused")
-  if own == period { return week.reckon(current, Work {}) }
+  own = dates.period_of(week.start) else panic("added_work from before the calendar is refused")
+  if own == period { return week.reckon(current, WeekTotals {}) }
   settings = state.settings_for(own) else panic("a period can't close without settings")
-  week.reckon(settings, state.paid_weeks.get((worker, week.start)) else Work {})
+  week.reckon(settings, state.paid_weeks.get((worker, week.start)) else WeekTotals {})
 }
 
 fn itemize(
@@ -108,7 +108,7 @@ fn itemize(
   proved require all_match(dates, period, settings, weeks, reckonings)
   claim result.settings == settings
   claim result.total.units
-    == cents_added(reckonings) - cents_deducted(reckonings) + cents_owed(reckonings)
+    == cents_pay_change(reckonings) - cents_deducted(reckonings) + cents_debt_change(reckonings)
   claim cents_charged(result) == cents_deducted(reckonings)
   claim minutes_in(result.lines) == week_minutes_within(dates, period, weeks)
   claim minutes_in(result.lines) + minutes_in(result.adjustments) == week_minutes(weeks)
@@ -117,9 +117,9 @@ fn itemize(
   var slip = Slip(settings)
   for done, week in weeks {
     invariant slip.total.units
-      == cents_added(reckonings[..done])
+      == cents_pay_change(reckonings[..done])
         - cents_deducted(reckonings[..done])
-        + cents_owed(reckonings[..done])
+        + cents_debt_change(reckonings[..done])
     invariant cents_charged(slip) == cents_deducted(reckonings[..done])
     invariant minutes_in(slip.lines) == week_minutes_within(dates, period, weeks[..done])
     invariant minutes_in(slip.lines) + minutes_in(slip.adjustments) == week_minutes(weeks[..done])
@@ -238,7 +238,8 @@ spec fn all_match(
 ) -> Bool {
   weeks.size == reckonings.size and every index, it in reckonings {
     weeks[index].matches(it)
-      and (not dates.is_in(period, it.start) or (it.settings == current and it.paid == Work {}))
+      and (not dates.is_in(period, it.start)
+        or (it.settings == current and it.paid == WeekTotals {}))
   }
 }
 
@@ -254,7 +255,7 @@ spec fn lists_only(weeks: [Week], lines: [Line]) -> Bool {
 // it forgives, less the deductions that it lists. It recovers only from the surplus that it adds.
 spec fn is_balanced(state: State, period: Period, worker: Name, draft: Draft) -> Bool {
   Draft { slip, weeks } = draft
-  owed_before = cents_added(weeks)
+  owed_before = cents_pay_change(weeks)
     - cents_charged(slip)
     + slip.owing.units
     + slip.forgiven.units
@@ -284,13 +285,13 @@ spec fn cents_forgiven(
   min(write_off, owed_before + weeks.sum(week => week.cents_forgivable()))
 }
 
-spec fn cents_added(weeks: [Reckoning]) -> Int { weeks.sum(week => week.cents_added()) }
+spec fn cents_pay_change(weeks: [Reckoning]) -> Int { weeks.sum(week => week.cents_pay_change()) }
 
 spec fn cents_deducted(weeks: [Reckoning]) -> Int { weeks.sum(week => week.deducted.units) }
 
 spec fn cents_charged(slip: Slip) -> Int { charged_in(slip.lines) + charged_in(slip.adjustments) }
 
-spec fn cents_owed(weeks: [Reckoning]) -> Int { weeks.sum(week => week.cents_owed()) }
+spec fn cents_debt_change(weeks: [Reckoning]) -> Int { weeks.sum(week => week.cents_debt_change()) }
 
 // **Late work** is added to what its week was paid for, under that week's own settings.
 spec fn is_reckoned(
@@ -301,8 +302,11 @@ spec fn is_reckoned(
   worker: Name,
   week: Reckoning,
 ) -> Bool {
-  if dates.is_in(period, week.start) { return week.settings == current and week.paid == Work {} }
-  week.paid == (state.paid_weeks.row((worker, week.start)) else Work {}) and any own: Period {
+  if dates.is_in(period, week.start) {
+    return week.settings == current and week.paid == WeekTotals {}
+  }
+
+  week.paid == (state.paid_weeks.row((worker, week.start)) else WeekTotals {}) and any own: Period {
     dates.is_in(own, week.start) and state.has_settings(own, week.settings)
   }
 }
@@ -319,10 +323,10 @@ spec fn minutes_within(dates: Calendar, period: Period, days: [Day]) -> Int {
   })
 }
 
-spec fn week_minutes(weeks: [Week]) -> Int { weeks.sum(week => week.work.minutes) }
+spec fn week_minutes(weeks: [Week]) -> Int { weeks.sum(week => week.added_work.minutes) }
 
 spec fn week_minutes_within(dates: Calendar, period: Period, weeks: [Week]) -> Int {
-  weeks.sum(week => if dates.is_in(period, week.start) { week.work.minutes } else { 0 })
+  weeks.sum(week => if dates.is_in(period, week.start) { week.added_work.minutes } else { 0 })
 }
 
 spec fn have_time_of(weeks: [Week], days: [Day], dates: Calendar, period: Period) -> Bool {

@@ -2,10 +2,13 @@
 //
 // A late ticket's week is worked out again by `extras`, both with and without it. So a change to
 // this formula has to apply from some period on, as Settings do, and leave the earlier ones alone.
-import ./values { Money, PieceCount, Rate, WeekMinutes, hours_text }
+import server/store
+import ./values { Amount, Money, PieceCount, Rate, WeekMinutes, hours_text }
 
 pub type HourlyPay = Money where 0 <= it <= 1_000_000
 pub type Percent = Int where 0 <= it <= 300
+
+// Pay for pieces or for time.
 pub type Earnings = Money where it >= 0
 
 // Time beyond `overtime_after` in a week earns `premium` on top of what the work itself paid. So
@@ -14,9 +17,15 @@ pub data Settings { minimum: HourlyPay, overtime_after: WeekMinutes, premium: Pe
 
 pub fn Settings.text(self) -> Text { "{@minimum} {hours_text(@overtime_after)} {@premium}" }
 
-// One worker's totals for one week. `recovered` is what stands kept back from it, toward a debt or
-// for purchases.
-pub data Work { piecework: Earnings = 0, minutes: WeekMinutes = 0, recovered: Earnings = 0 }
+// One worker's totals for one week, over all of the slips that list it.
+pub data WeekTotals {
+  piecework: Earnings = 0,
+  minutes: WeekMinutes = 0,
+  kept_back: Amount = 0,  // all that was deducted or recovered from it, less what was returned
+}
+
+// Data that's already saved has the field under this name.
+pub WeekTotals is store.Row { kept_back as "recovered" }
 
 // What's paid on top of the piecework.
 pub data Extras { top_up: Earnings, overtime: Earnings }
@@ -29,41 +38,41 @@ pub fn ticket_pay(pieces: PieceCount, rate: Rate) -> Earnings {
   Money.units((pieces * rate.units + 50) / 100)
 }
 
-pub fn overtime_minutes(settings: Settings, work: Work) -> WeekMinutes {
-  max(work.minutes - settings.overtime_after, 0)
+pub fn overtime_minutes(settings: Settings, totals: WeekTotals) -> WeekMinutes {
+  max(totals.minutes - settings.overtime_after, 0)
 }
 
-pub fn extras(settings: Settings, work: Work) -> Extras {
-  spec piecework = work.piecework.units
-  claim piecework + result.top_up.units == straight_cents(settings, piecework, work.minutes)
-  claim result.overtime.units == overtime_cents(settings, piecework, work.minutes)
+pub fn extras(settings: Settings, totals: WeekTotals) -> Extras {
+  spec piecework = totals.piecework.units
+  claim piecework + result.top_up.units == straight_cents(settings, piecework, totals.minutes)
+  claim result.overtime.units == overtime_cents(settings, piecework, totals.minutes)
 
-  top_up = max(minimum_pay(settings, work) - work.piecework, 0)
-  over = overtime_minutes(settings, work)
+  top_up = max(minimum_pay(settings, totals) - totals.piecework, 0)
+  over = overtime_minutes(settings, totals)
   if over == 0 { return Extras { top_up, overtime: 0 } }
 
-  straight = work.piecework + top_up
-  overtime = straight.mul_div(over * settings.premium, work.minutes * 100, :ceiling)
+  straight = totals.piecework + top_up
+  overtime = straight.mul_div(over * settings.premium, totals.minutes * 100, :ceiling)
     else panic("the quotas keep a week's pay far below the largest integer")
   Extras { top_up, overtime }
 }
 
-pub fn week_pay(settings: Settings, work: Work) -> Money {
-  claim result.units == week_cents(settings, work.piecework.units, work.minutes)
+pub fn week_pay(settings: Settings, totals: WeekTotals) -> Money {
+  claim result.units == week_cents(settings, totals.piecework.units, totals.minutes)
 
-  added = extras(settings, work)
-  work.piecework + added.top_up + added.overtime
+  added = extras(settings, totals)
+  totals.piecework + added.top_up + added.overtime
 }
 
 // What the week's tickets earn above the minimum. Only this can go toward a debt or a purchase.
-pub fn surplus(settings: Settings, work: Work) -> Earnings {
-  claim result.units == surplus_cents(settings, work)
+pub fn surplus(settings: Settings, totals: WeekTotals) -> Earnings {
+  claim result.units == surplus_cents(settings, totals)
 
-  max(work.piecework - minimum_pay(settings, work), 0)
+  max(totals.piecework - minimum_pay(settings, totals), 0)
 }
 
-fn minimum_pay(settings: Settings, work: Work) -> Money {
-  Money.units((settings.minimum.units * work.minutes).ceil_div(60))
+fn minimum_pay(settings: Settings, totals: WeekTotals) -> Money {
+  Money.units((settings.minimum.units * totals.minutes).ceil_div(60))
 }
 
 // ## The rules, in cents
@@ -80,8 +89,8 @@ pub spec fn straight_cents(settings: Settings, piecework: Int, minutes: Int) -> 
   max(piecework, (settings.minimum.units * minutes).ceil_div(60))
 }
 
-pub spec fn surplus_cents(settings: Settings, work: Work) -> Int {
-  max(work.piecework.units - (settings.minimum.units * work.minutes).ceil_div(60), 0)
+pub spec fn surplus_cents(settings: Settings, totals: WeekTotals) -> Int {
+  max(totals.piecework.units - (settings.minimum.units * totals.minutes).ceil_div(60), 0)
 }
 
 // Each minute of overtime earns the premium on the week's average pay for a minute.

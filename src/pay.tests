@@ -1,7 +1,7 @@
 import ./fixtures { usual }
 
 fn extras_for(piecework: Earnings, minutes: WeekMinutes) -> Extras {
-  extras(usual, Work { piecework, minutes })
+  extras(usual, WeekTotals { piecework, minutes })
 }
 
 expect ticket_pay(20, 0.35) == 7
@@ -25,6 +25,6 @@ test "overtime is a premium on the average hourly pay, including any top-up" {
 
 test "the largest week that a period can hold doesn't overflow" {
   settings = Settings { minimum: 1_000_000, overtime_after: 0, premium: 300 }
-  work = Work { piecework: 10_000_000_000_000, minutes: 7 * 24 * 60 }
+  work = WeekTotals { piecework: 10_000_000_000_000, minutes: 7 * 24 * 60 }
   expect extras(settings, work) == Extras { top_up: 0, overtime: 30_000_000_000_000 }
 }

@@ -2,10 +2,10 @@
 // sets of slips apart.
 import time
 import ./fixtures { january, usual }
-import ./pay { Earnings, Settings, Work }
+import ./pay { Settings, WeekTotals }
 import ./slip { Week }
 import ./tally { Share, Ticket }
-import ./values { DayMinutes, PieceCount, Rate }
+import ./values { DayMinutes, PieceCount, Price, Rate }
 
 const no_minimum: Settings = Settings { ..usual, minimum: 0 }
 
@@ -22,7 +22,7 @@ data Facts {
   attended_on: time.Day = 4,
   minutes: DayMinutes = 60,
   is_late: Bool = false,
-  purchase: (time.Day, Name, Earnings)? = none,
+  purchase: (time.Day, Name, Price)? = none,
   settings: Settings = no_minimum,
 }
 
@@ -33,7 +33,7 @@ fn Facts.slip(self) -> Slip {
   week.add_ticket(@bundle, @operation, share, @rate)
   week.add_day(january(@attended_on), @minutes)
   if @purchase is some((day, item, price)) { week.add_deduction(january(day), item, price) }
-  reckoning = week.reckon(@settings, Work {})
+  reckoning = week.reckon(@settings, WeekTotals {})
   if @is_late { slip.add_late_week(week, reckoning) } else { slip.add_week(week, reckoning) }
   slip
 }

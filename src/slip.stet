@@ -1,10 +1,12 @@
 // One worker's pay slip for one period. Other modules can't write its fields.
 import time
 import server/store
-import ./pay { Earnings, Settings, Work }
+import ./pay { Settings, WeekTotals }
 import ./recovery { Outcome, Reckoning }
 import ./tally { Correction, Share }
-import ./values { DayMinutes, Money, Name, PieceCount, Rate, WeekMinutes, hours_text }
+import ./values {
+  Amount, Balance, DayMinutes, Money, Name, PieceCount, Price, Rate, WeekMinutes, hours_text,
+}
 
 pub data Job { ticket: Name, bundle: Name, operation: Name, pieces: PieceCount, rate: Rate }
 
@@ -16,7 +18,7 @@ pub type Item =
   | overtime(WeekMinutes)
   | correction(job: Job, paid_earlier: PieceCount)  // The job has a paid ticket's new pieces.
   | overpaid
-  | recovered  // It's negative, unless it returns what was recovered or deducted.
+  | recovered  // Slips have this one word for a Reckoning's `recovered` (-) and `returned` (+).
   | deduction(item: Name)
 
 // The date of a line that isn't for a ticket, a day or a purchase is the first day of its week.
@@ -71,30 +73,30 @@ pub spec fn Job.is_for(self, bundle: Name, operation: Name, share: Share) -> Boo
 // ## A week
 
 // What a slip adds to a week's totals. Corrections can take piecework away.
-pub data Added { piecework: Money = 0, minutes: WeekMinutes = 0 }
+pub data AddedWork { piecework: Money = 0, minutes: WeekMinutes = 0 }
 
 // The tickets, corrections and days of one week that a slip has to pay for, and its purchases.
 pub type Week {
   pub readonly start: time.Date,
   pub readonly lines: List<Line> = [],
-  pub readonly work: Added = Added {},
+  pub readonly added_work: AddedWork = AddedWork {},
   pub readonly deductions: List<Line> = [],
-  pub readonly deducted: Earnings = 0,
+  pub readonly deducted: Amount = 0,
 }
   claim @deducted == -@deductions.sum(line => line.amount)
   claim every line in @deductions { line.item is :deduction(_) }
   claim charged_in(@lines) == 0
   claim minutes_in(@deductions) == 0
-  claim @work.piecework == @lines.sum(line => line.amount)
-  claim @work.minutes == @lines.sum(line => line.minutes_attended())
+  claim @added_work.piecework == @lines.sum(line => line.amount)
+  claim @added_work.minutes == @lines.sum(line => line.minutes_attended())
 
 pub fn Week.new(start: time.Date) -> Week { Week { start } }
 
 pub fn Week.add_ticket(edit self, bundle: Name, operation: Name, share: Share, rate: Rate) {
   // It pays for the pieces that the tally allows, and for none that are in dispute.
   spec pieces = if share.is_held { 0 } else { share.allowed }
-  claim @work.piecework == old @work.piecework + pay.ticket_pay(pieces, rate)
-  claim @work.minutes == old @work.minutes
+  claim @added_work.piecework == old @added_work.piecework + pay.ticket_pay(pieces, rate)
+  claim @added_work.minutes == old @added_work.minutes
   claim @start == old @start
   claim @lines.last() is some(line)
     and @lines == old @lines + [line]
@@ -104,7 +106,7 @@ pub fn Week.add_ticket(edit self, bundle: Name, operation: Name, share: Share, r
   item: Item = if share.is_held { :held(job) } else { :ticket(job) }
   amount = pay.ticket_pay(share.payable(), rate)
   @lines.push(Line { date: share.ticket.date, item, amount })
-  @work.piecework += amount
+  @added_work.piecework += amount
 }
 
 pub fn Week.add_correction(
@@ -114,7 +116,7 @@ pub fn Week.add_correction(
   share: Share,
   correction: Correction,
 ) {
-  claim @work.minutes == old @work.minutes
+  claim @added_work.minutes == old @added_work.minutes
   claim @start == old @start
   claim @lines.last() is some(line)
     and @lines == old @lines + [line]
@@ -125,25 +127,25 @@ pub fn Week.add_correction(
   amount = pay.ticket_pay(share.allowed, rate) - pay.ticket_pay(paid_earlier, rate)
   job = Job { ticket: share.ticket.id, bundle, operation, pieces: share.allowed, rate }
   @lines.push(Line { date: share.ticket.date, item: :correction(job, paid_earlier), amount })
-  @work.piecework += amount
+  @added_work.piecework += amount
 }
 
 pub fn Week.add_day(edit self, date: time.Date, minutes: DayMinutes) {
-  claim @work.minutes == old @work.minutes + minutes
-  claim @work.piecework == old @work.piecework
+  claim @added_work.minutes == old @added_work.minutes + minutes
+  claim @added_work.piecework == old @added_work.piecework
   claim @start == old @start
   claim @lines == old @lines + [Line { date, item: :attended(minutes), amount: 0 }]
 
   @lines.push(Line { date, item: :attended(minutes), amount: 0 })
-  @work.minutes += minutes
+  @added_work.minutes += minutes
 }
 
 // Purchases are listed in the order that they're added.
-pub fn Week.add_deduction(edit self, date: time.Date, item: Name, price: Earnings) {
+pub fn Week.add_deduction(edit self, date: time.Date, item: Name, price: Price) {
   claim @deductions == old @deductions + [Line { date, item: :deduction(item), amount: -price }]
 
   // It changes nothing that earnings, the top-up or overtime are worked out from.
-  claim @start == old @start and @lines == old @lines and @work == old @work
+  claim @start == old @start and @lines == old @lines and @added_work == old @added_work
 
   @deductions.push(Line { date, item: :deduction(item), amount: -price })
   @deducted += price
@@ -152,26 +154,26 @@ pub fn Week.add_deduction(edit self, date: time.Date, item: Name, price: Earning
 pub spec fn Week.has(self, line: Line) -> Bool { @lines.has(line) or @deductions.has(line) }
 
 // The week's totals, counting what earlier slips have paid for.
-pub fn Week.work_after(self, paid: Work) -> Work {
-  claim result.piecework == paid.piecework + @work.piecework
-  claim result.minutes == paid.minutes + @work.minutes
+pub fn Week.added_to(self, paid: WeekTotals) -> WeekTotals {
+  claim result.piecework == paid.piecework + @added_work.piecework
+  claim result.minutes == paid.minutes + @added_work.minutes
 
-  Work {
+  WeekTotals {
     ..paid,
-    piecework: paid.piecework + @work.piecework,
-    minutes: paid.minutes + @work.minutes,
+    piecework: paid.piecework + @added_work.piecework,
+    minutes: paid.minutes + @added_work.minutes,
   }
 }
 
-pub fn Week.reckon(self, settings: Settings, paid: Work) -> Reckoning {
-  Reckoning { start: @start, settings, paid, work: @work_after(paid), deducted: @deducted }
+pub fn Week.reckon(self, settings: Settings, paid: WeekTotals) -> Reckoning {
+  Reckoning { start: @start, settings, paid, worked: @added_to(paid), deducted: @deducted }
 }
 
 // Whether it adds just this week's work and purchases, and recovers no more than it may.
 pub spec fn Week.matches(self, it: Reckoning) -> Bool {
   it.start == @start
-    and it.work.piecework == it.paid.piecework + @work.piecework
-    and it.work.minutes == it.paid.minutes + @work.minutes
+    and it.worked.piecework == it.paid.piecework + @added_work.piecework
+    and it.worked.minutes == it.paid.minutes + @added_work.minutes
     and it.deducted == @deducted
     and it.recovered.units <= it.cents_recoverable()
 }
@@ -179,8 +181,8 @@ pub spec fn Week.matches(self, it: Reckoning) -> Bool {
 // Lists the week's work by day, and then what's added to its pay and taken from it.
 fn Week.itemize(self, reckoning: Reckoning) -> List<Line> {
   proved require @matches(reckoning)
-  claim result.sum(line => line.amount).units == reckoning.cents_paid()
-  claim result.sum(line => line.minutes_attended()) == @work.minutes
+  claim result.sum(line => line.amount).units == reckoning.cents_on_slip()
+  claim result.sum(line => line.minutes_attended()) == @added_work.minutes
   claim charged_in(result) == @deducted.units
   claim every line in result { line.is_extra() or @has(line) }
 
@@ -189,16 +191,16 @@ fn Week.itemize(self, reckoning: Reckoning) -> List<Line> {
 
 // The difference that the slip makes to a week's top-up and overtime.
 fn pay_lines(week: Reckoning) -> List<Line> {
-  claim (week.work.piecework - week.paid.piecework + result.sum(line => line.amount)).units
-    == week.cents_added()
+  claim (week.worked.piecework - week.paid.piecework + result.sum(line => line.amount)).units
+    == week.cents_pay_change()
   claim charged_in(result) == 0
   claim minutes_in(result) == 0 and every line in result { line.is_extra() }
 
-  Reckoning { start, settings, paid, work, .. } = week
+  Reckoning { start, settings, paid, worked, .. } = week
   before = pay.extras(settings, paid)
-  after = pay.extras(settings, work)
+  after = pay.extras(settings, worked)
   overtime = after.overtime - before.overtime
-  minutes = pay.overtime_minutes(settings, work) - pay.overtime_minutes(settings, paid)
+  minutes = pay.overtime_minutes(settings, worked) - pay.overtime_minutes(settings, paid)
 
   var lines = List<Line>()
   add_unless_zero(edit lines, start, :top_up, after.top_up - before.top_up)
@@ -211,7 +213,7 @@ fn pay_lines(week: Reckoning) -> List<Line> {
 
 // The difference that the week makes to its worker's debt.
 fn debt_lines(week: Reckoning) -> List<Line> {
-  claim result.sum(line => line.amount).units == week.cents_owed()
+  claim result.sum(line => line.amount).units == week.cents_debt_change()
   claim charged_in(result) == 0
   claim minutes_in(result) == 0 and every line in result { line.is_extra() }
 
@@ -233,8 +235,8 @@ pub type Slip {
   pub readonly lines: List<Line> = [],        // for the period's own weeks
   pub readonly adjustments: List<Line> = [],  // for late work in weeks that had closed
   pub readonly total: Money = 0,
-  pub readonly forgiven: Earnings = 0,
-  pub readonly owing: Earnings = 0,  // the debt that carries forward
+  pub readonly forgiven: Amount = 0,
+  pub readonly owing: Balance = 0,  // the debt that carries forward
 }
   // **Exact sum.**
   claim @total == @lines.sum(line => line.amount) + @adjustments.sum(line => line.amount)
@@ -257,19 +259,21 @@ pub fn Slip.is_empty(self) -> Bool {
 
 pub fn Slip.add_week(edit self, week: Week, reckoning: Reckoning) {
   proved require week.matches(reckoning)
-  proved require reckoning.settings == @settings and reckoning.paid == Work {}
-  claim @total.units == old @total.units + reckoning.cents_paid()
+  proved require reckoning.settings == @settings and reckoning.paid == WeekTotals {}
+  claim @total.units == old @total.units + reckoning.cents_on_slip()
   claim (@total + week.deducted + reckoning.recovered).units - reckoning.cents_returned()
-    == old @total.units + pay.week_cents(@settings, week.work.piecework.units, week.work.minutes)
+    == old @total.units
+      + pay.week_cents(@settings, week.added_work.piecework.units, week.added_work.minutes)
 
   // **Minimum.** Whatever was bought, the week's lines reach its minimum on top of its overtime.
-  spec overtime = pay.overtime_cents(old @settings, week.work.piecework.units, week.work.minutes)
+  spec overtime =
+    pay.overtime_cents(old @settings, week.added_work.piecework.units, week.added_work.minutes)
   claim 60 * (@total.units - old @total.units - overtime)
-    >= @settings.minimum.units * week.work.minutes
+    >= @settings.minimum.units * week.added_work.minutes
 
   // It lists all of the week's time and purchases, and none but the week's.
   claim charged_in(@lines) == old charged_in(@lines) + week.deducted.units
-  claim minutes_in(@lines) == old minutes_in(@lines) + week.work.minutes
+  claim minutes_in(@lines) == old minutes_in(@lines) + week.added_work.minutes
   claim adds_only(week, old @lines, @lines)
   claim @adjustments == old @adjustments and @settings == old @settings
 
@@ -284,10 +288,10 @@ pub fn Slip.add_late_week(edit self, week: Week, reckoning: Reckoning) {
 
   // **Late work.** The week ends up paid just what it would have been if nothing were late, but for
   // what it adds to the worker's debt or takes from it.
-  claim @total.units == old @total.units + reckoning.cents_paid()
+  claim @total.units == old @total.units + reckoning.cents_on_slip()
 
   claim charged_in(@adjustments) == old charged_in(@adjustments) + week.deducted.units
-  claim minutes_in(@adjustments) == old minutes_in(@adjustments) + week.work.minutes
+  claim minutes_in(@adjustments) == old minutes_in(@adjustments) + week.added_work.minutes
   claim adds_only(week, old @adjustments, @adjustments)
   claim @lines == old @lines and @settings == old @settings
 

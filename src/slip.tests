@@ -12,7 +12,7 @@ fn Week.add_bodies(
   @add_ticket("B1", "body", Share { ticket, period: 1, allowed: pieces, is_held }, 25)
 }
 
-fn Slip.add_own_week(edit self, week: Week) { @add_week(week, week.reckon(usual, Work {})) }
+fn Slip.add_own_week(edit self, week: Week) { @add_week(week, week.reckon(usual, WeekTotals {})) }
 
 test "a held ticket is listed but not paid, so the top-up covers it" {
   var week = Week(january(4)), slip = Slip(usual)
@@ -68,7 +68,7 @@ test "a correction is listed among its week's tickets, and what they don't cover
   var week = corrected_week(8, 0, 25), slip = Slip(usual)
   week.add_bodies("T2", 6, 1)
   week.add_bodies("T3", 4, 1)
-  slip.add_late_week(week, week.reckon(usual, Work { piecework: 200, minutes: 8 * 60 }))
+  slip.add_late_week(week, week.reckon(usual, WeekTotals { piecework: 200, minutes: 8 * 60 }))
   expect slip.text() == """
     late-ticket 2027-01-04 T3 B1 body 1 25.0000 25.00
     late-correction 2027-01-05 T1 B1 body -8 25.0000 -200.00
@@ -81,12 +81,12 @@ test "a correction is listed among its week's tickets, and what they don't cover
 }
 
 test "a correction pays the difference between two rounded earnings" {
-  expect corrected_week(1, 2, 0.004).work.piecework == 0.01
-  expect corrected_week(2, 1, 0.005).work.piecework == 0
+  expect corrected_week(1, 2, 0.004).added_work.piecework == 0.01
+  expect corrected_week(2, 1, 0.005).added_work.piecework == 0
 }
 
 // Its surplus is 180.00.
-fn week_with_purchase(price: Earnings) -> Week {
+fn week_with_purchase(price: Price) -> Week {
   var week = Week(january(4))
   week.add_deduction(january(4), "apron", price)
   for day in [4, 5] { week.add_day(january(day), 21 * 60) }

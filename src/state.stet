@@ -5,12 +5,12 @@ import server/store
 import ./attendance { Attendance }
 import ./audit
 import ./calendar { Calendar, Period }
-import ./pay { Earnings, Settings, Work }
+import ./pay { Settings, WeekTotals }
 import ./recovery { WriteOff }
 import ./rejection { Rejection }
 import ./slip { Slip }
 import ./tally { Share, Tally, Ticket }
-import ./values { Name, PieceCount, Pieces, Price, Rate }
+import ./values { Balance, Name, PieceCount, Pieces, Price, Rate }
 
 // Workers are listed so that a mistyped name is refused, and not paid.
 pub data Worker {}
@@ -61,10 +61,10 @@ pub type State {
   pub slips: store.Table<(Period, Name), Slip, store.OnDisk> = store.Table(),
 
   // The work that closed slips have paid for, by worker and the first day of its week.
-  pub paid_weeks: store.Table<DayKey, Work, store.OnDisk> = store.Table(),
+  pub paid_weeks: store.Table<DayKey, WeekTotals, store.OnDisk> = store.Table(),
 
   // What a worker owed after each period that changed it.
-  pub debts: store.Table<(Name, Period), Earnings, store.OnDisk> = store.Table(),
+  pub debts: store.Table<(Name, Period), Balance, store.OnDisk> = store.Table(),
 
   // The most that a worker's slip for a period may forgive.
   pub write_offs: store.Table<(Period, Name), WriteOff, store.OnDisk> = store.Table(),
@@ -266,7 +266,7 @@ pub fn State.rate_on(self, style: Name, operation: Name, date: time.Date) -> Rat
 }
 
 // What the worker owes on the slips before this period.
-pub fn State.owed_before(self, period: Period, worker: Name) -> Earnings {
+pub fn State.owed_before(self, period: Period, worker: Name) -> Balance {
   claim @has_debt(period, worker, result.units)
 
   var earlier = @debts.all().under(worker).before((worker, period)).reversed()

@@ -24,7 +24,7 @@ fn paid() -> State {
   state.add_ticket("T1", 10, 1)
   state.attendance.put(("ann", monday), Attendance { minutes: 480, period: 1 })
   state.slips.put((1, "ann"), Slip(usual))
-  state.paid_weeks.put(("ann", monday), Work { piecework: 5, minutes: 480 })
+  state.paid_weeks.put(("ann", monday), WeekTotals { piecework: 5, minutes: 480 })
   state.close()
   state
 }
@@ -71,7 +71,7 @@ test "a closing is recorded at the close, and only then" {
 test "a week's paid totals can't change between closes" {
   expect broken_rule(paid(), state => state.paid_weeks.remove(("ann", monday))).contains("a week")
   for worker in ["ann", "bo"] {
-    expect broken_rule(paid(), state => state.paid_weeks.put((worker, monday), Work {}))
+    expect broken_rule(paid(), state => state.paid_weeks.put((worker, monday), WeekTotals {}))
       .contains("a week")
   }
 }

@@ -15,6 +15,12 @@ pub type WeekMinutes = Int where 0 <= it <= 7 * 24 * 60
 
 pub type Money = Decimal(2)
 
+// Money that's deducted, kept back, returned, recovered or forgiven.
+pub type Amount = Money where it >= 0
+
+// What a worker owes at one moment.
+pub type Balance = Money where it >= 0
+
 // What a purchase from the factory's shop costs.
 pub type Price = Money where 0 <= it <= 1_000_000
 
