@@ -37,7 +37,7 @@ fn check_period(before: State, after: State) fails Fault {
   if deductions != after.deductions.all().under(period).count() { fail Fault.deductions }
 
   // This count was kept as they were entered, and doesn't depend on the drafts' index.
-  if tickets + deductions != (after.tickets_per_period.get(period) else 0) { fail Fault.tickets }
+  if tickets + deductions != (after.places_per_period.get(period) else 0) { fail Fault.tickets }
 
   // The days have no such count, so this wouldn't notice one that the index itself had left out.
   if days != after.attendance.all_by(it => it.slip).under(period).count() { fail Fault.days }

@@ -4,6 +4,7 @@ import ./fixtures { broken_rule, january, usual }
 import ./loading
 import ./pay { Settings }
 import ./protocol
+import ./quotas
 import ./recovery { Outcome }
 import ./slip { Week }
 import ./state { Closing }
@@ -108,7 +109,7 @@ test "a close records what each week on its slips was paid for, and touches no o
 
 test "a period can't close with a correction left out" {
   var before = loaded()
-  loading.count_ticket(edit before, 1, "ann")  // This is how CORRECT counts one.
+  quotas.take_place(edit before, 1, "ann")  // This is how CORRECT counts one.
   var after = copy before
   after.close_with(week_with(["T1", "T2"], [4, 5]))
   expect find_fault(before, after) == :tickets
@@ -119,7 +120,7 @@ fn fault_with_purchases(items: [Name]) -> Fault? {
   var before = loaded(), week = week_with(["T1", "T2"], [4, 5])
   for item in ["apron", "thread"] {
     before.deductions.put((1, "ann", january(4), item), 6)
-    loading.count_ticket(edit before, 1, "ann")
+    quotas.take_place(edit before, 1, "ann")
   }
 
   for item in items { week.add_deduction(january(4), item, 6) }

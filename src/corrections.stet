@@ -1,6 +1,6 @@
 // How supervisors change the pieces of tickets that have been paid.
 import ./calendar { Period }
-import ./loading
+import ./quotas
 import ./rejection { Rejection }
 import ./staff { Supervisor }
 import ./state { State, TallyKey }
@@ -28,10 +28,10 @@ pub fn correct(edit state: State, by: Supervisor, key: TallyKey, version: Int, a
   if tally.version != version { fail Rejection.stale }
 
   // Counting the corrections afresh means that each takes one place, and none once it's undone.
-  for worker in corrected_workers(tally, open) { loading.uncount_ticket(edit state, open, worker) }
+  for worker in corrected_workers(tally, open) { quotas.free_place(edit state, open, worker) }
 
   tally.correct(awards, closed_rates(state, tally, awards), by.name, open)
-  for worker in corrected_workers(tally, open) { loading.count_ticket(edit state, open, worker) }
+  for worker in corrected_workers(tally, open) { quotas.take_place(edit state, open, worker) }
 
   state.tallies.put(key, tally)
 }

@@ -31,6 +31,6 @@ pub fn forgive(edit state: State, _by: Supervisor, period: Period, worker: Name,
 
   if period < state.open_period { fail Rejection.closed }
   if period > state.open_period { fail Rejection.out_of_order }
-  if not state.workers.has(worker) { fail Rejection.no_worker }
+  state.check_worker(worker)
   state.write_offs.put((period, worker), amount)
 }

@@ -1,7 +1,7 @@
 // How supervisors take a purchase from the factory's shop off a worker's slip.
 import time
 import ./calendar
-import ./loading
+import ./quotas
 import ./rejection { Rejection }
 import ./staff { Supervisor }
 import ./state { PurchaseKey, State }
@@ -33,13 +33,14 @@ pub fn deduct(
       and dates.is_in(state.open_period, date)
   }
 
-  period = loading.own_period(state, worker, date, calendar.latest_today(now))
+  state.check_worker(worker)
+  period = state.checked_period_of(date, calendar.latest_today(now))
   if period < state.open_period { fail Rejection.closed }
   if period > state.open_period { fail Rejection.out_of_order }
 
   key = (period, worker, date, item)
-  if state.deductions.has(key) { loading.uncount_ticket(edit state, period, worker) }
+  if state.deductions.has(key) { quotas.free_place(edit state, period, worker) }
   if amount == 0 { return state.deductions.remove(key) }
-  loading.count_ticket(edit state, period, worker)
+  quotas.take_place(edit state, period, worker)
   state.deductions.put(key, amount)
 }

@@ -4,21 +4,13 @@ import time
 import ./attendance { Attendance }
 import ./calendar { Period }
 import ./protocol { Row }
+import ./quotas
 import ./rejection { Rejection }
 import ./state {
   Bundle, DayKey, State, TallyKey, Worker, has_tickets_of, keeps_tickets, minutes_paid,
 }
 import ./tally { Tally, Ticket }
 import ./values { DayMinutes, Name }
-
-// These quotas keep a load, and the closing of a period, small enough for one change to the store.
-pub const max_rows = 50_000
-const max_workers = 50_000
-const max_tickets_per_slip = 10_000
-const max_tickets_per_period = 1_000_000
-
-// That's a week for every worker. A period's own days are limited by its length.
-const max_late_days_per_period = 7 * max_workers
 
 const max_listed_problems = 100
 
@@ -108,7 +100,7 @@ fn apply_row(edit state: State, row: Row, today: time.Date) -> Effect fails Reje
 
 fn add_worker(edit state: State, name: Name) -> Effect {
   if state.workers.has(name) { return :repeated }
-  if state.workers.size() >= max_workers { fail Rejection.quota }
+  if state.workers.size() >= quotas.max_workers { fail Rejection.quota }
   state.workers.insert(name, Worker {})
   :added
 }
@@ -147,25 +139,9 @@ fn add_ticket(edit state: State, key: TallyKey, ticket: Ticket, today: time.Date
   tally.add(ticket, period, state.open_period)
   prove has_tickets_of(earlier, tally)
   prove if state.tallies.row(key) is some(saved) { identical(saved, earlier) }
-  count_ticket(edit state, period, ticket.worker)
+  quotas.take_place(edit state, period, ticket.worker)
   state.tallies.put(key, tally)
   :added
-}
-
-// A correction or a deduction counts as a ticket too.
-pub fn count_ticket(edit state: State, period: Period, worker: Name) {
-  in_period = state.tickets_per_period.get(period) else 0
-  on_slip = state.tickets_per_slip.get((period, worker)) else 0
-  if in_period >= max_tickets_per_period or on_slip >= max_tickets_per_slip { fail Rejection.quota }
-  state.tickets_per_period.put(period, in_period + 1)
-  state.tickets_per_slip.put((period, worker), on_slip + 1)
-}
-
-pub fn uncount_ticket(edit state: State, period: Period, worker: Name) {
-  in_period = state.tickets_per_period.get(period) else panic("it was counted")
-  on_slip = state.tickets_per_slip.get((period, worker)) else panic("it was counted")
-  state.tickets_per_period.put(period, in_period - 1)
-  state.tickets_per_slip.put((period, worker), on_slip - 1)
 }
 
 // A later load's row doesn't replace a day, or half of a split shift would go unpaid.
@@ -184,7 +160,7 @@ fn add_attendance(edit state: State, key: DayKey, minutes: DayMinutes, today: ti
   }
 
   period = period_to_pay_in(state, key.0, key.1, today)
-  if state.known_calendar().period_of(key.1) != period { count_late_day(edit state) }
+  if state.known_calendar().period_of(key.1) != period { quotas.count_late_day(edit state) }
   state.attendance.insert(key, Attendance { minutes, period })
   :added
 }
@@ -195,27 +171,15 @@ fn amend_attendance(edit state: State, key: DayKey, minutes: DayMinutes) -> Effe
   known = state.attendance.get(key) else fail Rejection.no_attendance
   if known.minutes == minutes { return :repeated }
   day = known.amended(minutes, state.open_period)
-  if day.period != known.period { count_late_day(edit state) }
+  if day.period != known.period { quotas.count_late_day(edit state) }
   state.attendance.put(key, day)
   :added
 }
 
-fn count_late_day(edit state: State) {
-  in_period = state.late_days_per_period.get(state.open_period) else 0
-  if in_period >= max_late_days_per_period { fail Rejection.quota }
-  state.late_days_per_period.put(state.open_period, in_period + 1)
-}
-
 // Work is paid in its own period, or in the open one if its own has closed.
 fn period_to_pay_in(state: State, worker: Name, date: time.Date, today: time.Date) -> Period {
-  max(own_period(state, worker, date, today), state.open_period)
-}
-
-// Checks the worker and the date, and returns the period that the date is in.
-pub fn own_period(state: State, worker: Name, date: time.Date, today: time.Date) -> Period {
-  if not state.workers.has(worker) { fail Rejection.no_worker }
-  if date > today { fail Rejection.future }
-  state.known_calendar().period_of(date) else fail Rejection.too_early
+  state.check_worker(worker)
+  max(state.checked_period_of(date, today), state.open_period)
 }
 
 spec fn attends_each_day_once(rows: [Row]) -> Bool {

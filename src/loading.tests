@@ -3,6 +3,7 @@ import server/scenarios { close, wait, write_bytes }
 import ./calendar { Calendar }
 import ./client { accept, load, load_new, send, sign_in, with_factory, with_server }
 import ./fixtures { january }
+import ./quotas
 
 with scenarios
 
@@ -146,7 +147,7 @@ test "a late day counts once toward its period's quota, whether it's new or amen
   }
 
   state.open_period = 2
-  state.late_days_per_period.put(2, max_late_days_per_period - 2)
+  state.late_days_per_period.put(2, quotas.max_late_days_per_period - 2)
   _ = amend_attendance(edit state, ("ann", january(4)), 90)
   _ = add_attendance(edit state, ("ann", january(7)), 60, today)
   expect amend_attendance(edit state, ("ann", january(5)), 90) fails :quota

@@ -59,7 +59,7 @@ fn describe_tally(key: TallyKey, tally: Tally, open: Period) -> Text {
 }
 
 fn describe_slip(state: State, period: Period, worker: Name) -> Text {
-  if not state.workers.has(worker) { fail Rejection.no_worker }
+  state.check_worker(worker)
   if period >= state.open_period {
     draft = drafts.for_worker(state, period, worker)
     return "slip {worker} period {period} draft\n{draft.slip.text()}OK\n"

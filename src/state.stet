@@ -80,9 +80,9 @@ pub type State {
   pub tallies: store.Table<TallyKey, Tally, store.OnDisk, TallyIndexes> = store.Table(),
   pub attendance: store.Table<DayKey, Attendance, store.OnDisk, AttendanceIndexes> = store.Table(),
 
-  // For the quotas on tickets, which count corrections and deductions too.
-  pub tickets_per_period: store.Table<Period, Int> = store.Table(),
-  pub tickets_per_slip: store.Table<(Period, Name), Int, store.OnDisk> = store.Table(),
+  // For the quotas on the places that tickets, corrections and deductions take.
+  pub places_per_period: store.Table<Period, Int> = store.Table(),
+  pub places_per_slip: store.Table<(Period, Name), Int, store.OnDisk> = store.Table(),
 
   // For the quota on days that go on a later period's slips than their own.
   pub late_days_per_period: store.Table<Period, Int> = store.Table(),
@@ -91,7 +91,11 @@ pub type State {
   pub rates: store.Table<(Name, Name, time.Date), Rate> = store.Table(),
 }
 
-pub State is store.Tables
+// Data that's already saved has these tables under their old names.
+pub State is store.Tables {
+  places_per_period as "tickets_per_period"
+  places_per_slip as "tickets_per_slip"
+}
 
 pub const database = saved_state.Database<State>.new()
 
@@ -240,6 +244,16 @@ fn State.sizes_match(self, key: TallyKey) -> Bool {
 }
 
 pub fn State.known_calendar(self) -> Calendar { @calendar else fail Rejection.no_calendar }
+
+pub fn State.check_worker(self, worker: Name) {
+  if not @workers.has(worker) { fail Rejection.no_worker }
+}
+
+// Returns the period that work or a purchase on this date is in. The date has to have come.
+pub fn State.checked_period_of(self, date: time.Date, today: time.Date) -> Period {
+  if date > today { fail Rejection.future }
+  @known_calendar().period_of(date) else fail Rejection.too_early
+}
 
 pub fn State.settings_for(self, period: Period) -> Settings? {
   claim if result is some(settings) { @has_settings(period, settings) }

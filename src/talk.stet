@@ -11,6 +11,7 @@ import ./commands
 import ./loading
 import ./protocol { Query, Row }
 import ./queries
+import ./quotas
 import ./rejection { Rejection }
 import ./staff { Roster, User }
 import ./state { database }
@@ -137,7 +138,11 @@ fn read_load(edit connection: listener.Connection) -> List<Row>? {
   var rows = List<Row>(), has_too_many = false
   loop {
     match protocol.parse_in_load(next_line(edit connection)) {
-      :row(row) => if rows.size < loading.max_rows { rows.push(row) } else { has_too_many = true }
+      :row(row) => if rows.size < quotas.max_rows_per_load {
+        rows.push(row)
+      } else {
+        has_too_many = true
+      }
       :commit => if has_too_many { fail Rejection.too_many_rows } else { return rows }
       :rollback => return none
     }
