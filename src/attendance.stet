@@ -3,7 +3,7 @@ import ./calendar { Period }
 import ./rejection { Rejection }
 import ./values { DayMinutes }
 
-// If a day is corrected after its period has closed, the extra time goes on a later slip.
+// If a day is amended after its period has closed, the extra time goes on a later slip.
 pub data Attendance {
   minutes: DayMinutes,
   period: Period,                // the one whose slip it goes on

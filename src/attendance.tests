@@ -1,16 +1,16 @@
 import server/scenarios
 import ./client { close_period, load, load_new, send, with_factory }
 
-test "a day can be corrected either way until it's paid, and then only upward" {
+test "a day can be amended either way until it's paid, and then only upward" {
   day = Attendance { minutes: 480, period: 1 }
   expect day.amended(60, 1).minutes_due() == 60
   expect day.amended(479, 2) fails :paid
 
-  corrected = day.amended(600, 2)
-  expect corrected.minutes_due() == 120
-  expect corrected.amended(480, 2).minutes_due() == 0
-  expect corrected.amended(479, 2) fails :paid
-  expect corrected.amended(630, 3).minutes_due() == 30
+  amended = day.amended(600, 2)
+  expect amended.minutes_due() == 120
+  expect amended.amended(480, 2).minutes_due() == 0
+  expect amended.amended(479, 2) fails :paid
+  expect amended.amended(630, 3).minutes_due() == 30
 
   next_week = Attendance { minutes: 480, period: 2 }
   expect next_week.amended(60, 1) == Attendance { minutes: 60, period: 2 }
@@ -45,7 +45,7 @@ test "attendance needs a known worker, and hours that fit in a day that has come
   })
 }
 
-test "a load that corrects its own attendance can be sent again" with scenarios {
+test "a load that amends its own attendance can be sent again" with scenarios {
   with_factory(() => {
     rows: List<Text> = [
       "ATTEND ann 2027-01-04 8:00",

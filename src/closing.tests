@@ -121,7 +121,7 @@ test "a ticket that races with the close either stops it or goes on the next sli
   })
 }
 
-test "two supervisors who close at once pay the period once, and a correction isn't lost" {
+test "two supervisors who close at once pay the period once, and an AMEND isn't lost" {
   with_factory(() => {
     load_work_for_ann_and_bo()
     sign_in("sam", :supervisor)

@@ -6,6 +6,7 @@ import ./calendar { Period }
 import ./protocol { Row }
 import ./quotas
 import ./rejection { Rejection }
+import ./screening { Screen }
 import ./state {
   Bundle, DayKey, State, TallyKey, Worker, has_tickets_of, keeps_tickets, minutes_paid,
 }
@@ -36,27 +37,16 @@ pub fn apply(edit state: State, rows: [Row], today: time.Date) -> Counts fails R
   // **Whole days.** Of two rows for a day, only one could be paid, so no such load is saved.
   claim if succeeds { attends_each_day_once(rows) }
 
-  corrected_at = saved_corrections(state, rows)
-  var counts = Counts {}, problems = List<Problem>(), attended = Set<DayKey>()
+  var counts = Counts {}, problems = List<Problem>(), screen = Screen(state, rows)
   for index, row in rows {
     invariant every key: DayKey {
       minutes_paid(state.open_period, state.attendance.row(key))
         == minutes_paid(state.open_period, (old state).attendance.row(key))
     }
 
-    invariant every earlier in rows[..index] {
-      if earlier is :attend(day, _) { attended.has(day) }
-    }
+    invariant screen.has_seen(rows[..index])
 
-    effect = {
-      // Nobody can tell half of a split shift from a row that was typed twice.
-      if row is :attend(day, _) and not attended.add(day) { fail Rejection.twice }
-
-      // These rows only lead up to the time that their day already has.
-      is_superseded =
-        row is :attend(day, _) | :amend(day, _) and corrected_at.get(day) is some(at) and index < at
-      if is_superseded { Effect.repeated } else { apply_row(edit state, row, today) }
-    } catch reason {
+    effect = apply_row(edit state, edit screen, index, row, today) catch reason {
       problems.push(Problem { row: index + 1, reason })
       if problems.size == max_listed_problems { break }
       continue
@@ -72,22 +62,16 @@ pub fn apply(edit state: State, rows: [Row], today: time.Date) -> Counts fails R
   counts
 }
 
-// Finds each day's last AMEND, and returns the positions of those that the day already agrees with.
-fn saved_corrections(state: State, rows: [Row]) -> Map<DayKey, Int> {
-  var positions = Map<DayKey, Int>()
-  for index, row in rows {
-    :amend(key, minutes) = row else continue
-    if state.attendance.get(key)?.minutes == minutes {
-      positions[key] = index
-    } else {
-      positions.swap_remove(key)
-    }
-  }
+fn apply_row(
+  edit state: State,
+  edit screen: Screen,
+  index: Int,
+  row: Row,
+  today: time.Date,
+) -> Effect fails Rejection {
+  screen.refuse_second_attend(row)
+  if screen.is_superseded(index, row) { return :repeated }
 
-  positions
-}
-
-fn apply_row(edit state: State, row: Row, today: time.Date) -> Effect fails Rejection {
   match row {
     :worker(name) => add_worker(edit state, name)
     :bundle(name, style, size) => add_bundle(edit state, name, Bundle { style, size })
