@@ -2,8 +2,8 @@
 // command is refused.
 import ./calendar { Period }
 import ./closing
-import ./corrections
 import ./debts
+import ./decisions
 import ./deductions
 import ./disputes
 import ./protocol { Command }
@@ -21,8 +21,7 @@ pub fn run(edit state: State, user: User, command: Command, now: Moment) -> Text
     :set_settings(from, settings) => setup.set_settings(edit state, by, from, settings)
     :set_rate(style, operation, from, rate) =>
       setup.set_rate(edit state, by, style, operation, from, rate)
-    :settle(key, version, awards) => disputes.settle(edit state, by, key, version, awards)
-    :correct(key, version, awards) => corrections.correct(edit state, by, key, version, awards)
+    :decide(decision) => decisions.decide(edit state, by, decision)
     :resize(bundle, size) => disputes.resize(edit state, by, bundle, size)
     :forgive(period, worker, amount) => debts.forgive(edit state, by, period, worker, amount)
     :deduct(worker, date, item, amount) =>

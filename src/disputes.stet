@@ -1,9 +1,9 @@
-// How supervisors find and end disputes.
+// How supervisors find disputes, and resize bundles. SETTLE is in decisions.stet.
 import ./calendar { Period }
 import ./rejection { Rejection }
 import ./staff { Supervisor }
 import ./state { Bundle, State, TallyKey }
-import ./tally { Award, Tally, gives_awards }
+import ./tally { Tally }
 import ./values { Name, Pieces }
 
 const page_size = 50
@@ -21,24 +21,6 @@ pub fn page(state: State, period: Period, after: TallyKey?) -> Page {
   has_more = disputes.size > page_size
   disputes.truncate(page_size)
   Page { disputes, has_more }
-}
-
-// `version` is the one that the supervisor saw. If a ticket has arrived since, or a colleague has
-// decided first, they have to look again.
-pub fn settle(edit state: State, by: Supervisor, key: TallyKey, version: Int, awards: [Award]) {
-  // It's accepted only for the version that's stored, and what's stored then is what was awarded.
-  claim if succeeds and (old state).tallies.row(key) is some(seen) {
-    seen.version == version
-      and state.tallies.row(key) is some(saved)
-      and saved.version > version
-      and not saved.is_disputed()
-      and gives_awards(seen.shares, saved.shares, awards)
-  }
-
-  var tally = state.tally(key)
-  if tally.version != version { fail Rejection.stale }
-  tally.settle(awards, by.name, state.open_period)
-  state.tallies.put(key, tally)
 }
 
 // For a dispute that's the fault of a mistyped bundle, and not of its tickets.

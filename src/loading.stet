@@ -30,8 +30,7 @@ pub fn apply(edit state: State, rows: [Row], today: time.Date) -> Counts fails R
   claim state.calendar == old state.calendar and state.open_period == old state.open_period
   claim identical(state.write_offs, old state.write_offs)
   claim identical(state.deductions, old state.deductions)
-  claim never uses Tally.settle
-  claim never uses Tally.correct
+  claim never uses Tally.decide
   claim never uses Tally.resize
 
   // **Whole days.** Of two rows for a day, only one could be paid, so no such load is saved.

@@ -1,6 +1,7 @@
 // Parses a line into a request. README.md lists the commands.
 import time
 import ./calendar { Calendar, Period, Weeks }
+import ./decisions { Decision }
 import ./pay { HourlyPay, Percent, Settings }
 import ./recovery { WriteOff }
 import ./rejection { Rejection }
@@ -23,8 +24,7 @@ pub type Command =
   | set_calendar(Calendar)
   | set_settings(from: Period, settings: Settings)
   | set_rate(style: Name, operation: Name, from: time.Date, rate: Rate)
-  | settle(key: TallyKey, version: Int, awards: List<Award>)
-  | correct(key: TallyKey, version: Int, awards: List<Award>)
+  | decide(Decision)
   | resize(bundle: Name, size: Pieces)
   | forgive(period: Period, worker: Name, amount: WriteOff)
   | deduct(worker: Name, date: time.Date, item: Name, amount: Price)
@@ -68,12 +68,8 @@ pub fn parse(line: [u8]) -> Request {
     ["RATE", style, operation, from, rate] => :command(
       :set_rate(parse_name(style), parse_name(operation), parse_date(from), parse_rate(rate))
     )
-    ["SETTLE", bundle, operation, version, _, ..] => :command(
-      :settle(parse_key(bundle, operation), parse_version(version), parse_awards(words[4..]))
-    )
-    ["CORRECT", bundle, operation, version, _, ..] => :command(
-      :correct(parse_key(bundle, operation), parse_version(version), parse_awards(words[4..]))
-    )
+    ["SETTLE", ..] => :command(:decide(parse_decision(:settlement, words[1..])))
+    ["CORRECT", ..] => :command(:decide(parse_decision(:correction, words[1..])))
     ["RESIZE", bundle, size] => :command(:resize(parse_name(bundle), parse_pieces(size)))
     ["FORGIVE", period, worker, amount] =>
       :command(:forgive(parse_period(period), parse_name(worker), parse_write_off(amount)))
@@ -182,6 +178,16 @@ fn parse_settings(minimum: Str, overtime_after: Str, premium: Str) -> Settings {
     minimum: HourlyPay.of(amount) else fail Rejection.bad_minimum,
     overtime_after: parse_hours(overtime_after),
     premium: Percent.of(parse_number(premium, :bad_premium)) else fail Rejection.bad_premium,
+  }
+}
+
+fn parse_decision(kind: decisions.Kind, words: [Str]) -> Decision {
+  [bundle, operation, version, _, ..] = words else fail Rejection.usage
+  Decision {
+    kind,
+    key: parse_key(bundle, operation),
+    version: parse_version(version),
+    awards: parse_awards(words[3..]),
   }
 }
 

@@ -142,7 +142,8 @@ test "a closed period's settings and tickets can't change" {
 // The correction goes on this period's slip.
 fn State.correct_ticket(edit self, pieces: PieceCount, period: Period) {
   var tally = @tally(("B1", "collar"))
-  tally.correct([Award { ticket: "T1", pieces }], Map.of_pairs([("T1", 0.5)]), "sue", period)
+  rates = Map<Name, Rate>.of_pairs([("T1", 0.5)])
+  tally.decide([Award { ticket: "T1", pieces }], :correct(rates), "sue", period)
   @tallies.put(("B1", "collar"), tally)
 }
 

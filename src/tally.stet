@@ -32,6 +32,10 @@ pub data Share {
 
 pub data Award { ticket: Name, pieces: PieceCount }
 
+// What to do with an award for a ticket that has been paid. `rates` has the rate that each such
+// ticket closed with.
+pub type OnPaid = refuse | correct(rates: Map<Name, Rate>)
+
 // The pieces that its slip pays for.
 pub fn Share.payable(self) -> PieceCount {
   if @is_held { 0 } else { @allowed }
@@ -54,7 +58,7 @@ pub type Tally {
   pub readonly style: Name,
   pub readonly size: Pieces,
   pub readonly shares: List<Share> = [],
-  pub readonly version: Int = 0,  // counts its changes, so that a stale settlement can be refused
+  pub readonly version: Int = 0,  // counts its changes, so that a stale decision can be refused
 }
   // **Pieces.** No more pieces are paid for than the bundle has.
   claim @shares.sum(share => if share.is_held { 0 } else { share.allowed }) <= @size
@@ -95,42 +99,23 @@ pub fn Tally.add(edit self, ticket: Ticket, period: Period, open: Period) {
 }
 
 // Gives these tickets their pieces. The others keep what they had.
-pub fn Tally.settle(edit self, awards: [Award], supervisor: Str, open: Period) {
+pub fn Tally.decide(edit self, awards: [Award], on_paid: OnPaid, supervisor: Str, open: Period) {
   // It's refused only for an award that can't be given, or for too many pieces in all.
   claim succeeds
-    == (every award in awards { can_give(award, old @shares, Map(), open) }
+    == (every award in awards { can_give(award, old @shares, on_paid, open) }
       and (old @shares).sum(share => pieces_awarded(share, awards)) <= old @size)
 
-  // **Settlement.** Each ticket can then be paid for just what the supervisor awarded.
+  // **Awards.** Each ticket can then be paid for just what the supervisor awarded.
   claim if succeeds { gives_awards(old @shares, @shares, awards) }
 
   claim if succeeds { not @is_disputed() and @version > old @version }
-  claim keeps_paid(old @shares, @shares, open)
-  claim @size == old @size
-
-  @correct(awards, Map(), supervisor, open)
-}
-
-// Settles, and may also change the paid tickets in `rates`, which has the rates they closed with.
-pub fn Tally.correct(
-  edit self,
-  awards: [Award],
-  rates: Map<Name, Rate>,
-  supervisor: Str,
-  open: Period,
-) {
-  claim succeeds
-    == (every award in awards { can_give(award, old @shares, rates, open) }
-      and (old @shares).sum(share => pieces_awarded(share, awards)) <= old @size)
-
-  claim if succeeds { gives_awards(old @shares, @shares, awards) }
-  claim if succeeds { not @is_disputed() and @version > old @version }
-  claim corrects_only(old @shares, @shares, rates, open)
+  claim if on_paid is :refuse { keeps_paid(old @shares, @shares, open) }
+  claim corrects_only(old @shares, @shares, on_paid, open)
   claim @size == old @size
 
   var shares = copy @shares
   for done, award in awards {
-    invariant every earlier in awards[..done] { can_give(earlier, @shares, rates, open) }
+    invariant every earlier in awards[..done] { can_give(earlier, @shares, on_paid, open) }
     invariant shares.size == @shares.size and every index, share in @shares {
       shares[index].ticket == share.ticket
         and shares[index].period == share.period
@@ -138,10 +123,10 @@ pub fn Tally.correct(
         and shares[index].allowed == pieces_awarded(share, awards[..done])
     }
 
-    invariant corrects_only(@shares, shares, rates, open)
+    invariant corrects_only(@shares, shares, on_paid, open)
 
-    prove can_give(award, shares, rates, open) == can_give(award, @shares, rates, open)
-    shares = with_award(shares, award, rates, supervisor, open)
+    prove can_give(award, shares, on_paid, open) == can_give(award, @shares, on_paid, open)
+    shares = with_award(shares, award, on_paid, supervisor, open)
   }
 
   if shares.sum(share => share.allowed) > @size { fail Rejection.over_bundle }
@@ -151,22 +136,23 @@ pub fn Tally.correct(
 fn with_award(
   shares: [Share],
   award: Award,
-  rates: Map<Name, Rate>,
+  on_paid: OnPaid,
   supervisor: Str,
   open: Period,
 ) -> List<Share> {
-  claim succeeds == can_give(award, shares, rates, open)
+  claim succeeds == can_give(award, shares, on_paid, open)
 
   if not shares.any(share => share.ticket.id == award.ticket) { fail Rejection.no_ticket }
   for share in shares {
     if share.ticket.id != award.ticket { continue }
-    if share.is_paid(open) and not rates.has(award.ticket) { fail Rejection.paid }
+    if share.is_paid(open) and on_paid is :refuse { fail Rejection.paid }
     if award.pieces > share.ticket.pieces { fail Rejection.over_ticket }
   }
 
   shares.map(share => {
     if share.ticket.id != award.ticket { return share }
-    correction = if share.is_paid(open) and rates.get(award.ticket) is some(rate) {
+    correction = if share.is_paid(open) and on_paid is :correct(rates) {
+      rate = rates.get(award.ticket) else panic("each paid ticket that's awarded has its rate")
       share.correction_to(award.pieces, rate, open)
     } else {
       share.correction
@@ -231,20 +217,16 @@ spec fn keeps_paid(before: [Share], after: [Share], open: Period) -> Bool {
   }
 }
 
-// **Corrections.** A paid ticket changes only if it's in `rates`. It's then still not held, and
-// what it has been paid for stands. Any difference is due in the open period, at that rate.
-spec fn corrects_only(
-  before: [Share],
-  after: [Share],
-  rates: Map<Name, Rate>,
-  open: Period,
-) -> Bool {
+// **Corrections.** A paid ticket changes only by a correction. It's then still not held, and what
+// it has been paid for stands. Any difference is due in the open period, at the rate that's given.
+spec fn corrects_only(before: [Share], after: [Share], on_paid: OnPaid, open: Period) -> Bool {
   before.size == after.size and every index, share in before {
     if share.period >= open or share.is_held {
       after[index].correction == share.correction
     } else {
       after[index] == share
-        or (rates.get(share.ticket.id) is some(rate)
+        or (on_paid is :correct(rates)
+          and rates.get(share.ticket.id) is some(rate)
           and is_corrected(share, after[index], rate, open))
     }
   }
@@ -276,11 +258,11 @@ pub spec fn gives_awards(before: [Share], after: [Share], awards: [Award]) -> Bo
   }
 }
 
-// Whether the award is for one of these tickets that's unpaid or in `rates`, and claims as much.
-spec fn can_give(award: Award, shares: [Share], rates: Map<Name, Rate>, open: Period) -> Bool {
+// Whether the award is for one of these tickets that may be changed, and claims as much.
+spec fn can_give(award: Award, shares: [Share], on_paid: OnPaid, open: Period) -> Bool {
   shares.any(share => share.ticket.id == award.ticket) and every share in shares {
     if share.ticket.id == award.ticket {
-      (share.period >= open or share.is_held or rates.has(award.ticket))
+      (share.period >= open or share.is_held or on_paid is :correct(_))
         and award.pieces <= share.ticket.pieces
     }
   }

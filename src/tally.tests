@@ -22,19 +22,19 @@ test "one piece too many holds every unpaid ticket, until it's settled" {
   tally.add(ticket("T3", 1), 2, 1)
   expect tally.payable() == [0, 0, 0]
 
-  expect tally.settle([], "sue", 1) fails :over_bundle
-  expect tally.settle([award("T1", 0), award("T3", 2)], "sue", 1) fails :over_ticket
-  expect tally.settle([award("T1", 0), award("T4", 0)], "sue", 1) fails :no_ticket
-  tally.settle([award("T1", 11)], "sue", 1)
+  expect tally.decide([], :refuse, "sue", 1) fails :over_bundle
+  expect tally.decide([award("T1", 0), award("T3", 2)], :refuse, "sue", 1) fails :over_ticket
+  expect tally.decide([award("T1", 0), award("T4", 0)], :refuse, "sue", 1) fails :no_ticket
+  tally.decide([award("T1", 11)], :refuse, "sue", 1)
   expect tally.payable() == [11, 8, 1]
   expect tally.shares.map(share => share.settled_by is not none) == [true, false, false]
 }
 
 test "a settlement can give back pieces that an earlier one took away" {
   var tally = shared_bundle()
-  tally.settle([award("T1", 0)], "sue", 1)
+  tally.decide([award("T1", 0)], :refuse, "sue", 1)
   expect tally.payable() == [0, 8]
-  tally.settle([award("T2", 7), award("T1", 12)], "sam", 1)
+  tally.decide([award("T2", 7), award("T1", 12)], :refuse, "sam", 1)
   expect tally.payable() == [12, 7]
   expect tally.shares.all(share => share.settled_by == "sam")
 }
@@ -43,9 +43,9 @@ test "a late ticket can't take pieces that have been paid" {
   var tally = shared_bundle()
   tally.add(ticket("T3", 5), 2, 2)
   expect tally.payable() == [12, 8, 0] and tally.is_disputed()
-  expect tally.settle([award("T1", 7)], "sue", 2) fails :paid
+  expect tally.decide([award("T1", 7)], :refuse, "sue", 2) fails :paid
   expect tally.resize(19, 2) fails :paid
-  tally.settle([award("T3", 0)], "sue", 2)
+  tally.decide([award("T3", 0)], :refuse, "sue", 2)
   expect not tally.is_disputed()
 }
 
@@ -60,7 +60,7 @@ test "correcting the size begins or ends a dispute" {
 // Gives pieces to T1 and T2, which closed at a rate of 2.
 fn Tally.correct_both(edit self, first: PieceCount, second: PieceCount, open: Period) {
   rates = Map<Name, Rate>.of_pairs([("T1", 2), ("T2", 2)])
-  @correct([award("T1", first), award("T2", second)], rates, "sue", open)
+  @decide([award("T1", first), award("T2", second)], :correct(rates), "sue", open)
 }
 
 fn Tally.paid(self, open: Period) -> List<Int> { @shares.map(it => Int(it.pieces_paid(open))) }
@@ -88,7 +88,7 @@ test "a correction has to fit its ticket and its bundle, and is never held" {
   expect tally.correct_both(8, 8, 2) fails :over_bundle
   tally.correct_both(7, 8, 2)
   expect tally.payable() == [7, 8, 5]
-  expect tally.settle([award("T1", 7)], "sue", 2) fails :paid
+  expect tally.decide([award("T1", 7)], :refuse, "sue", 2) fails :paid
 
   tally.add(ticket("T4", 1), 2, 2)
   expect tally.payable() == [7, 8, 0, 0]

@@ -1,4 +1,5 @@
-// How supervisors change the pieces of tickets that have been paid.
+// SETTLE and CORRECT, by which a supervisor decides how many pieces an operation's tickets get.
+// They differ only in that CORRECT may change tickets that have been paid.
 import ./calendar { Period }
 import ./quotas
 import ./rejection { Rejection }
@@ -7,33 +8,49 @@ import ./state { State, TallyKey }
 import ./tally { Award, Tally, gives_awards }
 import ./values { Name, Rate }
 
-// `version` is the one that the supervisor saw, as in a settlement.
-pub fn correct(edit state: State, by: Supervisor, key: TallyKey, version: Int, awards: [Award]) {
+pub type Kind = settlement | correction
+
+// `version` is the one that the supervisor saw. If a ticket has arrived since, or a colleague has
+// decided first, they have to look again.
+pub data Decision { kind: Kind, key: TallyKey, version: Int, awards: List<Award> }
+
+pub fn decide(edit state: State, by: Supervisor, decision: Decision) {
   // It's accepted only for the version that's stored, and what's stored then is what was awarded.
-  claim if succeeds and (old state).tallies.row(key) is some(seen) {
-    seen.version == version
-      and state.tallies.row(key) is some(saved)
-      and saved.version > version
+  claim if succeeds and (old state).tallies.row(decision.key) is some(seen) {
+    seen.version == decision.version
+      and state.tallies.row(decision.key) is some(saved)
+      and saved.version > decision.version
       and not saved.is_disputed()
-      and gives_awards(seen.shares, saved.shares, awards)
+      and gives_awards(seen.shares, saved.shares, decision.awards)
   }
 
-  // **Rate.** A ticket is corrected at the rate that it closed with.
-  claim before Tally.correct(_, _, rates, _, _) {
-    every id, rate in rates { was_paid_at(old state, id, rate) }
+  // **Paid tickets.** Only CORRECT changes one, and at the rate that it closed with.
+  claim before Tally.decide(_, _, on_paid, _, _) {
+    match on_paid {
+      :refuse => decision.kind is :settlement
+      :correct(rates) => decision.kind is :correction
+        and every id, rate in rates { was_paid_at(old state, id, rate) }
+    }
   }
 
+  var tally = state.tally(decision.key)
+  if tally.version != decision.version { fail Rejection.stale }
+
+  match decision.kind {
+    :settlement => tally.decide(decision.awards, :refuse, by.name, state.open_period)
+    :correction => correct(edit state, edit tally, by, decision.awards)
+  }
+
+  state.tallies.put(decision.key, tally)
+}
+
+// Counting the corrections afresh means that each takes one place, and none once it's undone.
+fn correct(edit state: State, edit tally: Tally, by: Supervisor, awards: [Award]) {
   open = state.open_period
-  var tally = state.tally(key)
-  if tally.version != version { fail Rejection.stale }
-
-  // Counting the corrections afresh means that each takes one place, and none once it's undone.
   for worker in corrected_workers(tally, open) { quotas.free_place(edit state, open, worker) }
 
-  tally.correct(awards, closed_rates(state, tally, awards), by.name, open)
+  tally.decide(awards, :correct(closed_rates(state, tally, awards)), by.name, open)
   for worker in corrected_workers(tally, open) { quotas.take_place(edit state, open, worker) }
-
-  state.tallies.put(key, tally)
 }
 
 // Lists a worker once for each of their corrections.
