@@ -6,10 +6,9 @@ import ./calendar { Period }
 import ./protocol { Row }
 import ./quotas
 import ./rejection { Rejection }
+import ./safeguards { has_tickets_of, keeps_tickets, minutes_paid }
 import ./screening { Screen }
-import ./state {
-  Bundle, DayKey, State, TallyKey, Worker, has_tickets_of, keeps_tickets, minutes_paid,
-}
+import ./state { Bundle, DayKey, State, TallyKey, Worker }
 import ./tally { Tally, Ticket }
 import ./values { DayMinutes, Name }
 

@@ -1,4 +1,4 @@
-// The stored data, and the rules that every change to it has to follow.
+// The stored data, and the lookups in it that several requests share.
 import time
 import server/saved_state
 import server/store
@@ -8,9 +8,10 @@ import ./calendar { Calendar, Period }
 import ./pay { Settings, WeekTotals }
 import ./recovery { WriteOff }
 import ./rejection { Rejection }
+import ./safeguards
 import ./slip { Slip }
-import ./tally { Share, Tally, Ticket }
-import ./values { Balance, Name, PieceCount, Pieces, Price, Rate }
+import ./tally { Tally }
+import ./values { Balance, Name, Pieces, Price, Rate }
 
 // Workers are listed so that a mistyped name is refused, and not paid.
 pub data Worker {}
@@ -102,145 +103,30 @@ pub const database = saved_state.Database<State>.new()
 pub State is saved_state.Stored {
   // This runs after every change, and nothing is saved if a rule is broken.
   fn rules(before: State, after: State, edit tx: saved_state.Tx) {
-    open = before.open_period
-    closes = after.open_period != open
+    // These are checked, and also proved for every request.
+    safeguards.protect_closed_slips(before, after, edit tx)
+    safeguards.allow_slips_only_at_close(before, after, edit tx)
+    safeguards.allow_closes_only_in_turn(before, after, edit tx)
+    safeguards.protect_closings(before, after, edit tx)
+    safeguards.protect_paid_weeks(before, after, edit tx)
+    safeguards.protect_debts(before, after, edit tx)
+    safeguards.protect_closed_deductions(before, after, edit tx)
+    safeguards.protect_paid_time(before, after, edit tx)
+    safeguards.protect_calendar(before, after, edit tx)
+    safeguards.protect_closed_settings(before, after, edit tx)
 
-    slips_are_fixed = after.slips.all_old_rows(before.slips, _ => false)
-    kept_slips = tx.keeps_rule("a closed slip is never changed or removed", slips_are_fixed)
-    proved require kept_slips
+    // These are only checked.
+    safeguards.protect_paid_tickets(before, after, edit tx)
+    safeguards.match_bundle_sizes(before, after, edit tx)
+    safeguards.audit_any_close(before, after, edit tx)
 
-    made_by_closing = after.slips.all_changes(
-      before.slips,
-      (key, _, _) => key.0 == open and after.open_period == open + 1,
-    )
-    kept_saving = tx.keeps_rule("a slip is saved only as its period closes", made_by_closing)
-    proved require kept_saving
-
-    closes_in_turn = after.open_period == open
-      or (after.open_period == open + 1 and after.count_disputes(open) == 0)
-    kept_order = tx.keeps_rule(
-      "periods close one at a time, with no disputes, and never reopen",
-      closes_in_turn,
-    )
-    proved require kept_order
-
-    closings_are_fixed = after.closings.all_changes(
-      before.closings,
-      (period, earlier, _) => closes and period == open and earlier is none,
-    ) and (not closes or after.closings.has(open))
-    kept_closings = tx.keeps_rule(
-      "a closing is recorded as its period closes, and never changes",
-      closings_are_fixed,
-    )
-    proved require kept_closings
-
-    weeks_are_fixed = closes or after.paid_weeks.all_changes(before.paid_weeks, (_, _, _) => false)
-    kept_weeks =
-      tx.keeps_rule("what a week has been paid for changes only at a close", weeks_are_fixed)
-    proved require kept_weeks
-
-    debts_are_fixed = after.debts.all_changes(before.debts, (key, _, _) => closes and key.1 == open)
-    kept_debts = tx.keeps_rule("a debt is recorded only as its period closes", debts_are_fixed)
-    proved require kept_debts
-
-    deductions_are_fixed = after.deductions.all_changes(
-      before.deductions,
-      (key, _, _) => not closes and key.0 == open and after.calendar?.period_of(key.2) == open,
-    )
-    kept_deductions =
-      tx.keeps_rule("a deduction changes only while its day's period is open", deductions_are_fixed)
-    proved require kept_deductions
-
-    time_is_fixed = after.attendance.all_changes(
-      before.attendance,
-      (_, earlier, later) => minutes_paid(open, earlier) == minutes_paid(open, later),
-    )
-    kept_time = tx.keeps_rule("the time that has been paid for never changes", time_is_fixed)
-    proved require kept_time
-
-    calendar_is_fixed = after.calendar == before.calendar
-      or (open == 1
-        and before.tallies.size() == 0
-        and before.attendance.size() == 0
-        and before.deductions.size() == 0)
-    kept_calendar = tx.keeps_rule("the calendar never changes once it's in use", calendar_is_fixed)
-    proved require kept_calendar
-
-    settings_are_fixed = after.settings.all_changes(before.settings, (from, _, _) => from >= open)
-    kept_settings = tx.keeps_rule("a closed period's settings never change", settings_are_fixed)
-    proved require kept_settings
-
-    tickets_are_fixed = after.tallies.all_changes(
-      before.tallies,
-      (_, earlier, later) => tickets_paid(open, earlier) == tickets_paid(open, later),
-    )
-    tx.guard_rule("a closed period's tickets change only by a correction", tickets_are_fixed)
-
-    sizes_match = after.tallies.all_changes(before.tallies, (key, _, _) => after.sizes_match(key))
-      and after.bundles.all_changes(before.bundles, (name, _, _) => {
-        after.tallies.all().under(name).keys().all(key => after.sizes_match(key))
-      })
-
-    tx.guard_rule("each tally has its bundle's size", sizes_match)
-
-    // These are proved and never run, since checking them would slow a load or a close.
+    // These are only proved. They have to stay here, since only a function with such a line of its
+    // own passes the proofs above on to its callers. The `if` lets tests break rules on purpose.
     if not tx.skips_proof {
-      proved require keeps_tickets(before, after)
-
-      // A slip is saved only with its period's settings, and with lines for work that's due on it.
-      proved require every key: (Period, Name) {
-        if before.slips.row(key) is none and after.slips.row(key) is some(slip) {
-          audit.is_backed(after, key.0, key.1, slip)
-        }
-      }
-    }
-
-    fault = if closes { audit.find_fault(before, after) } else { none }
-    tx.guard_rule("a period closes with each of its tickets paid once", fault != some(:tickets))
-    tx.guard_rule("a period closes with each of its days listed once", fault != some(:days))
-    tx.guard_rule(
-      "a period closes with each of its deductions listed once",
-      fault != some(:deductions),
-    )
-    tx.guard_rule("a close adds just its slips' work to the paid weeks", fault != some(:weeks))
-    tx.guard_rule("a close changes each debt by just what its slip lists", fault != some(:debts))
-  }
-}
-
-data PaidTicket { ticket: Ticket, period: Period, is_held: Bool, pieces: PieceCount }
-
-// The tickets on the slips before this period, with the pieces that those slips paid for.
-fn tickets_paid(open: Period, tally: Tally?) -> List<PaidTicket> {
-  it = tally else return []
-  it.shares.filter(share => share.period < open).map(share => {
-    Share { ticket, period, is_held, .. } = share
-    PaidTicket { ticket, period, is_held, pieces: share.pieces_paid(open) }
-  })
-}
-
-// A ticket that has been loaded is never removed, rewritten or moved to another period's slip.
-pub spec fn keeps_tickets(before: State, after: State) -> Bool {
-  every key: TallyKey {
-    if before.tallies.row(key) is some(earlier) {
-      after.tallies.row(key) is some(later) and has_tickets_of(earlier, later)
+      proved require safeguards.keeps_tickets(before, after)
+      proved require safeguards.new_slips_are_backed(before, after)
     }
   }
-}
-
-pub spec fn has_tickets_of(earlier: Tally, later: Tally) -> Bool {
-  earlier.shares.size <= later.shares.size and every index, share in earlier.shares {
-    later.shares[index].ticket == share.ticket and later.shares[index].period == share.period
-  }
-}
-
-// How much of a day is on the slips before this period.
-pub fn minutes_paid(period: Period, day: Attendance?) -> Int {
-  it = day else return 0
-  if it.period < period { it.minutes } else { it.paid_earlier }
-}
-
-fn State.sizes_match(self, key: TallyKey) -> Bool {
-  @tallies.read(key, tally => tally.size) == @bundles.get(key.0)?.size
 }
 
 pub fn State.known_calendar(self) -> Calendar { @calendar else fail Rejection.no_calendar }

@@ -1,6 +1,12 @@
 // These tests break each rule in `State.rules` on purpose, which the commands never do.
+import time
+import ./calendar { Calendar }
 import ./fixtures { broken_rule, january, usual }
+import ./pay { Settings, WeekTotals }
+import ./slip { Slip }
+import ./state { Bundle, Closing }
 import ./tally { Award }
+import ./values { Pieces, Rate }
 
 const monday: time.Date = january(4)
 const closing: Closing = Closing { snapshot: "", supervisor: "sue", at: Moment.epoch() }
