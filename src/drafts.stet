@@ -92,7 +92,7 @@ fn reckon(
 ) -> Reckoning {
   claim is_reckoned(state, dates, period, current, worker, result) and week.matches(result)
 
-  own = dates.period_of(week.start) else panic("added_work from before the calendar is refused")
+  own = dates.period_of(week.start) else panic("work from before the calendar is refused")
   if own == period { return week.reckon(current, WeekTotals {}) }
   settings = state.settings_for(own) else panic("a period can't close without settings")
   week.reckon(settings, state.paid_weeks.get((worker, week.start)) else WeekTotals {})

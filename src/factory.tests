@@ -424,7 +424,7 @@ fn work_into_period_seven() -> Map<Text, Text> {
   record
 }
 
-test "mistakes and a shared token are refused, a new purchase isn't forgiven, and the record stays" {
+test "mistakes and a shared token are refused, a new purchase isn't forgiven, and slips stay" {
   with_server(() => {
     record = work_into_period_seven()
     draft = slip_lines(7, "bo")
